@@ -54,7 +54,7 @@ pub fn wishes(customer: Customer, id: Size) -> List<Breakfast> {
       day,
       minute: customer.minute,
       seat: habit.seat,
-      order: habit.order,
+      order: copy habit.order,
     }
 
     if customer.occasions.get(day) is some(order) {
