@@ -7,6 +7,8 @@ import ./menu { Order }
 const every_day: List<Weekday> = Weekday.all.map(day => day)
 const weekdays: List<Weekday> = [:monday, :tuesday, :wednesday, :thursday, :friday]
 
+pub const size: Size = regulars().size
+
 pub fn regulars() -> List<Customer> {
   [
     marta(), albert(), ruth(), walter(), ewan(), iris(), dennis(), noor(),
