@@ -1,0 +1,111 @@
+// Reading a life back out of the ledger. Nothing here knows the stories, only the orders.
+import ./ledger { Breakfast, Ledger, Seat }
+import ./menu { Order }
+
+// An absence of more days than this ends a chapter. It's over a year, for those who come yearly.
+const longest_pause = 400
+
+// A new seat begins a chapter once it's been taken this many times running.
+const settling_in = 8
+
+// Some mornings that were alike, as ids in the ledger.
+pub data Chapter { order: Order, seat: Seat, is_collected: Bool, mornings: List<Size> }
+  where mornings.size > 0
+
+pub fn Chapter.first(self) -> Size { @mornings[0] }
+pub fn Chapter.last(self) -> Size { @mornings[@mornings.size - 1] }
+
+fn Chapter.is_like(self, breakfast: Breakfast) -> Bool {
+  @order == breakfast.order and @is_collected == breakfast.is_collected
+}
+
+// The chapters follow one another. The exceptions are single mornings that interrupted one, such as
+// birthdays, and those that are alike are kept together.
+pub data Life {
+  customer: Size,
+  mornings: List<Size>,
+  chapters: List<Chapter> = [],
+  exceptions: List<Chapter> = [],
+}
+
+pub fn life_of(ledger: Ledger, customer: Size) -> Life {
+  mornings = ledger.mornings_of(customer)
+  breakfasts = mornings.map(id => ledger.breakfasts[id])
+  var life = Life { customer, mornings }
+  for at, id in mornings {
+    pause = if at == 0 { 0 } else { breakfasts[at].day - breakfasts[at - 1].day }
+    life.add(id, breakfasts[at..min(at + settling_in, breakfasts.size)], pause)
+  }
+
+  life
+}
+
+// `ahead` is the breakfast that has this id, and then the customer's next few.
+fn Life.add(edit self, id: Size, ahead: [Breakfast], pause: Int) {
+  breakfast = ahead[0]
+  fresh = Chapter {
+    order: breakfast.order,
+    seat: commonest_seat(ahead),
+    is_collected: breakfast.is_collected,
+    mornings: [id],
+  }
+
+  latest = @chapters.size - 1
+  if latest < 0 or pause > longest_pause or has_moved(@chapters[latest], ahead) {
+    @chapters.push(fresh)
+  } else if @chapters[latest].is_like(breakfast) {
+    @chapters[latest].mornings.push(id)
+  } else if ahead.size < 2 or not @chapters[latest].is_like(ahead[1]) {
+    @chapters.push(fresh)
+  } else if @exceptions.find_where(other => other.is_like(breakfast)) is some(found) {
+    @exceptions[found].mornings.push(id)
+  } else {
+    @exceptions.push(fresh)
+  }
+}
+
+fn commonest_seat(breakfasts: [Breakfast]) -> Seat {
+  Seat.all.max_by(seat => breakfasts.count(it => it.seat == seat)) else :hatch
+}
+
+fn has_moved(chapter: Chapter, ahead: [Breakfast]) -> Bool {
+  seat = ahead[0].seat
+  seat != chapter.seat and ahead.count(it => it.seat == seat) == settling_in
+}
+
+// What they ordered most often.
+pub fn Life.usual(self) -> Order {
+  favorite = @chapters.max_by(chapter => {
+    @chapters.filter(other => other.order == chapter.order).sum(other => other.mornings.size)
+  })
+
+  favorite?.order else panic("every customer came at least once")
+}
+
+// The position of the chapter that they were living through at the time of this breakfast.
+pub fn Life.chapter_at(self, id: Size) -> Size {
+  @chapters.find_last_where(chapter => chapter.first() <= id) else 0
+}
+
+// A stretch in which she kept making an order that nobody came for.
+pub data Vigil { customer: Size, mornings: List<Size> }
+
+// Each has at least three orders, no more than a week apart. The oldest comes first.
+pub fn vigils(ledger: Ledger) -> List<Vigil> {
+  var found = List<Vigil>()
+  for id in ledger.uncollected() {
+    breakfast = ledger.breakfasts[id]
+    ongoing = found.find_where(vigil => {
+      vigil.customer == breakfast.customer
+        and vigil.mornings.any(other => breakfast.day - ledger.breakfasts[other].day <= 7)
+    })
+
+    if ongoing is some(at) {
+      found[at].mornings.push(id)
+    } else {
+      found.push(Vigil { customer: breakfast.customer, mornings: [id] })
+    }
+  }
+
+  found.filter(vigil => vigil.mornings.size >= 3)
+}

@@ -1,0 +1,72 @@
+import ./calendar
+import ./history
+import ./menu { Item }
+
+fn told(ledger: Ledger, chapters: [Chapter]) -> List<Text> {
+  chapters.map(chapter => {
+    year = calendar.date_of(ledger.breakfasts[chapter.first()].day).year
+    "{year}: {menu.describe(chapter.order)} at {chapter.seat.label}"
+  })
+}
+
+// One customer's breakfasts on consecutive days.
+fn daily(mornings: [(Item, Seat, Bool)]) -> Ledger {
+  var ledger = Ledger()
+  for day, (item, seat, is_collected) in mornings {
+    _ = ledger.record(Breakfast {
+      customer: 0,
+      day,
+      minute: 420,
+      seat,
+      order: [item],
+      is_collected,
+    })
+  }
+
+  ledger
+}
+
+test "Marta's life can be read from her orders alone" {
+  ledger = history.thirty_years().ledger
+  marta = life_of(ledger, 0)
+  expect told(ledger, marta.chapters) == [
+    "1997: one coffee at stool 4",
+    "2002: two coffees at stool 4",
+    "2006: two coffees and a very small pancake at stool 4",
+    "2011: two coffees and a pancake at stool 4",
+    "2019: two coffees at stool 4",
+    "2022: a coffee and porridge at the hatch",
+    "2023: one coffee at stool 4",
+  ]
+  expect told(ledger, marta.exceptions) == ["2023: two coffees at stool 4"]
+}
+
+test "one odd morning or a borrowed stool doesn't end a chapter" {
+  life = life_of(daily([(:tea, :one, true), (:bun, :one, true), (:tea, :two, true)]), 0)
+  expect life.chapters.map(it => it.mornings) == [[0, 2]]
+  expect life.exceptions.map(it => it.mornings) == [[1]]
+  expect life.chapter_at(1) == 0
+}
+
+test "the usual counts every chapter that had it" {
+  items: List<Item> = [:tea, :tea, :bun, :bun, :bun, :tea, :tea]
+  expect life_of(daily(items.map(item => (item, Seat.one, true))), 0).usual() == [:tea]
+}
+
+test "every morning is told once, under what was ordered" (choices: List<(Bool, Seat, Bool)>) {
+  ledger = daily(choices.map(it => (if it.0 { Item.tea } else { Item.bun }, it.1, it.2)))
+  life = life_of(ledger, 0)
+  parts = life.chapters + life.exceptions
+  expect parts.flat_map(part => part.mornings).sorted() == List.filled_by(choices.size, id => id)
+  for part in parts {
+    for id in part.mornings {
+      expect ledger.breakfasts[id].order == part.order
+      expect ledger.breakfasts[id].is_collected == part.is_collected
+    }
+  }
+}
+
+test "two forgotten orders aren't a vigil, and a fortnight's gap parts two" {
+  days = List.filled_by(50, day => (Item.toast, Seat.one, day is not 0..=1 | 20..=22 | 37..=40))
+  expect vigils(daily(days)).map(it => it.mornings) == [[20, 21, 22], [37, 38, 39, 40]]
+}
