@@ -75,11 +75,12 @@ fn has_moved(chapter: Chapter, ahead: [Breakfast]) -> Bool {
 
 // What they ordered most often.
 pub fn Life.usual(self) -> Order {
-  favorite = @chapters.max_by(chapter => {
-    @chapters.filter(other => other.order == chapter.order).sum(other => other.mornings.size)
-  })
+  orders = @chapters.map(chapter => chapter.order)
+  orders.max_by(order => @times_ordered(order)) else panic("every customer came at least once")
+}
 
-  favorite?.order else panic("every customer came at least once")
+fn Life.times_ordered(self, order: Order) -> Int {
+  @chapters.sum(chapter => if chapter.order == order { chapter.mornings.size } else { 0 })
 }
 
 // The position of the chapter that they were living through at the time of this breakfast.

@@ -1,0 +1,50 @@
+import ../cafe/history
+import ./anatomy
+
+fn whole_sign() -> (List<Breakfast>, Mosaic) {
+  breakfasts = history.thirty_years().ledger.breakfasts
+  (breakfasts, lay_out(breakfasts).mosaic)
+}
+
+test "pointing at a dab finds its breakfast, and no other is close enough to cover its plate" {
+  set_time_limit(120s)
+  (_, mosaic) = whole_sign()
+  expect mosaic.spots.size == 100_000
+  for id in 0..100_000 {
+    expect mosaic.nearest(mosaic.center(id) + Point(0.3, -0.3), 1.0, _ => true) == id
+    expect mosaic.nearest(mosaic.center(id), 0.86, other => other != id) is none
+    expect not anatomy.is_on_a_feature(mosaic.center(id))
+  }
+}
+
+// This measures from where the dabs ended up, and doesn't trust what the survey said of them.
+test "each dab is on its own seat's limb, and no later month is nearer the shoulder" {
+  set_time_limit(120s)
+  (breakfasts, mosaic) = whole_sign()
+  for seat in Seat.all {
+    ribs = anatomy.ribs_of(seat)
+    var month = 0, furthest = 0.0, furthest_before = 0.0
+    for id in 0..100_000 by 7 {
+      if breakfasts[id].seat != seat { continue }
+      center = mosaic.center(id)
+      distances = ribs.map(rib => (rib.center - center).length())
+      closest = distances.find(distances.min() else 0.0) else panic("it has ribs")
+      expect distances[closest] < 1.2 * ribs[closest].half_width + 1.0 or seat == :hatch
+      expect distances[closest] < 90.0
+
+      if calendar.month_number(breakfasts[id].day) > month { furthest_before = furthest }
+      month = calendar.month_number(breakfasts[id].day)
+      along = F64(closest) * anatomy.rib_spacing
+      furthest = max(furthest, along)
+
+      // The edge of a month is ragged by up to two dabs.
+      expect along >= furthest_before - 2.0
+    }
+  }
+}
+
+test "two spots in one cell make no mosaic" {
+  spot = Spot { cell: 5, along: 0.0, across: 0.0, angle: 0.0, stride: 0.0 }
+  expect Mosaic.of([spot, spot]) is none
+  expect Mosaic.of([spot, Spot { ..spot, cell: 6 }])?.occupant(6) == 1
+}
