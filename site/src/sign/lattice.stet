@@ -10,6 +10,8 @@ const rows = 490
 
 pub const cell_count = columns * rows
 
+pub const bounds = Rect { left, top, right: left + columns, bottom: top + rows * row_height }
+
 pub type Cell = Int where 0 <= it < cell_count
 
 fn row_at(y: F64) -> Int { ((y - top) / row_height + 0.5).to_int_clamped(0, rows - 1) }

@@ -1,0 +1,34 @@
+// One frame, from back to front.
+import browser
+import ../sign/camera { Camera }
+import ../sign/point { Point }
+import ../world
+import ./body
+import ./brush { Pen }
+import ./dabs { Coats }
+
+// All that a frame depends on. `served` is how many dabs have been painted so far.
+pub data Picture { camera: Camera, density: F64, served: Size }
+
+// What's kept from one frame to the next, to save painting it again.
+pub type Studio { coats: Coats, outline: Path2D }
+
+pub fn Studio.new() -> Studio {
+  Studio { coats: Coats(), outline: body.silhouette(world.octopus.girths) }
+}
+
+// Returns false if it needs another frame to finish.
+pub fn Studio.paint(edit self, pen: Pen, picture: Picture) -> Bool {
+  camera = picture.camera
+  pixels_per_unit = camera.scale() * picture.density
+  origin = camera.to_screen(Point {}) * picture.density
+  pen.reset()
+  pen.set_transform(pixels_per_unit, 0, 0, pixels_per_unit, origin.x, origin.y)
+  pen.image_smoothing_quality = :medium
+
+  body.paint_undercoat(pen, @outline)
+  @coats.paint_up_to(picture.served)
+  is_sharp = @coats.lay_on(pen, camera.visible(), pixels_per_unit)
+  body.paint_face(pen, Point(0.0, -40.0), 0.0)
+  is_sharp
+}
