@@ -2,7 +2,9 @@
 import browser
 import ../sign/camera { Camera }
 import ../sign/point { Point }
+import ../sign/wording
 import ../world
+import ./board
 import ./body
 import ./brush { Pen }
 import ./dabs { Coats }
@@ -26,6 +28,9 @@ pub fn Studio.paint(edit self, pen: Pen, picture: Picture) -> Bool {
   pen.set_transform(pixels_per_unit, 0, 0, pixels_per_unit, origin.x, origin.y)
   pen.image_smoothing_quality = :medium
 
+  board.paint_board(pen)
+  board.paint_words(pen, wording.everyday, wording.everyday, 1.0)
+  board.paint_stool_numbers(pen)
   body.paint_undercoat(pen, @outline)
   @coats.paint_up_to(picture.served)
   is_sharp = @coats.lay_on(pen, camera.visible(), pixels_per_unit)
