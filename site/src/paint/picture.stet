@@ -8,6 +8,7 @@ import ./board
 import ./body
 import ./brush { Pen }
 import ./dabs { Coats }
+import ./harbor
 
 // All that a frame depends on. `served` is how many dabs have been painted so far.
 pub data Picture { camera: Camera, density: F64, served: Size }
@@ -28,6 +29,7 @@ pub fn Studio.paint(edit self, pen: Pen, picture: Picture) -> Bool {
   pen.set_transform(pixels_per_unit, 0, 0, pixels_per_unit, origin.x, origin.y)
   pen.image_smoothing_quality = :medium
 
+  harbor.paint_harbor(pen, camera.visible().grown(1.0))
   board.paint_board(pen)
   board.paint_words(pen, wording.everyday, wording.everyday, 1.0)
   board.paint_stool_numbers(pen)

@@ -3,7 +3,7 @@ import extra/gestures { Motion }
 import extra/zoomable/zoom { Extent, Zoom }
 import ./point { Point, Rect }
 
-pub const scene = Rect { left: -420.0, top: -352.0, right: 420.0, bottom: 392.0 }
+pub const scene = Rect { left: -420.0, top: -366.0, right: 420.0, bottom: 418.0 }
 
 // The most pixels that there can be from one dab to the next.
 pub const closest = 320.0
