@@ -1,12 +1,36 @@
-import test_tabs { css, open_tab, wait }
+import test_tabs
+import ./helpers { canvas, color_at, from_afar, is_octopus, middle, open_cafe }
+import ./sign/point { Point }
 
 with test_tabs
 
-test "the octopus is painted in the middle of the page" {
+test "a drag carries the sign along, and the wheel zooms in on what's under the pointer" {
   set_time_limit(120s)
-  tab = open_tab("/")
-  wait(100ms)
-  frame = tab.bounding_box(css("canvas"))
-  color = tab.color_at(css("canvas"), frame.width / 2.0, frame.height / 2.0)
-  expect color.r > 180 and color.r > color.b
+  tab = open_cafe()
+  center = middle(tab)
+  below = Point(0.0, 40.0)
+  pupil = from_afar(tab, Point(-29.0, -59.0))
+  expect color_at(tab, pupil).r < 60 and is_octopus(color_at(tab, center + Point(9.0, 0.0)))
+
+  tab.click("Zoom in")
+  enlarged = center + (pupil - center) * 2.0
+  tab.point_at(canvas, enlarged.x, enlarged.y)
+  tab.pointer_down()
+  tab.point_at(canvas, center.x, center.y)
+  tab.pointer_up()
+  expect color_at(tab, center).r < 60 and is_octopus(color_at(tab, center + below))
+
+  for _ in 0..5 { tab.scroll_by(canvas, 0.0, -200.0) }
+  expect color_at(tab, center).r < 60 and color_at(tab, center + below).r < 60
+  tab.click("Show all")
+  expect tab.is_disabled("Zoom out") and color_at(tab, pupil).r < 60
+}
+
+test "the keys zoom in and all the way out" {
+  set_time_limit(120s)
+  tab = open_cafe()
+  tab.press_in(canvas, "+")
+  expect tab.is_enabled("Zoom out")
+  tab.press("0")
+  expect tab.is_disabled("Zoom out")
 }

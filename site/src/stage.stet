@@ -1,19 +1,19 @@
 // The canvas, and what can be done to it.
 import browser
+import extra/gestures
+import extra/zoomable/buttons { Buttons }
 import ./cafe/history { breakfast_count }
 import ./paint/picture { Picture, Studio }
-import ./sign/camera { Camera }
+import ./viewpoint
 
-var camera = Camera {}
 var density = 1.0
 
-live wanted = Picture { camera: @camera, density: @density, served: breakfast_count }
+live wanted = Picture { camera: viewpoint.camera, density: @density, served: breakfast_count }
 
 fn measure(canvas: HTMLCanvasElement) {
   box = canvas.get_bounding_client_rect()
   @density = min(window.device_pixel_ratio, 2.0)
-  @camera.width = max(box.width, 1.0)
-  @camera.height = max(box.height, 1.0)
+  viewpoint.resize(box.width, box.height)
 }
 
 fn keep_painted(canvas: HTMLCanvasElement) {
@@ -37,8 +37,39 @@ fn fit(canvas: HTMLCanvasElement, picture: Picture) {
   if F64(canvas.height) != height { canvas.height = height }
 }
 
+fn press_key(event: KeyEvent) {
+  motion = gestures.key(event, viewpoint.camera.width, viewpoint.camera.height) else return
+  event.prevent_default()
+  viewpoint.follow(motion)
+}
+
 pub view Stage() {
+  var pointers = gestures.Pointers.new()
+
   <div class="stage">
-    <canvas role="img" aria-label="The café's sign" on.mount={await keep_painted(element)}></canvas>
+    <canvas
+      class="sign"
+      role="img"
+      tabindex="0"
+      aria-label="The café's sign"
+      on.mount={await keep_painted(element)}
+      on.pointerdown={if event.button == 0 { @pointers.press(event) }}
+      on.pointermove={if @pointers.move(event) is some(motion) { viewpoint.follow(motion) }}
+      on.pointerup={@pointers.lift(event)}
+      on.pointercancel={@pointers.cancel(event)}
+      on.wheel.prevent={viewpoint.follow(gestures.wheel(event, always_zooms: true))}
+      on.keydown={press_key(event)}
+    ></canvas>
+    <Buttons
+      can_zoom_in={viewpoint.can_zoom_in}
+      can_zoom_out={viewpoint.can_zoom_out}
+      on.zoom={
+        if value == 0.0 {
+          viewpoint.show_all()
+        } else {
+          viewpoint.zoom_by(value, viewpoint.camera.center())
+        }
+      }
+    />
   </div>
 }
