@@ -44,6 +44,24 @@ pub fn line(pen: Pen, path: Str, width: F64, color: Str) {
   pen.stroke(Path2D(path))
 }
 
+// Small print, centered on a point. Browsers mishandle tiny fonts, so this shrinks a large one.
+pub fn print(pen: Pen, text: Str, center: Point, size: F64, width: F64, color: Str) {
+  scale = size / 20.0
+  placed(pen, center, scale, () => {
+    pen.fill_style = color
+    pen.fill_text(text, 0, 0, max_width: width / scale)
+  })
+}
+
+// Wipes the canvas, and readies its pen for the functions here.
+pub fn start_afresh(pen: Pen) {
+  pen.reset()
+  pen.image_smoothing_quality = :medium
+  pen.font = "bold 20px Georgia, 'Times New Roman', serif"
+  pen.text_align = :center
+  pen.text_baseline = :middle
+}
+
 // Paints with the origin at `center`, and then puts the pen back as it was.
 pub fn placed(pen: Pen, center: Point, scale: F64, paint: fn()) {
   pen.save()

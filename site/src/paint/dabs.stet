@@ -2,6 +2,7 @@
 // sheet, and again on sharper tiles wherever someone looks closely.
 import ../noise { wobble }
 import ../sign/lattice
+import ../sign/pigment { Color }
 import ../sign/point { Point, Rect }
 import ../world
 import ./brush { Pen, Sheet }
@@ -11,14 +12,14 @@ const tile_pixels = 384
 const most_tiles = 160
 const new_tiles_a_frame = 2
 
-pub const mat_radius = 0.47
+pub const mat_radius = 0.465
 
 // `roundness` is from 0 to 1, and turns a brush mark into a place mat.
-pub fn paint_dab(pen: Pen, id: Size, roundness: F64 = 0.0) {
+pub fn paint_dab(pen: Pen, id: Size, color: Color, roundness: F64 = 0.0) {
   mark = Point(0.68 + 0.12 * wobble(id, 7), 0.44 + 0.05 * wobble(id, 8))
   radii = mark + (Point(mat_radius, mat_radius) - mark) * roundness
   angle = world.octopus.mosaic.spots[id].angle + 0.45 * wobble(id, 9)
-  brush.oval(pen, world.center_of(id), radii, angle, world.color_of(id).css())
+  brush.oval(pen, world.center_of(id), radii, angle, color.css())
 }
 
 // `detail` is in pixels to a unit of the sign.
@@ -51,7 +52,7 @@ fn paint_tile(tile: Tile) -> Sheet? {
 
   // Tiles overlap by a pixel, or a crack would show between them.
   sheet = Sheet(tile.area().grown(1.0 / F64(tile.detail)), F64(tile.detail))
-  for id in ids.sorted() { paint_dab(sheet.pen, id) }
+  for id in ids.sorted() { paint_dab(sheet.pen, id, world.color_of(id)) }
   sheet
 }
 
@@ -61,7 +62,7 @@ pub fn Coats.new() -> Coats { Coats { coarse: Sheet(lattice.bounds, coarse_detai
 
 // Adds dabs in the order that they were served, until there are this many.
 pub fn Coats.paint_up_to(edit self, count: Size) {
-  for id in @painted..count { paint_dab(@coarse.pen, id) }
+  for id in @painted..count { paint_dab(@coarse.pen, id, world.color_of(id)) }
   @painted = max(@painted, count)
 }
 

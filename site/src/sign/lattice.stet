@@ -27,8 +27,8 @@ pub fn cell_at(point: Point) -> Cell {
 pub fn center_of(cell: Cell) -> Point {
   row = cell / columns
   Point(
-    indent(row) + F64(cell % columns) + 0.05 * wobble(cell, 3),
-    top + F64(row) * row_height + 0.05 * wobble(cell, 4),
+    indent(row) + F64(cell % columns) + 0.025 * wobble(cell, 3),
+    top + F64(row) * row_height + 0.025 * wobble(cell, 4),
   )
 }
 

@@ -12,7 +12,7 @@ test "pointing at a dab finds its breakfast, and no other is close enough to cov
   expect mosaic.spots.size == 100_000
   for id in 0..100_000 {
     expect mosaic.nearest(mosaic.center(id) + Point(0.3, -0.3), 1.0, _ => true) == id
-    expect mosaic.nearest(mosaic.center(id), 0.86, other => other != id) is none
+    expect mosaic.nearest(mosaic.center(id), 0.93, other => other != id) is none
     expect not anatomy.is_on_a_feature(mosaic.center(id))
   }
 }

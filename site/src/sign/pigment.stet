@@ -20,6 +20,8 @@ fn Color.toward(self, other: Color, amount: F64) -> Color {
   self + (other - self) * amount.clamp(0.0, 1.0)
 }
 
+pub fn Color.is_dark(self) -> Bool { 0.3 * @red + 0.59 * @green + 0.11 * @blue < 120.0 }
+
 fn channel(level: F64) -> Int { level.to_int_clamped(0, 255) }
 
 pub fn Color.css(self) -> Text { "rgb({channel(@red)},{channel(@green)},{channel(@blue)})" }
