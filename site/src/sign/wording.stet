@@ -1,4 +1,8 @@
 // What the sign says.
+import ../cafe/history { History }
+import ../cafe/life { Life }
+import ../cafe/menu
+import ../cafe/telling
 
 pub data Wording { headline: Text = "", ribbon: Text = "", footnote: Text = "" }
 
@@ -7,3 +11,24 @@ pub const everyday = Wording {
   ribbon: "for thirty years",
   footnote: "Eight stools · one cook · est. 1997",
 }
+
+// Their usual as it stood on the morning of this breakfast.
+pub fn advertising(cafe: History, life: Life, id: Size) -> Wording {
+  chapter = life.chapters[life.chapter_at(id)]
+  kept = if chapter.is_collected { "" } else { "Kept warm for " }
+  Wording {
+    headline: "{cafe.names[life.customer]}'s usual",
+    ribbon: menu.describe(chapter.order).replace(" and ", " & "),
+    footnote: "{kept}{telling.count(chapter.mornings)} · {telling.years(cafe.ledger, chapter.mornings)}",
+  }
+}
+
+pub fn waiting(count: Size) -> Wording {
+  Wording {
+    headline: "Kept warm",
+    ribbon: "in case they come",
+    footnote: "{count.with_commas()} orders that nobody collected",
+  }
+}
+
+pub fn Wording.aloud(self) -> Text { "{@headline}: {@ribbon}. {@footnote}." }

@@ -1,0 +1,36 @@
+import ./calendar { on }
+import ./ledger { Breakfast }
+
+fn ledger_of(days: [Str]) -> Ledger {
+  var ledger = Ledger()
+  for day in days {
+    _ = ledger.record(Breakfast {
+      customer: 0,
+      day: on(day),
+      minute: 420,
+      seat: :one,
+      order: [:tea],
+    })
+  }
+
+  ledger
+}
+
+fn chapter(mornings: List<Size>) -> Chapter {
+  Chapter { order: [:tea], seat: :one, is_collected: true, mornings }
+}
+
+test "dates are called yearly only if no year is missed" {
+  ledger = ledger_of(["2001-06-08", "2001-06-20", "2002-06-08", "2004-06-08"])
+  expect dates(ledger, [0]) == "8 Jun 2001"
+  expect dates(ledger, [0, 1]) == "8 Jun 2001 to 20 Jun 2001"
+  expect dates(ledger, [0, 2]) == "Every 8 June, 2001–2002"
+  expect dates(ledger, [0, 2, 3]) == "Jun 2001 to Jun 2004"
+}
+
+test "a year away is an absence for a weekly customer, but not for a yearly one" {
+  ledger = ledger_of(["2001-06-08", "2002-06-01", "2002-06-08", "2003-06-08"])
+  expect absence(ledger, chapter([1, 2]), chapter([3])) == "Nothing for 12 months"
+  expect absence(ledger, chapter([0, 2]), chapter([3])) is none
+  expect absence(ledger, chapter([1]), chapter([2])) is none
+}

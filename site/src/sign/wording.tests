@@ -1,0 +1,29 @@
+import ../cafe/calendar { on }
+import ./alphabet
+
+test "the sign advertises the usual of the time, even on an anniversary" {
+  cafe = history.thirty_years()
+  marta = life.life_of(cafe.ledger, 0)
+  ribbons = ["2007-01-06", "2023-06-08"].map(day => {
+    id = marta.mornings.first_where(it => cafe.ledger.breakfasts[it].day == on(day))
+    advertising(cafe, marta, id else panic("she came")).ribbon
+  })
+
+  expect ribbons == ["two coffees & a very small pancake", "one coffee"]
+}
+
+test "the painter has a letter for all that the sign can ever say" {
+  set_time_limit(120s)
+  cafe = history.thirty_years()
+  var wordings: List<Wording> = [everyday, waiting(1_234_567_890)]
+  for customer in 0..cafe.names.size {
+    story = life.life_of(cafe.ledger, customer)
+    for chapter in story.chapters { wordings.push(advertising(cafe, story, chapter.first())) }
+  }
+
+  for words in wordings {
+    for letter in "{words.headline}{words.ribbon}{words.footnote}".upper_ascii().chars {
+      expect alphabet.glyph(letter) is not none
+    }
+  }
+}
