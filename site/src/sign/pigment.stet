@@ -12,7 +12,7 @@ import ./survey { Spot }
 pub data Color { red: F64, green: F64, blue: F64 }
 pub Color is vector
 
-fn hex(code: Int) -> Color {
+pub fn hex(code: Int) -> Color {
   Color { red: F64(code >> 16), green: F64((code >> 8) & 255), blue: F64(code & 255) }
 }
 

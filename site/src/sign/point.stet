@@ -32,3 +32,16 @@ pub fn Rect.grown(self, margin: F64) -> Rect {
     bottom: @bottom + margin,
   }
 }
+
+pub fn Rect.overlaps(self, other: Rect) -> Bool {
+  @left < other.right and other.left < @right and @top < other.bottom and other.top < @bottom
+}
+
+pub fn Rect.scaled(self, factor: F64) -> Rect {
+  Rect {
+    left: @left * factor,
+    top: @top * factor,
+    right: @right * factor,
+    bottom: @bottom * factor,
+  }
+}

@@ -1,0 +1,60 @@
+// Which dabs stay lit when the rest are dimmed, and the tags that are tied to them.
+import ../cafe/history { History }
+import ../cafe/life { Chapter, Life }
+import ../cafe/menu { Order }
+import ../cafe/telling
+import ./pigment { Color, hex }
+
+pub data Strand { mornings: List<Size>, color: Color, is_collected: Bool }
+pub data Tag { id: Size, order: Order, text: Text, color: Color }
+pub data Spotlight { strands: List<Strand> = [], tags: List<Tag> = [] }
+
+pub const frost = hex(0xcdeeff)
+
+const tints = [0xffd45e, 0xff8f66, 0xff9fd0, 0xa5e887, 0xbba6ff, 0x62e0cf]
+
+// An order keeps its color all through a life, so that going back to an old one can be seen.
+pub fn tint(life: Life, chapter: Chapter) -> Color {
+  if not chapter.is_collected { return frost }
+  orders = Set.of((life.chapters + life.exceptions).map(other => other.order)).keys()
+  hex(tints[(orders.find(chapter.order) else 0) % tints.size])
+}
+
+pub fn on_life(cafe: History, life: Life) -> Spotlight {
+  strands = (life.chapters + life.exceptions).map(chapter => {
+    Strand {
+      mornings: chapter.mornings,
+      color: tint(life, chapter),
+      is_collected: chapter.is_collected,
+    }
+  })
+
+  tags = life.chapters.map(chapter => {
+    Tag {
+      id: chapter.mornings[chapter.mornings.size / 2],
+      order: chapter.order,
+      text: telling.years(cafe.ledger, chapter.mornings),
+      color: tint(life, chapter),
+    }
+  })
+
+  Spotlight { strands, tags }
+}
+
+// Only the longer vigils get tags, or those would hide her.
+pub fn on_uncollected(cafe: History) -> Spotlight {
+  tags = life.vigils(cafe.ledger).filter(vigil => vigil.mornings.size >= 10).map(vigil => {
+    id = vigil.mornings[vigil.mornings.size / 2]
+    Tag {
+      id,
+      order: cafe.ledger.breakfasts[id].order,
+      text: cafe.names[vigil.customer],
+      color: frost,
+    }
+  })
+
+  strand = Strand { mornings: cafe.ledger.uncollected(), color: frost, is_collected: false }
+  Spotlight { strands: [strand], tags }
+}
+
+pub fn Spotlight.lit(self) -> List<Size> { @strands.flat_map(strand => strand.mornings) }
