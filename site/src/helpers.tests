@@ -1,4 +1,7 @@
 import test_tabs { BrowserTab, TestColor, css, open_blank_tab, wait }
+import ./cafe/calendar { on }
+import ./cafe/history
+import ./sign/mosaic
 import ./sign/point { Point }
 
 pub const canvas = css("canvas.sign")
@@ -29,3 +32,26 @@ pub fn color_at(tab: BrowserTab, pixel: Point) -> TestColor {
 }
 
 pub fn is_octopus(color: TestColor) -> Bool { color.r > 170 and color.r > color.b + 30 }
+
+pub fn is_dim(color: TestColor) -> Bool { max(color.r, max(color.g, color.b)) < 110 }
+
+pub fn click_at(tab: BrowserTab, pixel: Point) {
+  tab.point_at(canvas, pixel.x, pixel.y)
+  tab.pointer_down()
+  tab.pointer_up()
+}
+
+pub fn sign_says(tab: BrowserTab) -> Text {
+  tab.name_of(canvas).replace("A café sign with an octopus. ", "")
+}
+
+pub data Dab { id: Size, center: Point }
+
+// This works the sign out again, apart from the page.
+pub fn dab_of(name: Str, date: Str) -> Dab {
+  cafe = history.thirty_years()
+  day = on(date)
+  found = cafe.ledger.breakfasts.find_where(it => it.day == day and cafe.names[it.customer] == name)
+  id = found else panic("they didn't come that day")
+  Dab { id, center: mosaic.lay_out(cafe.ledger.breakfasts).mosaic.center(id) }
+}

@@ -4,11 +4,23 @@ import extra/gestures
 import extra/zoomable/buttons { Buttons }
 import ./cafe/history { breakfast_count }
 import ./paint/picture { Picture, Studio }
+import ./selection
+import ./sign/point { Point }
+import ./transitions
 import ./viewpoint
 
 var density = 1.0
 
-live wanted = Picture { camera: viewpoint.camera, density: @density, served: breakfast_count }
+live wanted = Picture {
+  camera: viewpoint.camera,
+  density: @density,
+  served: breakfast_count,
+  lettering: transitions.lettering,
+  dusk: transitions.dusk,
+  strands: selection.lights.strands,
+  tags: selection.tied_tags,
+  picked: selection.picked,
+}
 
 fn measure(canvas: HTMLCanvasElement) {
   box = canvas.get_bounding_client_rect()
@@ -51,11 +63,15 @@ pub view Stage() {
       class="sign"
       role="img"
       tabindex="0"
-      aria-label="The café's sign"
+      aria-label="A café sign with an octopus. {selection.words.aloud()}"
       on.mount={await keep_painted(element)}
       on.pointerdown={if event.button == 0 { @pointers.press(event) }}
       on.pointermove={if @pointers.move(event) is some(motion) { viewpoint.follow(motion) }}
-      on.pointerup={@pointers.lift(event)}
+      on.pointerup={
+        if @pointers.lift(event) {
+          selection.pick(selection.breakfast_at(Point(event.x, event.y)))
+        }
+      }
       on.pointercancel={@pointers.cancel(event)}
       on.wheel.prevent={viewpoint.follow(gestures.wheel(event, always_zooms: true))}
       on.keydown={press_key(event)}

@@ -4,7 +4,7 @@ import ../cafe/ledger { Seat }
 import ../noise { noise, wobble }
 import ../sign/anatomy
 import ../sign/point { Point }
-import ../sign/wording { Wording }
+import ../sign/wording { Relettering }
 import ./brush { Pen, board_green, cream, disc, faint, gold, ink, line, placed, ring, shape }
 import ./lettering { Line }
 
@@ -48,14 +48,16 @@ pub fn paint_board(pen: Pen) {
   pen.restore()
   line(pen, edge, 11.0, "#3a2019")
   line(pen, edge, 6.5, "#a8442f")
-  for side in [-1.0, 1.0] {
-    pen.save()
-    pen.scale(side, 1)
-    paint_ornaments(pen)
-    pen.restore()
-  }
+  mirrored(pen, () => paint_flourish(pen))
+}
 
-  shape(pen, "M-290 214 Q0 224 290 214 V254 Q0 264 -290 254 Z", cream)
+// Paints something on the right, and again on the left.
+fn mirrored(pen: Pen, paint: fn()) {
+  paint()
+  pen.save()
+  pen.scale(-1, 1)
+  paint()
+  pen.restore()
 }
 
 fn paint_planks(pen: Pen) {
@@ -68,10 +70,16 @@ fn paint_planks(pen: Pen) {
   }
 }
 
-// The right-hand end of the ribbon, and the flourish in that corner.
-fn paint_ornaments(pen: Pen) {
-  shape(pen, "M270 226 L346 222 L330 243 L348 262 L270 266 Z", "#dcc79f")
-  shape(pen, "M270 254 H290 L270 266 Z", "#9b8461")
+fn paint_ribbon(pen: Pen) {
+  mirrored(pen, () => {
+    shape(pen, "M270 226 L346 222 L330 243 L348 262 L270 266 Z", "#dcc79f")
+    shape(pen, "M270 254 H290 L270 266 Z", "#9b8461")
+  })
+
+  shape(pen, "M-290 214 Q0 224 290 214 V254 Q0 264 -290 254 Z", cream)
+}
+
+fn paint_flourish(pen: Pen) {
   line(
     pen,
     "M358 -110 V-150 C358 -196 306 -196 306 -166 C306 -148 332 -146 332 -162 C332 -170 321 -171 320 -165",
@@ -93,8 +101,9 @@ pub fn paint_stool_numbers(pen: Pen) {
   }
 }
 
-// As `progress` goes from 0 to 1, each line that differs is wiped off and written anew.
-pub fn paint_words(pen: Pen, before: Wording, after: Wording, progress: F64) {
+pub fn paint_words(pen: Pen, words: Relettering) {
+  Relettering { before, after, progress } = words
+  paint_ribbon(pen)
   reletter(pen, before.headline, after.headline, headline, progress)
   reletter(pen, before.ribbon, after.ribbon, on_ribbon, progress)
   reletter(pen, before.footnote, after.footnote, footnote, progress)

@@ -9,7 +9,7 @@ pub const cream = "#fbefd5"
 pub const gold = "#eebb55"
 pub const ink = "#2a1520"
 pub const board_green = "#123a44"
-pub const night = "#071c24"
+pub const night = "#07142e"
 
 pub fn disc(pen: Pen, center: Point, radius: F64, color: Str) {
   oval(pen, center, Point(radius, radius), 0.0, color)

@@ -2,17 +2,29 @@
 import browser
 import ../sign/camera { Camera }
 import ../sign/point { Point }
-import ../sign/wording
+import ../sign/spotlight { Strand }
+import ../sign/tags { Tied }
+import ../sign/wording { Relettering }
 import ../world
 import ./board
 import ./body
-import ./brush { Pen }
+import ./brush { Pen, faint }
 import ./dabs { Coats }
 import ./harbor
 import ./mats { Pantry }
+import ./trail
 
-// All that a frame depends on. `served` is how many dabs have been painted so far.
-pub data Picture { camera: Camera, density: F64, served: Size }
+// All that a frame depends on.
+pub data Picture {
+  camera: Camera,
+  density: F64,  // The canvas's pixels to a CSS pixel.
+  served: Size,  // How many dabs have been painted so far.
+  lettering: Relettering,
+  dusk: F64,
+  strands: List<Strand>,
+  tags: List<Tied>,
+  picked: Size?,
+}
 
 // What's kept from one frame to the next, to save painting it again.
 pub type Studio { coats: Coats, pantry: Pantry, outline: Path2D }
@@ -23,27 +35,68 @@ pub fn Studio.new() -> Studio {
 
 // Returns false if it needs another frame to finish.
 pub fn Studio.paint(edit self, pen: Pen, picture: Picture) -> Bool {
-  camera = picture.camera
-  pixels_per_unit = camera.scale() * picture.density
-  origin = camera.to_screen(Point {}) * picture.density
+  pixels_per_unit = picture.camera.scale() * picture.density
+  origin = picture.camera.to_screen(Point {}) * picture.density
+  visible = picture.camera.visible().grown(1.0)
   brush.start_afresh(pen)
   pen.set_transform(pixels_per_unit, 0, 0, pixels_per_unit, origin.x, origin.y)
 
-  harbor.paint_harbor(pen, camera.visible().grown(1.0))
+  harbor.paint_harbor(pen, visible)
   board.paint_board(pen)
-  board.paint_words(pen, wording.everyday, wording.everyday, 1.0)
   board.paint_stool_numbers(pen)
   body.paint_undercoat(pen, @outline)
+  is_sharp = @paint_breakfasts(pen, picture)
+  paint_expression(pen, picture)
+
+  pen.fill_style = brush.night
+  faint(pen, 0.72 * picture.dusk, () => {
+    pen.fill_rect(visible.left, visible.top, visible.width(), visible.height())
+  })
+
+  board.paint_words(pen, picture.lettering)
+  @paint_spotlight(pen, picture)
+  is_sharp
+}
+
+fn Studio.paint_breakfasts(edit self, pen: Pen, picture: Picture) -> Bool {
+  (scale, visible) = (picture.camera.scale(), picture.camera.visible())
   @coats.paint_up_to(picture.served)
-  var is_sharp = true
-  if camera.scale() < mats.first_seen {
-    is_sharp = @coats.lay_on(pen, camera.visible(), pixels_per_unit)
-  } else {
-    for id in world.octopus.mosaic.within(camera.visible().grown(1.0)).sorted() {
-      @pantry.paint_mat(pen, id, world.color_of(id), camera.scale())
+  if scale < mats.first_seen { return @coats.lay_on(pen, visible, scale * picture.density) }
+  for id in world.octopus.mosaic.within(visible.grown(1.0)).sorted() {
+    @pantry.paint_mat(pen, id, world.color_of(id), scale)
+  }
+
+  true
+}
+
+// She watches the picked breakfast, and her face falls at the ones that nobody came for.
+fn paint_expression(pen: Pen, picture: Picture) {
+  is_sad = match picture.picked {
+    some(id) => not world.breakfast(id).is_collected
+    none => picture.strands.any(strand => not strand.is_collected)
+  }
+
+  looking_at = picture.picked.map(id => world.center_of(id)) else Point(0.0, -40.0)
+  body.paint_face(pen, looking_at, if is_sad { picture.dusk } else { 0.0 })
+}
+
+fn Studio.paint_spotlight(self, pen: Pen, picture: Picture) {
+  camera = picture.camera
+  visible = camera.visible().grown(1.0)
+  for strand in picture.strands {
+    if camera.scale() < mats.first_seen {
+      trail.paint_strand(pen, strand, camera)
+      continue
+    }
+
+    for id in strand.mornings.filter(it => visible.has(world.center_of(it))) {
+      @pantry.paint_mat(pen, id, strand.color, camera.scale())
     }
   }
 
-  body.paint_face(pen, Point(0.0, -40.0), 0.0)
-  is_sharp
+  if camera.shows_tags() {
+    faint(pen, picture.dusk, () => trail.paint_tags(pen, picture.tags, camera))
+  }
+
+  if picture.picked is some(id) { trail.paint_marker(pen, id, camera) }
 }

@@ -11,10 +11,16 @@ pub const closest = 320.0
 // The frame's size is in CSS pixels.
 pub data Camera { width: F64 = 1.0, height: F64 = 1.0, view: Zoom = Zoom.new() }
 
-fn Camera.fitting_scale(self) -> F64 { min(@width / scene.width(), @height / scene.height()) }
+pub fn Camera.fitting_scale(self) -> F64 { min(@width / scene.width(), @height / scene.height()) }
 
 // Pixels to a unit of the sign.
 pub fn Camera.scale(self) -> F64 { @fitting_scale() * @view.scale }
+
+// Pixels to a unit of a tag. Tags are a little smaller on a phone.
+pub fn Camera.tag_unit(self) -> F64 { @fitting_scale().clamp(0.72, 1.2) }
+
+// Closer than this, the plates can speak for themselves.
+pub fn Camera.shows_tags(self) -> Bool { @scale() < 22.0 }
 
 pub fn Camera.center(self) -> Point {
   Point(scene.left + @view.x * scene.width(), scene.top + @view.y * scene.height())

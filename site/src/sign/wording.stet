@@ -32,3 +32,21 @@ pub fn waiting(count: Size) -> Wording {
 }
 
 pub fn Wording.aloud(self) -> Text { "{@headline}: {@ribbon}. {@footnote}." }
+
+// As `progress` goes from 0 to 1, each line that differs is wiped off and written anew.
+pub data Relettering { before: Wording, after: Wording, progress: F64 }
+
+// A line that was still being written isn't shown in full just to be wiped off.
+pub fn Relettering.toward(self, next: Wording) -> Relettering {
+  before = Wording {
+    headline: @left_to_wipe(@after.headline, next.headline),
+    ribbon: @left_to_wipe(@after.ribbon, next.ribbon),
+    footnote: @left_to_wipe(@after.footnote, next.footnote),
+  }
+
+  Relettering { before, after: next, progress: 0.0 }
+}
+
+fn Relettering.left_to_wipe(self, line: Str, next: Str) -> Text {
+  if @progress < 1.0 and line != next { "" } else { line }
+}

@@ -1,0 +1,64 @@
+// What stays lit when the sign is dimmed: the dabs, their tags, and a ring round the picked one.
+import browser
+import ../sign/camera { Camera }
+import ../sign/point { Point }
+import ../sign/spotlight { Strand }
+import ../sign/tags { Tied, item_width }
+import ../world
+import ./brush { Pen, disc, faint, ink, line, night, placed, print, ring }
+import ./crockery
+
+// From afar a dab is about a pixel, so the fewer there are, the larger each is drawn.
+pub fn paint_strand(pen: Pen, strand: Strand, camera: Camera) {
+  least_pixels = if strand.mornings.size < 40 or not strand.is_collected { 1.5 } else { 0.7 }
+  radius = max(0.47, least_pixels / camera.scale())
+  visible = camera.visible().grown(1.0)
+  color = strand.color.css()
+  for id in strand.mornings {
+    center = world.center_of(id)
+    if not visible.has(center) { continue }
+    if least_pixels > 1.0 {
+      faint(pen, 0.08, () => disc(pen, center, radius * 3.0, color))
+    }
+
+    disc(pen, center, radius, color)
+  }
+}
+
+pub fn paint_tags(pen: Pen, all: [Tied], camera: Camera) {
+  unit = camera.tag_unit() / camera.scale()
+  for tied in all {
+    string = "M0 0 L{tied.offset.x} {tied.offset.y}"
+    placed(
+      pen,
+      world.center_of(tied.tag.id),
+      unit,
+      () => line(pen, string, 1.0, tied.tag.color.css()),
+    )
+  }
+
+  for tied in all {
+    placed(pen, world.center_of(tied.tag.id), unit, () => paint_tag(pen, tied))
+  }
+}
+
+fn paint_tag(pen: Pen, tied: Tied) {
+  box = tied.box(Point {})
+  pen.begin_path()
+  pen.round_rect(box.left, box.top, box.width(), box.height(), 7)
+  pen.fill_style = tied.tag.color.css()
+  pen.fill()
+  for at, item in tied.tag.order {
+    x = (F64(at) + 0.5 - F64(tied.tag.order.size) / 2.0) * item_width
+    placed(pen, tied.offset + Point(x, -7.0), 0.3, () => crockery.paint_item(pen, item))
+  }
+
+  print(pen, tied.tag.text, tied.offset + Point(0.0, 17.0), 12.0, box.width() - 6.0, ink)
+}
+
+pub fn paint_marker(pen: Pen, id: Size, camera: Camera) {
+  pixel = 1.0 / camera.scale()
+  radius = max(0.49, 7.0 * pixel)
+  ring(pen, world.center_of(id), radius, 5.0 * pixel, night)
+  ring(pen, world.center_of(id), radius, max(2.2 * pixel, 0.04), "white")
+}

@@ -1,0 +1,64 @@
+// What's been picked or filtered for, and what the sign shows because of it.
+import ./cafe/life { Life, life_of }
+import ./sign/point { Point }
+import ./sign/spotlight { Spotlight, on_life, on_uncollected }
+import ./sign/tags
+import ./sign/wording
+import ./viewpoint
+import ./world
+
+pub table Filter | label: Str {
+  all            | "Every breakfast"
+  uncollected    | "Never collected"
+}
+
+// A picked breakfast takes over from the filter, which comes back when it's let go.
+pub var picked: Size? = none
+pub var filter = Filter.all
+
+live customer = @picked.map(id => world.breakfast(id).customer)
+pub live story: Life? = @customer.map(who => life_of(world.cafe.ledger, who))
+
+pub live lights = if @story is some(story) {
+  on_life(world.cafe, story)
+} else if @filter == :uncollected {
+  on_uncollected(world.cafe)
+} else {
+  Spotlight {}
+}
+
+pub live lit = Set.of(@lights.lit())
+
+live tag_scale = viewpoint.camera.fitting_scale() / viewpoint.camera.tag_unit()
+pub live tied_tags = tags.tie(@lights, world.octopus.mosaic, @tag_scale)
+
+pub live words = if @story is some(story) and @picked is some(id) {
+  wording.advertising(world.cafe, story, id)
+} else if @filter == :uncollected {
+  wording.waiting(@lit.size)
+} else {
+  wording.everyday
+}
+
+pub fn pick(id: Size?) { @picked = id }
+
+pub fn filter_by(choice: Filter) {
+  @filter = choice
+  @picked = none
+  viewpoint.show_all()
+}
+
+// What a click here would pick. From afar, a lit dab counts if it's within a few pixels.
+pub fn breakfast_at(pixel: Point) -> Size? {
+  camera = viewpoint.camera
+  for tied in @tied_tags {
+    anchor = camera.to_screen(world.center_of(tied.tag.id))
+    is_on_tag = tied.box(Point {}).has((pixel - anchor) / camera.tag_unit())
+    if is_on_tag and camera.shows_tags() { return tied.tag.id }
+  }
+
+  point = camera.to_sign(pixel)
+  slack = 7.0 / camera.scale()
+  world.octopus.mosaic.nearest(point, slack, id => @lit.has(id))
+    else world.octopus.mosaic.nearest(point, max(slack, 0.65), _ => true)
+}
