@@ -1,6 +1,150 @@
 @import "stet/look";
 
-@palette { color: #b8402c; gray: warm }
+@palette { color: #a83a28; gray: warm }
 
-.stage { position: relative; height: 100dvh; background: #123a44; overflow: hidden; }
-.stage > canvas { position: absolute; inset: 0; width: 100%; height: 100%; touch-action: none; }
+:root {
+  --font-sans: "Iowan Old Style", "Palatino Linotype", Palatino, Georgia, serif;
+  --font-heading: var(--font-sans);
+  --font-size: 16px;
+  --paper: #f8efdc;
+  --slip: #fffdf6;
+  --ink: #2a1520;
+  --pencil: #6b5850;
+  --rule: #dfceb0;
+  --board: #123a44;
+  --red: #a83a28;
+}
+
+main {
+  display: grid;
+  grid-template: minmax(0, 1fr) / minmax(0, 1fr) min(24rem, 45%);
+  height: 100dvh;
+  color: var(--ink);
+}
+
+/* The sign */
+
+.stage { position: relative; overflow: hidden; background: var(--board); }
+
+canvas.sign {
+  position: absolute;
+  inset: 0;
+  width: 100%;
+  height: 100%;
+  outline-offset: -3px;
+  cursor: grab;
+  touch-action: none;
+}
+
+/* The panel beside it */
+
+aside {
+  padding: 1.25rem 1.5rem 2rem;
+  border-left: 5px solid #3a2019;
+  overflow-y: auto;
+  background: var(--paper);
+  line-height: 1.4;
+}
+
+aside p { margin: 0; }
+aside h1, aside h2 { margin: 0; color: var(--board); font-size: 1.9rem; line-height: 1.1; }
+aside hgroup p, aside small { color: var(--pencil); }
+
+aside h3 {
+  margin: 1.4rem 0 0.4rem;
+  color: var(--red);
+  font-size: 0.8rem;
+  letter-spacing: 0.14em;
+  text-transform: uppercase;
+}
+
+.back { margin-bottom: 0.75rem; }
+.order { display: block; font-weight: bold; line-height: 1.2; }
+.order::first-letter { text-transform: uppercase; }
+
+.tray { display: flex; flex: none; }
+.tray canvas { width: 2.3rem; height: 2.3rem; margin-left: -0.2rem; }
+
+.rows { margin: 0 -0.5rem; padding: 0; list-style: none; }
+.rows li { margin: 0; }
+
+.rows button {
+  display: flex;
+  align-items: center;
+  gap: 0.7rem;
+  width: 100%;
+  padding: 0.4rem 0.5rem;
+  border-radius: 0.4rem;
+  text-align: left;
+  cursor: pointer;
+}
+
+.rows button:hover { background: #f0e2c4; }
+.rows button[aria-current] { background: var(--slip); box-shadow: 0 0 0 1px var(--rule); }
+.rows .words { flex: 1; }
+.rows small { display: block; font-size: 0.85rem; line-height: 1.25; }
+
+.swatch {
+  flex: none;
+  align-self: stretch;
+  width: 0.55rem;
+  border-radius: 1rem;
+  box-shadow: inset 0 0 0 1px rgb(42 21 32 / 0.25);
+}
+
+aside .absence {
+  margin: 0.2rem 0 0.2rem 0.7rem;
+  padding: 0.4rem 0.95rem;
+  border-left: 2px dotted var(--pencil);
+  color: var(--pencil);
+  font-style: italic;
+}
+
+/* The slip for one breakfast. Its height is steady, so that the slider stays under the hand. */
+
+.ticket {
+  position: relative;
+  margin-top: 1rem;
+  padding: 0.7rem 0.9rem 0.9rem;
+  border-top: 4px solid var(--red);
+  background: var(--slip);
+  box-shadow: 0 2px 6px rgb(70 40 20 / 0.2);
+}
+
+.serial {
+  display: flex;
+  justify-content: space-between;
+  padding-bottom: 0.4rem;
+  border-bottom: 1px dashed var(--rule);
+  color: var(--pencil);
+  font: 0.78rem ui-monospace, monospace;
+  text-transform: uppercase;
+}
+
+.served { display: flex; align-items: center; gap: 0.5rem; height: 5.6rem; font-size: 0.88rem; }
+.served > div { flex: 1; }
+.served .order { font-size: 1.05rem; }
+
+.stamp {
+  position: absolute;
+  top: -0.9rem;
+  left: 32%;
+  padding: 0 0.4rem;
+  border: 2px solid;
+  background: #e3f4fd;
+  color: #27566f;
+  font-size: 0.75rem;
+  font-weight: bold;
+  text-transform: uppercase;
+  rotate: -4deg;
+}
+
+.leaf { display: flex; align-items: center; gap: 0.4rem; }
+.leaf input { flex: 1; min-width: 0; }
+.leaf .primary { flex: none; width: 6.8rem; padding-inline: 0; }
+
+@media (max-width: 900px) and (orientation: portrait) {
+  main { grid-template: min(94vw, 58dvh) minmax(0, 1fr) / minmax(0, 1fr); }
+  aside { padding: 1rem; border-top: 5px solid #3a2019; border-left: 0; }
+  aside h1, aside h2 { font-size: 1.5rem; }
+}

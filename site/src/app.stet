@@ -1,5 +1,14 @@
+import ./panel/story { Story }
+import ./selection
 import ./stage { Stage }
 
 view Page() {
-  <main><Stage/></main>
+  <main class="light" on.keydown.escape={selection.pick(none)}>
+    <Stage/>
+    if selection.story is some(life) and selection.picked is some(id) {
+      <aside aria-label="A customer"><Story story={life} picked={id}/></aside>
+    } else {
+      <aside aria-label="About the sign"><h1>"The Usual for Thirty Years"</h1></aside>
+    }
+  </main>
 }

@@ -1,5 +1,6 @@
 // What's been picked or filtered for, and what the sign shows because of it.
 import ./cafe/life { Life, life_of }
+import ./sign/camera { Shot, reading_scale }
 import ./sign/point { Point }
 import ./sign/spotlight { Spotlight, on_life, on_uncollected }
 import ./sign/tags
@@ -50,15 +51,27 @@ pub fn filter_by(choice: Filter) {
 
 // What a click here would pick. From afar, a lit dab counts if it's within a few pixels.
 pub fn breakfast_at(pixel: Point) -> Size? {
-  camera = viewpoint.camera
+  view = viewpoint.camera
   for tied in @tied_tags {
-    anchor = camera.to_screen(world.center_of(tied.tag.id))
-    is_on_tag = tied.box(Point {}).has((pixel - anchor) / camera.tag_unit())
-    if is_on_tag and camera.shows_tags() { return tied.tag.id }
+    anchor = view.to_screen(world.center_of(tied.tag.id))
+    is_on_tag = tied.box(Point {}).has((pixel - anchor) / view.tag_unit())
+    if is_on_tag and not view.shows_plates() { return tied.tag.id }
   }
 
-  point = camera.to_sign(pixel)
-  slack = 7.0 / camera.scale()
+  point = view.to_sign(pixel)
+  slack = 7.0 / view.scale()
   world.octopus.mosaic.nearest(point, slack, id => @lit.has(id))
     else world.octopus.mosaic.nearest(point, max(slack, 0.65), _ => true)
+}
+
+// Picks a breakfast, and goes close enough to see its plate.
+pub fn visit(id: Size, scale: F64 = reading_scale) {
+  @picked = id
+  viewpoint.fly_to(Shot { center: world.center_of(id), scale }, time: 1800ms)
+}
+
+// Picks a breakfast, and keeps it in view without going any closer.
+pub fn turn_to(id: Size) {
+  @picked = id
+  viewpoint.pan_to(world.center_of(id))
 }

@@ -41,3 +41,8 @@ pub fn zoom_by(factor: F64, about: Point) {
   ahead.follow(Motion { x: pixel.x, y: pixel.y, scale: factor })
   fly_to(ahead.shot(), time: 300ms)
 }
+
+pub fn pan_to(center: Point) {
+  scale = if fly_to.running { @destination.scale } else { @camera.scale() }
+  fly_to(Shot { center, scale }, time: 500ms)
+}

@@ -2,16 +2,13 @@
 import ../cafe/calendar
 import ../cafe/ledger { Breakfast }
 import ../cafe/menu { Order }
+import ../sign/camera { plate_scale }
 import ../sign/pigment { Color }
 import ../sign/point { Point }
 import ../world
 import ./brush { Pen, faint, ink, line, placed, print, shape }
 import ./crockery { Shelf }
 import ./dabs
-
-// Dabs start to change at this many pixels apart, and can be read in comfort at the next.
-pub const first_seen = 22.0
-pub const reading_scale = 150.0
 
 // From 0 to 1 as `scale` goes from `from` to `to`.
 fn ramp(scale: F64, from: F64, to: F64) -> F64 { ((scale - from) / (to - from)).clamp(0.0, 1.0) }
@@ -35,7 +32,7 @@ pub fn Pantry.new() -> Pantry { Pantry { small: Shelf(56.0), large: Shelf(280.0)
 pub fn Pantry.paint_mat(self, pen: Pen, id: Size, color: Color, scale: F64) {
   breakfast = world.breakfast(id)
   center = world.center_of(id)
-  laid = ramp(scale, first_seen, 36.0)
+  laid = ramp(scale, plate_scale, 36.0)
   labeled = ramp(scale, 62.0, 84.0)
   dabs.paint_dab(pen, id, color, roundness: laid)
 

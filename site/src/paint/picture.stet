@@ -61,7 +61,10 @@ pub fn Studio.paint(edit self, pen: Pen, picture: Picture) -> Bool {
 fn Studio.paint_breakfasts(edit self, pen: Pen, picture: Picture) -> Bool {
   (scale, visible) = (picture.camera.scale(), picture.camera.visible())
   @coats.paint_up_to(picture.served)
-  if scale < mats.first_seen { return @coats.lay_on(pen, visible, scale * picture.density) }
+  if not picture.camera.shows_plates() {
+    return @coats.lay_on(pen, visible, scale * picture.density)
+  }
+
   for id in world.octopus.mosaic.within(visible.grown(1.0)).sorted() {
     @pantry.paint_mat(pen, id, world.color_of(id), scale)
   }
@@ -84,7 +87,7 @@ fn Studio.paint_spotlight(self, pen: Pen, picture: Picture) {
   camera = picture.camera
   visible = camera.visible().grown(1.0)
   for strand in picture.strands {
-    if camera.scale() < mats.first_seen {
+    if not camera.shows_plates() {
       trail.paint_strand(pen, strand, camera)
       continue
     }
@@ -94,7 +97,7 @@ fn Studio.paint_spotlight(self, pen: Pen, picture: Picture) {
     }
   }
 
-  if camera.shows_tags() {
+  if not camera.shows_plates() {
     faint(pen, picture.dusk, () => trail.paint_tags(pen, picture.tags, camera))
   }
 

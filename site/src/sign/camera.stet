@@ -5,7 +5,10 @@ import ./point { Point, Rect }
 
 pub const scene = Rect { left: -420.0, top: -366.0, right: 420.0, bottom: 418.0 }
 
-// The most pixels that there can be from one dab to the next.
+// These are pixels from one dab to the next: where dabs begin to turn into plates, where a plate
+// can be read in comfort, and the most that there can be.
+pub const plate_scale = 22.0
+pub const reading_scale = 150.0
 pub const closest = 320.0
 
 // The frame's size is in CSS pixels.
@@ -19,8 +22,7 @@ pub fn Camera.scale(self) -> F64 { @fitting_scale() * @view.scale }
 // Pixels to a unit of a tag. Tags are a little smaller on a phone.
 pub fn Camera.tag_unit(self) -> F64 { @fitting_scale().clamp(0.72, 1.2) }
 
-// Closer than this, the plates can speak for themselves.
-pub fn Camera.shows_tags(self) -> Bool { @scale() < 22.0 }
+pub fn Camera.shows_plates(self) -> Bool { @scale() >= plate_scale }
 
 pub fn Camera.center(self) -> Point {
   Point(scene.left + @view.x * scene.width(), scene.top + @view.y * scene.height())

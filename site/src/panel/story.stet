@@ -1,0 +1,65 @@
+// One customer's life, as the ledger has it.
+import icons { Icon }
+import ../cafe/life { Chapter, Life }
+import ../cafe/menu
+import ../cafe/telling
+import ../selection
+import ../sign/spotlight
+import ../world
+import ./ticket { Ticket }
+import ./tray { Tray }
+
+pub view Story(story: Life, picked: Size) {
+  live span = telling.dates(world.cafe.ledger, story.mornings)
+
+  <button class="link back" autofocus on.click={selection.pick(none)}>
+    <Icon name={icons.arrow_left}/>{selection.filter.label}
+  </button>
+  <hgroup>
+    <h2>{world.name_of(story.customer)}</h2>
+    <p>"{telling.count(story.mornings)} · {@span}"</p>
+  </hgroup>
+  <Ticket id={picked} mornings={story.mornings}/>
+  <h3>"The usual"</h3>
+  <ol class="rows chapters">
+    for at, chapter in story.chapters key chapter.first() {
+      <li>
+        if at > 0
+            and telling.absence(world.cafe.ledger, story.chapters[at - 1], chapter) is some(gap) {
+          <p class="absence">{gap}</p>
+        }
+        <ChapterButton story={story} chapter={chapter} picked={picked}/>
+      </li>
+    }
+  </ol>
+  if not story.exceptions.is_empty() {
+    <h3>"Except"</h3>
+    <ul class="rows exceptions">
+      for chapter in story.exceptions key chapter.first() {
+        <li><ChapterButton story={story} chapter={chapter} picked={picked}/></li>
+      }
+    </ul>
+  }
+}
+
+view ChapterButton(story: Life, chapter: Chapter, picked: Size) {
+  live tint = spotlight.tint(story, chapter)
+  live fate = if chapter.is_collected { "" } else { ", never collected" }
+
+  <button
+    class="plain"
+    aria-current={if chapter.mornings.has(picked) { "true" }}
+    on.click={selection.turn_to(chapter.first())}
+  >
+    <span
+      class="swatch"
+      style.background-color="rgb({@tint.red} {@tint.green} {@tint.blue})"
+    ></span>
+    <span class="words">
+      <span class="order">"{menu.describe(chapter.order)}{@fate}"</span>
+      <small>{telling.dates(world.cafe.ledger, chapter.mornings)}</small>
+      <small>"{telling.count(chapter.mornings)} at {chapter.seat.label}"</small>
+    </span>
+    <Tray order={chapter.order}/>
+  </button>
+}

@@ -1,0 +1,66 @@
+import test_tabs { BrowserTab, css }
+import ../helpers { click_at, color_at, dab_of, from_afar, middle, open_cafe, sign_says }
+import ../sign/point { Point }
+
+with test_tabs
+
+fn open_on_marta() -> BrowserTab {
+  tab = open_cafe()
+  click_at(tab, from_afar(tab, dab_of("Marta Quill", "2008-05-10").center))
+  tab
+}
+
+fn slip(tab: BrowserTab) -> List<Text> { tab.texts(css(".served p")) }
+
+// These were counted from a calendar: her Saturdays, less those of the flood and the lockdown.
+test "a life is listed in order, with its dates and counts" {
+  set_time_limit(120s)
+  tab = open_on_marta()
+  expect tab.texts(css("hgroup > *")) == ["Marta Quill", "1,534 mornings · Jan 1997 to Dec 2026"]
+  expect tab.texts(css(".chapters .words > *, .absence")) == [
+    "One coffee", "Jan 1997 to Jun 2002", "283 mornings at stool 4",
+    "Two coffees", "Jun 2002 to Sep 2006", "219 mornings at stool 4",
+    "Two coffees and a very small pancake", "Sep 2006 to Mar 2011", "237 mornings at stool 4",
+    "Two coffees and a pancake", "Apr 2011 to Aug 2019", "440 mornings at stool 4",
+    "Two coffees", "Sep 2019 to Feb 2022", "116 mornings at stool 4",
+    "A coffee and porridge", "Mar 2022 to Oct 2022", "34 mornings at the hatch",
+    "Nothing for 4 months",
+    "One coffee", "Feb 2023 to Dec 2026", "201 mornings at stool 4",
+  ]
+  expect tab.texts(css(".exceptions .words > *"))
+    == ["Two coffees", "Every 8 June, 2023–2026", "4 mornings at stool 4"]
+
+  tab.press("escape")
+  expect tab.count(css(".chapters")) == 0 and sign_says(tab).starts_with("The Usual")
+}
+
+test "leafing through the mornings changes the slip and the sign, and stops at each end" {
+  set_time_limit(120s)
+  tab = open_on_marta()
+  tab.click(css(".chapters li:nth-child(2) button"))
+  expect slip(tab) == ["Two coffees", "Saturday 8 June 2002"]
+  expect sign_says(tab).starts_with("Marta Quill's usual: two coffees.")
+  tab.click("The morning before")
+  expect slip(tab) == ["One coffee", "Saturday 1 June 2002"]
+  expect sign_says(tab).starts_with("Marta Quill's usual: one coffee.")
+
+  tab.type("Their mornings", "0")
+  expect slip(tab) == ["One coffee", "Saturday 4 January 1997"]
+  expect tab.is_disabled("The morning before")
+  tab.press_in("Their mornings", "end")
+  expect slip(tab) == ["One coffee", "Saturday 26 December 2026"]
+  expect tab.is_disabled("The morning after")
+}
+
+test "close up, the picked dab is laid with its order, and the view follows the mornings" {
+  set_time_limit(120s)
+  tab = open_on_marta()
+  tab.click(css(".chapters li:nth-child(2) button"))
+  tab.click("See the plate")
+  places = [-27.0, 0.0, 27.0].map(x => middle(tab) + Point(x, -20.0))
+  expect places.map(place => color_at(tab, place).r < 80) == [true, false, true]
+  tab.click("The morning before")
+  expect places.map(place => color_at(tab, place).r < 80) == [false, true, false]
+  tab.click("See the sign")
+  expect tab.is_disabled("Zoom out")
+}

@@ -1,0 +1,65 @@
+import icons { Icon }
+import ../cafe/calendar
+import ../cafe/menu
+import ../selection
+import ../viewpoint
+import ../world
+import ./tray { Tray }
+
+// The slip for one breakfast, with a way to leaf through the rest of that customer's `mornings`.
+pub view Ticket(id: Size, mornings: [Size]) {
+  live breakfast = world.breakfast(id)
+  live place: Int = mornings.find(id) else 0
+
+  fn leaf_to(wanted: Int) { selection.turn_to(mornings.get(wanted) else return) }
+
+  <section class="ticket" aria-label="This breakfast">
+    <p class="serial">
+      <span>"No. {(id + 1).with_commas()}"</span>
+      <span>"{calendar.clock_time(@breakfast.minute)} · {@breakfast.seat.label}"</span>
+    </p>
+    <div class="served" role="status">
+      <div>
+        <p class="order">{menu.describe(@breakfast.order)}</p>
+        <p>{calendar.long_date(@breakfast.day)}</p>
+      </div>
+      <Tray order={@breakfast.order}/>
+      if not @breakfast.is_collected { <p class="stamp">"Never collected"</p> }
+    </div>
+    <div class="leaf">
+      <button
+        class="icon"
+        aria-label="The morning before"
+        disabled={@place == 0}
+        on.click={leaf_to(@place - 1)}
+      >
+        <Icon name={icons.chevron_left}/>
+      </button>
+      <input
+        type="range"
+        aria-label="Their mornings"
+        aria-valuetext={calendar.long_date(@breakfast.day)}
+        min="0"
+        max={mornings.size - 1}
+        value={@place}
+        on.input={leaf_to(value)}
+      />
+      <button
+        class="icon"
+        aria-label="The morning after"
+        disabled={@place == mornings.size - 1}
+        on.click={leaf_to(@place + 1)}
+      >
+        <Icon name={icons.chevron_right}/>
+      </button>
+      <button
+        class="primary"
+        on.click={
+          if viewpoint.camera.shows_plates() { viewpoint.show_all() } else { selection.visit(id) }
+        }
+      >
+        if viewpoint.camera.shows_plates() { "See the sign" } else { "See the plate" }
+      </button>
+    </div>
+  </section>
+}

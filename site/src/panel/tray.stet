@@ -1,0 +1,19 @@
+import browser
+import ../cafe/menu { Item, Order }
+import ../paint/brush
+import ../paint/crockery
+import ../sign/point { Point }
+
+// A picture of an order. It always has the order's words beside it, so a screen reader skips it.
+pub view Tray(order: Order) {
+  <span class="tray" aria-hidden="true">
+    for at, item in order key (at, item) {
+      <canvas width="104" height="104" on.mount={paint(element, item)}></canvas>
+    }
+  </span>
+}
+
+fn paint(canvas: HTMLCanvasElement, item: Item) {
+  pen = canvas.get_context("2d") else return
+  brush.placed(pen, Point(52.0, 52.0), 1.0, () => crockery.paint_item(pen, item))
+}
