@@ -58,6 +58,12 @@ aside h3 {
   text-transform: uppercase;
 }
 
+aside h1 span { color: var(--red); font-size: 0.72em; font-style: italic; font-weight: normal; }
+aside .intro { margin-top: 0.65rem; }
+aside [role="tablist"] { margin: 0.9rem 0; }
+aside [role="tabpanel"] { padding: 0; }
+aside [role="combobox"] { width: 100%; }
+
 .back { margin-bottom: 0.75rem; }
 .order { display: block; font-weight: bold; line-height: 1.2; }
 .order::first-letter { text-transform: uppercase; }

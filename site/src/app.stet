@@ -1,4 +1,5 @@
 import ./panel/story { Story }
+import ./panel/welcome { Welcome }
 import ./selection
 import ./stage { Stage }
 
@@ -8,7 +9,7 @@ view Page() {
     if selection.story is some(life) and selection.picked is some(id) {
       <aside aria-label="A customer"><Story story={life} picked={id}/></aside>
     } else {
-      <aside aria-label="About the sign"><h1>"The Usual for Thirty Years"</h1></aside>
+      <aside aria-label="About the sign"><Welcome/></aside>
     }
   </main>
 }

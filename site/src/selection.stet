@@ -9,13 +9,13 @@ import ./viewpoint
 import ./world
 
 pub table Filter | label: Str {
-  all            | "Every breakfast"
+  everything     | "Every breakfast"
   uncollected    | "Never collected"
 }
 
 // A picked breakfast takes over from the filter, which comes back when it's let go.
 pub var picked: Size? = none
-pub var filter = Filter.all
+pub var filter = Filter.everything
 
 live customer = @picked.map(id => world.breakfast(id).customer)
 pub live story: Life? = @customer.map(who => life_of(world.cafe.ledger, who))
@@ -74,4 +74,12 @@ pub fn visit(id: Size, scale: F64 = reading_scale) {
 pub fn turn_to(id: Size) {
   @picked = id
   viewpoint.pan_to(world.center_of(id))
+}
+
+// Picks the first morning on which they had their usual, and draws back to show the whole trail.
+pub fn introduce(who: Size) {
+  theirs = life_of(world.cafe.ledger, who)
+  usual = theirs.usual()
+  @picked = theirs.mornings.first_where(id => world.breakfast(id).order == usual)
+  viewpoint.show_all()
 }

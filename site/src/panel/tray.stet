@@ -4,7 +4,7 @@ import ../paint/brush
 import ../paint/crockery
 import ../sign/point { Point }
 
-// A picture of an order. It always has the order's words beside it, so a screen reader skips it.
+// A picture of an order. It's only decoration, so a screen reader skips it.
 pub view Tray(order: Order) {
   <span class="tray" aria-hidden="true">
     for at, item in order key (at, item) {

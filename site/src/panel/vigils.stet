@@ -1,0 +1,37 @@
+import ../cafe/life { vigils }
+import ../cafe/menu
+import ../cafe/telling
+import ../selection
+import ../world
+import ./tray { Tray }
+
+// This is close enough to read the dates, and far enough to see some weeks of them.
+const vigil_scale = 90.0
+
+pub view Vigils() {
+  live total = world.cafe.ledger.uncollected().size
+  live all = vigils(world.cafe.ledger)
+  live forgotten = @total - @all.sum(vigil => vigil.mornings.size)
+
+  <p class="tally">
+    "Of the {@total} orders that nobody came for, {@forgotten} were just forgotten. "
+    "The rest she kept making anyway."
+  </p>
+  <h3>"Kept warm"</h3>
+  <ul class="rows vigils">
+    for vigil in @all.sorted_by(it => -it.mornings.size) key vigil.mornings[0] {
+      id = vigil.mornings[vigil.mornings.size / 2]
+      order = world.breakfast(id).order
+      <li>
+        <button class="plain" on.click={selection.visit(id, scale: vigil_scale)}>
+          <span class="words">
+            <strong>{world.name_of(vigil.customer)}</strong>
+            <small>"{telling.count(vigil.mornings)} · {menu.describe(order)}"</small>
+            <small>{telling.dates(world.cafe.ledger, vigil.mornings)}</small>
+          </span>
+          <Tray order={order}/>
+        </button>
+      </li>
+    }
+  </ul>
+}

@@ -1,0 +1,31 @@
+// What's beside the sign while no breakfast is picked.
+import widgets/tabs
+import ../cafe/history { breakfast_count }
+import ../selection { Filter }
+import ./regulars { Regulars }
+import ./vigils { Vigils }
+
+pub view Welcome() {
+  <h1>"The Usual " <span>"for Thirty Years"</span></h1>
+  <p class="intro">
+    "She has served {breakfast_count.with_commas()} breakfasts alone, and each is one dab of paint. "
+    "Her arms are the eight stools, from 1997 at the shoulder to 2026 at the tip. "
+    "Her head is the takeaway hatch."
+  </p>
+  <p class="intro"><strong>"Zoom in to see the plates. Pick one to see a life."</strong></p>
+  <tabs.Tabs
+    id="filter"
+    aria-label="Breakfasts to show"
+    items={Filter.all}
+    selected={selection.filter}
+    on.select={selection.filter_by(value)}
+  >
+    view label(choice) { {choice.label} }
+  </tabs.Tabs>
+  <tabs.Panel id="filter">
+    match selection.filter {
+      :everything => <Regulars/>
+      :uncollected => <Vigils/>
+    }
+  </tabs.Panel>
+}

@@ -1,0 +1,53 @@
+import test_tabs { css, role }
+import ../cafe/history
+import ../helpers { color_at, dab_of, from_afar, is_dim, open_cafe, settle, sign_says }
+import ../sign/point { Point }
+
+with test_tabs
+
+test "a regular can be chosen from the list, or found by part of their name" {
+  set_time_limit(120s)
+  tab = open_cafe()
+  expect tab.texts(css(".regulars li:nth-child(13) .words > *"))
+    == ["Samuel Okafor", "30 mornings · 1997–2026"]
+  tab.click(css(".regulars li:nth-child(13) button"))
+  expect sign_says(tab) == "Samuel Okafor's usual: two teas & two kippers. 24 mornings · 1997–2020."
+  tab.click("Every breakfast")
+
+  tab.type("Find a customer", "zzz")
+  expect tab.is_visible("Nobody of that name has been in.")
+  tab.press("enter")
+  expect sign_says(tab).starts_with("The Usual")
+  tab.type("Find a customer", " MADDERN")
+  expect tab.count(role(:option)) == 2
+  tab.press("enter")
+  expect sign_says(tab).starts_with("Ewan Maddern's usual: a tea & a kipper.")
+}
+
+test "the filter lights what nobody collected, and leads to the weeks of Albert's toast" {
+  set_time_limit(120s)
+  tab = open_cafe()
+  tab.click("Never collected")
+  total = history.thirty_years().ledger.breakfasts.count(it => not it.is_collected)
+  expect sign_says(tab) == "Kept warm: in case they come. {total} orders that nobody collected."
+  expect color_at(tab, from_afar(tab, dab_of("Albert Finch", "2014-03-01").center)).b > 230
+  expect is_dim(color_at(tab, from_afar(tab, dab_of("Albert Finch", "2005-05-01").center)))
+
+  counts =
+    tab.texts(css(".vigils small:first-of-type")).filter_map(text => text.cut(' ').0.to_int())
+  expect tab.has_text(
+    css(".tally"),
+    "the {total} orders that nobody came for, {total - counts.sum()} were",
+  )
+  expect tab.texts(css(".vigils li:first-child .words > *"))
+    == ["Albert Finch", "63 mornings · toast", "3 Feb 2014 to 6 Apr 2014"]
+
+  tab.click(css(".vigils li:first-child button"))
+  expect tab.texts(css(".served p")) == ["Toast", "Thursday 6 March 2014", "Never collected"]
+  expect sign_says(tab) == "Albert Finch's usual: toast. Kept warm for 49 mornings · 2014."
+  tab.press("escape")
+  expect sign_says(tab).starts_with("Kept warm")
+  tab.click("Every breakfast")
+  settle()
+  expect not is_dim(color_at(tab, from_afar(tab, Point(0.0, -110.0))))
+}
