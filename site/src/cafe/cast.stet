@@ -24,7 +24,7 @@ fn each_year(first: Day, order: Order) -> Map<Day, Order> {
 fn marta() -> Customer {
   Customer {
     name: "Marta Quill",
-    seat: :four,
+    seat: :seven,
     minute: at(8, 10),
     order: [:coffee],
     turns: [
@@ -38,7 +38,7 @@ fn marta() -> Customer {
       (on("2022-10-23"), :leaves),
       (on("2023-02-18"), :comes([:saturday])),
       (on("2023-02-18"), :orders([:coffee])),
-      (on("2023-02-18"), :moves_to(:four)),
+      (on("2023-02-18"), :moves_to(:seven)),
     ],
     occasions: each_year(on("2023-06-08"), [:coffee, :coffee]),
   }
@@ -48,7 +48,7 @@ fn marta() -> Customer {
 fn tomas() -> Customer {
   Customer {
     name: "Tomas Reyes",
-    seat: :five,
+    seat: :eight,
     minute: at(8, 10),
     order: [:coffee],
     turns: [
@@ -63,7 +63,7 @@ fn tomas() -> Customer {
 fn pia() -> Customer {
   Customer {
     name: "Pia Reyes-Quill",
-    seat: :five,
+    seat: :eight,
     minute: at(8, 10),
     order: [:coffee, :small_pancake],
     turns: [(on("2025-07-05"), :comes([:saturday]))],
@@ -123,7 +123,7 @@ fn edith() -> Customer {
 fn walter() -> Customer {
   Customer {
     name: "Walter Pym",
-    seat: :seven,
+    seat: :one,
     minute: at(8, 30),
     order: [:tea, :sausage],
     turns: [
@@ -212,7 +212,7 @@ fn dennis() -> Customer {
 fn noor() -> Customer {
   Customer {
     name: "Noor Haddad",
-    seat: :three,
+    seat: :four,
     minute: at(7, 45),
     order: [:cocoa, :bun],
     turns: [

@@ -30,15 +30,15 @@ test "Marta's life can be read from her orders alone" {
   ledger = history.thirty_years().ledger
   marta = life_of(ledger, 0)
   expect told(ledger, marta.chapters) == [
-    "1997: one coffee at stool 4",
-    "2002: two coffees at stool 4",
-    "2006: two coffees and a very small pancake at stool 4",
-    "2011: two coffees and a pancake at stool 4",
-    "2019: two coffees at stool 4",
+    "1997: one coffee at stool 7",
+    "2002: two coffees at stool 7",
+    "2006: two coffees and a very small pancake at stool 7",
+    "2011: two coffees and a pancake at stool 7",
+    "2019: two coffees at stool 7",
     "2022: a coffee and porridge at the hatch",
-    "2023: one coffee at stool 4",
+    "2023: one coffee at stool 7",
   ]
-  expect told(ledger, marta.exceptions) == ["2023: two coffees at stool 4"]
+  expect told(ledger, marta.exceptions) == ["2023: two coffees at stool 7"]
 }
 
 test "one odd morning or a borrowed stool doesn't end a chapter" {

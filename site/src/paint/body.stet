@@ -4,7 +4,7 @@ import math { tau }
 import ../cafe/ledger { Seat }
 import ../sign/anatomy { eye_radius, smile, smile_radius, smile_top }
 import ../sign/point { Point }
-import ./brush { Pen, cream, disc, gold, ink, line, oval, placed, ring, shape }
+import ./brush { Pen, cream, disc, faint, ink, line, oval, placed, ring, shape }
 
 // The outline of all her limbs. `girths` has an entry for each seat.
 pub fn silhouette(girths: [F64]) -> Path2D {
@@ -33,7 +33,7 @@ pub fn paint_undercoat(pen: Pen, outline: Path2D) {
   pen.fill(outline)
 }
 
-// `sorrow` is from 0 to 1, and lowers her eyelids.
+// `sorrow` is from 0 to 1, and lowers her eyelids and closes her mouth.
 pub fn paint_face(pen: Pen, looking_at: Point, sorrow: F64) {
   for eye in anatomy.eyes {
     toward = looking_at - eye
@@ -41,10 +41,19 @@ pub fn paint_face(pen: Pen, looking_at: Point, sorrow: F64) {
     placed(pen, eye, 1.0, () => paint_eye(pen, gaze, sorrow, if eye.x < 0.0 { -1.0 } else { 1.0 }))
   }
 
+  paint_mouth(pen, sorrow)
+}
+
+fn paint_mouth(pen: Pen, sorrow: F64) {
   pen.save()
   pen.clip(Path2D("M -20 {smile_top} h 40 v 20 h -40 Z"))
   disc(pen, smile, smile_radius, ink)
   oval(pen, smile + Point(0.0, 9.8), Point(5.0, 2.2), 0.0, "#ee7783")
+  faint(pen, sorrow, () => {
+    disc(pen, smile, smile_radius, "#ee9f7c")
+    line(pen, "M-6 -32 Q.5 -37 7 -32", 2.0, ink)
+  })
+
   pen.restore()
 }
 

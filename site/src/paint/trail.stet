@@ -10,14 +10,15 @@ import ./crockery
 
 // From afar a dab is about a pixel, so the fewer there are, the larger each is drawn.
 pub fn paint_strand(pen: Pen, strand: Strand, camera: Camera) {
-  least_pixels = if strand.mornings.size < 40 or not strand.is_collected { 1.5 } else { 0.7 }
+  is_spark = strand.mornings.size < 40 or not strand.is_collected
+  least_pixels = camera.tag_unit() * (if is_spark { 1.4 } else { 0.85 })
   radius = max(0.47, least_pixels / camera.scale())
   visible = camera.visible().grown(1.0)
   color = strand.color.css()
   for id in strand.mornings {
     center = world.center_of(id)
     if not visible.has(center) { continue }
-    if least_pixels > 1.0 {
+    if is_spark {
       faint(pen, 0.08, () => disc(pen, center, radius * 3.0, color))
     }
 

@@ -18,17 +18,17 @@ test "a life is listed in order, with its dates and counts" {
   tab = open_on_marta()
   expect tab.texts(css("hgroup > *")) == ["Marta Quill", "1,534 mornings · Jan 1997 to Dec 2026"]
   expect tab.texts(css(".chapters .words > *, .absence")) == [
-    "One coffee", "Jan 1997 to Jun 2002", "283 mornings at stool 4",
-    "Two coffees", "Jun 2002 to Sep 2006", "219 mornings at stool 4",
-    "Two coffees and a very small pancake", "Sep 2006 to Mar 2011", "237 mornings at stool 4",
-    "Two coffees and a pancake", "Apr 2011 to Aug 2019", "440 mornings at stool 4",
-    "Two coffees", "Sep 2019 to Feb 2022", "116 mornings at stool 4",
+    "One coffee", "Jan 1997 to Jun 2002", "283 mornings at stool 7",
+    "Two coffees", "Jun 2002 to Sep 2006", "219 mornings at stool 7",
+    "Two coffees and a very small pancake", "Sep 2006 to Mar 2011", "237 mornings at stool 7",
+    "Two coffees and a pancake", "Apr 2011 to Aug 2019", "440 mornings at stool 7",
+    "Two coffees", "Sep 2019 to Feb 2022", "116 mornings at stool 7",
     "A coffee and porridge", "Mar 2022 to Oct 2022", "34 mornings at the hatch",
     "Nothing for 4 months",
-    "One coffee", "Feb 2023 to Dec 2026", "201 mornings at stool 4",
+    "One coffee", "Feb 2023 to Dec 2026", "201 mornings at stool 7",
   ]
   expect tab.texts(css(".exceptions .words > *"))
-    == ["Two coffees", "Every 8 June, 2023–2026", "4 mornings at stool 4"]
+    == ["Two coffees", "Every 8 June, 2023–2026", "4 mornings at stool 7"]
 
   tab.press("escape")
   expect tab.count(css(".chapters")) == 0 and sign_says(tab).starts_with("The Usual")

@@ -8,12 +8,12 @@ import ../sign/point { Point }
 pub view Tray(order: Order) {
   <span class="tray" aria-hidden="true">
     for at, item in order key (at, item) {
-      <canvas width="104" height="104" on.mount={paint(element, item)}></canvas>
+      <canvas width="74" height="74" on.mount={paint(element, item)}></canvas>
     }
   </span>
 }
 
 fn paint(canvas: HTMLCanvasElement, item: Item) {
   pen = canvas.get_context("2d") else return
-  brush.placed(pen, Point(52.0, 52.0), 1.0, () => crockery.paint_item(pen, item))
+  brush.placed(pen, Point(37.0, 37.0), 0.71, () => crockery.paint_item(pen, item))
 }

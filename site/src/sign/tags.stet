@@ -31,16 +31,19 @@ pub fn Tied.box(self, anchor: Point) -> Rect {
 // `scale` is how many of a tag's units there are to one of the sign's, when all the sign shows.
 // On a small screen there may be no room for some tags, and those are left off.
 pub fn tie(spotlight: Spotlight, mosaic: Mosaic, scale: F64) -> List<Tied> {
-  trail = spotlight.lit().map(id => mosaic.center(id) * scale)
-  var taken: List<Rect> = [face.scaled(scale)], all = List<Tied>()
+  var room = Room {
+    bounds: open_board.scaled(scale),
+    boxes: [face.scaled(scale)],
+    marks: spotlight.lit().map(id => mosaic.center(id) * scale),
+  }
+
+  var all = List<Tied>()
   for tag in spotlight.tags {
     anchor = mosaic.center(tag.id) * scale
-    choices = offsets.map(offset => Tied { tag, offset })
-    clear = choices.find_where(
-      choice => is_clear(choice.box(anchor), open_board.scaled(scale), taken, trail)
-    )
-    tied = choices[clear else continue]
-    taken.push(tied.box(anchor).grown(4.0))
+    offset = offsets.first_where(it => room.fits(Tied { tag, offset: it }, anchor)) else continue
+    tied = Tied { tag, offset }
+    room.boxes.push(tied.box(anchor).grown(4.0))
+    room.marks.extend(tied.string(anchor))
     all.push(tied)
   }
 
@@ -53,10 +56,19 @@ const offsets: List<Point> = List.filled_by(16 * 16, step => {
   Point(angle.cos(), angle.sin()) * (48.0 + 14.0 * F64(step / 16))
 })
 
-fn is_clear(box: Rect, room: Rect, taken: [Rect], trail: [Point]) -> Bool {
-  margin = box.grown(12.0)
-  room.has(Point(box.left, box.top))
-    and room.has(Point(box.right, box.bottom))
-    and not taken.any(other => other.overlaps(box))
-    and not trail.any(dab => margin.has(dab))
+// No tag or string may cross one of the boxes, and no tag may cover one of the marks.
+data Room { bounds: Rect, boxes: List<Rect>, marks: List<Point> }
+
+fn Room.fits(self, tied: Tied, anchor: Point) -> Bool {
+  box = tied.box(anchor)
+  if not @bounds.has(Point(box.left, box.top)) { return false }
+  if not @bounds.has(Point(box.right, box.bottom)) { return false }
+  (margin, string) = (box.grown(12.0), tied.string(anchor))
+  is_blocked = @boxes.any(other => other.overlaps(box) or string.any(knot => other.has(knot)))
+  not is_blocked and not @marks.any(mark => margin.has(mark))
+}
+
+// Some points along the string from the dab to its tag.
+fn Tied.string(self, anchor: Point) -> List<Point> {
+  List.filled_by(8, knot => anchor + @offset * (F64(knot + 3) / 10.0))
 }
