@@ -3,6 +3,7 @@ import browser
 import ../cafe/ledger { Seat }
 import ../noise { noise, wobble }
 import ../sign/anatomy
+import ../sign/milestones { Milestone }
 import ../sign/point { Point }
 import ../sign/wording { Relettering }
 import ./brush { Pen, board_green, cream, disc, faint, gold, ink, line, placed, ring, shape }
@@ -98,6 +99,23 @@ pub fn paint_stool_numbers(pen: Pen) {
     ring(pen, center, 9.5, 1.4, ink)
     foot = center + Point(0.0, 5.0)
     lettering.write(pen, "{Int(seat)}", Line { ..footnote, foot, color: ink })
+  }
+}
+
+pub fn paint_years(pen: Pen, all: [Milestone], scale: F64) {
+  for milestone in all.filter(it => it.shows_at(scale)) {
+    outward = milestone.outward
+    placed(pen, milestone.edge + outward * 0.6, 1.0 / scale, () => {
+      line(pen, "M0 0 l{outward.x * 6.0} {outward.y * 6.0}", 1.2, gold)
+      brush.print(
+        pen,
+        "{milestone.year}",
+        Point(outward.x * 23.0, outward.y * 16.0),
+        12.0,
+        40.0,
+        gold,
+      )
+    })
   }
 }
 

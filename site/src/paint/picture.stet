@@ -1,6 +1,7 @@
 // One frame, from back to front.
 import browser
 import ../sign/camera { Camera }
+import ../sign/milestones { Milestone, milestones }
 import ../sign/point { Point }
 import ../sign/spotlight { Strand }
 import ../sign/tags { Tied }
@@ -27,10 +28,15 @@ pub data Picture {
 }
 
 // What's kept from one frame to the next, to save painting it again.
-pub type Studio { coats: Coats, pantry: Pantry, outline: Path2D }
+pub type Studio { coats: Coats, pantry: Pantry, outline: Path2D, years: List<Milestone> }
 
 pub fn Studio.new() -> Studio {
-  Studio { coats: Coats(), pantry: Pantry(), outline: body.silhouette(world.octopus.girths) }
+  Studio {
+    coats: Coats(),
+    pantry: Pantry(),
+    outline: body.silhouette(world.octopus.girths),
+    years: milestones(world.cafe.ledger.breakfasts, world.octopus),
+  }
 }
 
 // Returns false if it needs another frame to finish.
@@ -47,6 +53,7 @@ pub fn Studio.paint(edit self, pen: Pen, picture: Picture) -> Bool {
   body.paint_undercoat(pen, @outline)
   is_sharp = @paint_breakfasts(pen, picture)
   paint_expression(pen, picture)
+  board.paint_years(pen, @years, picture.camera.scale())
 
   pen.fill_style = brush.night
   faint(pen, 0.72 * picture.dusk, () => {
