@@ -36,6 +36,42 @@ canvas.sign {
   touch-action: none;
 }
 
+canvas.sign.pickable { cursor: pointer; }
+
+.glance {
+  --across: 14px;
+  --down: 14px;
+  position: absolute;
+  display: grid;
+  width: max-content;
+  max-width: min(15rem, 45%);
+  padding: 0.4rem 0.7rem;
+  border-radius: 0.3rem;
+  background: var(--slip);
+  box-shadow: 0 2px 10px rgb(0 0 0 / 0.4);
+  font-size: 0.95rem;
+  line-height: 1.25;
+  pointer-events: none;
+  translate: var(--across) var(--down);
+}
+
+.glance.leftward { --across: calc(-100% - 14px); }
+.glance.upward { --down: calc(-100% - 14px); }
+
+.so-far {
+  position: absolute;
+  bottom: 0.5rem;
+  left: 0.5rem;
+  margin: 0;
+  padding: 0.25rem 0.7rem;
+  border-radius: 0.4rem;
+  background: var(--slip);
+  font-variant-numeric: lining-nums tabular-nums;
+  pointer-events: none;
+}
+
+.so-far strong { margin-right: 0.3rem; color: var(--red); font-size: 1.3rem; }
+
 /* The panel beside it */
 
 aside {

@@ -2,19 +2,29 @@
 import browser
 import extra/gestures
 import extra/zoomable/buttons { Buttons }
+import ./cafe/calendar
 import ./cafe/history { breakfast_count }
+import ./glance { Glance }
 import ./paint/picture { Picture, Studio }
 import ./selection
 import ./sign/point { Point }
 import ./transitions
 import ./viewpoint
+import ./world
 
 var density = 1.0
+var pointers = gestures.Pointers.new()
+var taps = gestures.Taps.new()
+
+// Where the mouse is, unless it's dragging.
+var resting_at: Point? = none
+
+live hovered = if @resting_at is some(pixel) { selection.breakfast_at(pixel) } else { none }
 
 live wanted = Picture {
   camera: viewpoint.camera,
   density: @density,
-  served: breakfast_count,
+  served: transitions.served,
   lettering: transitions.lettering,
   dusk: transitions.dusk,
   strands: selection.lights.strands,
@@ -49,6 +59,27 @@ fn fit(canvas: HTMLCanvasElement, picture: Picture) {
   if F64(canvas.height) != height { canvas.height = height }
 }
 
+fn move_pointer(event: PointerEvent) {
+  @resting_at = if event.touch or @pointers.count() > 0 { none } else { Point(event.x, event.y) }
+  if @pointers.move(event) is some(motion) { viewpoint.follow(motion) }
+}
+
+fn lift_pointer(event: PointerEvent) {
+  if not @pointers.lift(event) { return }
+  pixel = Point(event.x, event.y)
+  @resting_at = none
+  if @taps.is_double(event) {
+    viewpoint.zoom_by(3.0, viewpoint.camera.to_sign(pixel))
+  } else {
+    selection.pick(selection.breakfast_at(pixel))
+  }
+}
+
+// Enter picks the breakfast that's nearest the middle, for those who steer with the arrow keys.
+fn pick_middle() {
+  selection.pick(world.octopus.mosaic.nearest(viewpoint.camera.center(), 30.0, _ => true))
+}
+
 fn press_key(event: KeyEvent) {
   motion = gestures.key(event, viewpoint.camera.width, viewpoint.camera.height) else return
   event.prevent_default()
@@ -56,26 +87,24 @@ fn press_key(event: KeyEvent) {
 }
 
 pub view Stage() {
-  var pointers = gestures.Pointers.new()
-
   <div class="stage">
     <canvas
       class="sign"
+      class.pickable={@hovered is not none}
       role="img"
       tabindex="0"
       aria-label="A café sign with an octopus. {selection.words.aloud()}"
       on.mount={await keep_painted(element)}
       on.pointerdown={if event.button == 0 { @pointers.press(event) }}
-      on.pointermove={if @pointers.move(event) is some(motion) { viewpoint.follow(motion) }}
-      on.pointerup={
-        if @pointers.lift(event) {
-          selection.pick(selection.breakfast_at(Point(event.x, event.y)))
-        }
-      }
+      on.pointermove={move_pointer(event)}
+      on.pointerup={lift_pointer(event)}
+      on.pointerleave={@resting_at = none}
       on.pointercancel={@pointers.cancel(event)}
       on.wheel.prevent={viewpoint.follow(gestures.wheel(event, always_zooms: true))}
-      on.keydown={press_key(event)}
+      on.keydown={if event.key == "Enter" { pick_middle() } else { press_key(event) }}
     ></canvas>
+    if @hovered is some(id) and @resting_at is some(pixel) { <Glance id={id} pointer={pixel}/> }
+    if 0 < transitions.served < breakfast_count { <Tally served={transitions.served}/> }
     <Buttons
       can_zoom_in={viewpoint.can_zoom_in}
       can_zoom_out={viewpoint.can_zoom_out}
@@ -88,4 +117,10 @@ pub view Stage() {
       }
     />
   </div>
+}
+
+view Tally(served: Size) {
+  live year = calendar.date_of(world.breakfast(served - 1).day).year
+
+  <p class="so-far"><strong>{@year}</strong> " {served.with_commas()} served"</p>
 }

@@ -70,7 +70,7 @@ pub fn Coats.paint_up_to(edit self, count: Size) {
 pub fn Coats.lay_on(edit self, pen: Pen, visible: Rect, pixels_per_unit: F64) -> Bool {
   var detail = coarse_detail
   while F64(detail) * 1.2 < pixels_per_unit { detail *= 2 }
-  if detail == coarse_detail {
+  if detail == coarse_detail or @painted < world.octopus.mosaic.spots.size {
     @coarse.lay_on(pen)
     return true
   }

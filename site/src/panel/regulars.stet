@@ -20,13 +20,19 @@ pub view Regulars() {
 view Regular(customer: Size) {
   live story = life_of(world.cafe.ledger, customer)
 
-  <button class="plain" on.click={selection.introduce(customer)}>
+  <button class="plain" on.click={introduce(customer)}>
     <span class="words">
       <strong>{world.name_of(customer)}</strong>
       <small>{summary(@story.mornings)}</small>
     </span>
     <Tray order={@story.usual()}/>
   </button>
+}
+
+// The list goes when someone is picked, so the focus has to be put somewhere.
+fn introduce(customer: Size) {
+  selection.introduce(customer)
+  Window.focus("back")
 }
 
 fn summary(mornings: [Size]) -> Text {
@@ -45,7 +51,7 @@ view Search() {
     text={@query}
     options={@matches}
     on.input={@query = value}
-    on.pick={selection.introduce(value)}
+    on.pick={introduce(value)}
   >
     view row(customer) {
       "{world.name_of(customer)} " <small>{summary(world.cafe.ledger.mornings_of(customer))}</small>

@@ -12,7 +12,7 @@ import ./tray { Tray }
 pub view Story(story: Life, picked: Size) {
   live span = telling.dates(world.cafe.ledger, story.mornings)
 
-  <button class="link back" autofocus on.click={selection.pick(none)}>
+  <button id="back" class="link back" on.click={selection.pick(none)}>
     <Icon name={icons.arrow_left}/>{selection.filter.label}
   </button>
   <hgroup>

@@ -8,6 +8,11 @@ import ./tray { Tray }
 // This is close enough to read the dates, and far enough to see some weeks of them.
 const vigil_scale = 90.0
 
+fn visit(id: Size) {
+  selection.visit(id, scale: vigil_scale)
+  Window.focus("back")
+}
+
 pub view Vigils() {
   live total = world.cafe.ledger.uncollected().size
   live all = vigils(world.cafe.ledger)
@@ -23,7 +28,7 @@ pub view Vigils() {
       id = vigil.mornings[vigil.mornings.size / 2]
       order = world.breakfast(id).order
       <li>
-        <button class="plain" on.click={selection.visit(id, scale: vigil_scale)}>
+        <button class="plain" on.click={visit(id)}>
           <span class="words">
             <strong>{world.name_of(vigil.customer)}</strong>
             <small>"{telling.count(vigil.mornings)} · {menu.describe(order)}"</small>

@@ -1,0 +1,53 @@
+import test_tabs { BrowserTab, css, wait }
+import ./helpers { canvas, click_at, dab_of, from_afar, middle, open_cafe, sign_says }
+
+with test_tabs
+
+fn glance_at(tab: BrowserTab, pixel: Point) -> List<Text> {
+  tab.point_at(canvas, pixel.x, pixel.y)
+  tab.texts(css(".glance > *"))
+}
+
+test "a dab is the same breakfast at every zoom" {
+  set_time_limit(120s)
+  tab = open_cafe()
+  pixel = from_afar(tab, dab_of("Marta Quill", "2008-05-10").center)
+  hers: List<Text> = [
+    "Marta Quill",
+    "two coffees and a very small pancake",
+    "10 May 2008 · stool 7",
+  ]
+  for _ in 0..6 {
+    expect glance_at(tab, pixel) == hers
+    click_at(tab, pixel)
+    click_at(tab, pixel)
+    wait(600ms)
+    expect tab.is_visible("Saturday 10 May 2008")
+  }
+
+  expect tab.is_disabled("Zoom in") and glance_at(tab, pixel) == hers
+  tab.hover("See the sign")
+  expect tab.count(css(".glance")) == 0
+}
+
+test "a pinch that's interrupted picks nothing, and the next tap still works" {
+  set_time_limit(120s)
+  tab = open_cafe()
+  center = middle(tab)
+  tab.finger_down(canvas, center.x - 20.0, center.y)
+  tab.finger_down(canvas, center.x + 20.0, center.y, finger: 2)
+  tab.finger_move(canvas, center.x + 120.0, center.y, finger: 2)
+  tab.cancel_touch()
+  expect tab.is_enabled("Zoom out") and sign_says(tab).starts_with("The Usual")
+  tab.finger_down(canvas, center.x, center.y)
+  tab.finger_up()
+  expect tab.count(css(".ticket")) == 1
+}
+
+test "Enter picks the breakfast in the middle, and leaves the keys with the sign" {
+  set_time_limit(120s)
+  tab = open_cafe()
+  name = glance_at(tab, middle(tab))[0]
+  tab.press_in(canvas, "enter")
+  expect tab.texts(css("h2")) == [name] and tab.is_focused(canvas)
+}

@@ -1,0 +1,53 @@
+import test_tabs { BrowserTab, css, open_blank_tab, wait }
+import ./helpers { canvas, color_at, from_afar, is_octopus, middle }
+import ./sign/point { Point }
+
+with test_tabs
+
+const newest_paint = Point(-4.0, -172.0)
+
+fn open_with_motion() -> BrowserTab {
+  tab = open_blank_tab()
+  tab.resize(1280, 784)
+  tab.set_frame_rate(10)
+  tab.visit("/")
+  tab
+}
+
+test "she's painted from the oldest dab to the newest, and the oldest are paler" {
+  set_time_limit(120s)
+  tab = open_with_motion()
+  (chin, crown) = (from_afar(tab, Point(0.0, -10.0)), from_afar(tab, newest_paint))
+  wait(2s)
+  expect is_octopus(color_at(tab, chin)) and not is_octopus(color_at(tab, crown))
+  expect tab.count(css(".so-far")) == 1
+  wait(3s)
+  expect is_octopus(color_at(tab, crown)) and tab.count(css(".so-far")) == 0
+  expect color_at(tab, chin).g > color_at(tab, crown).g + 30
+}
+
+test "zooming finishes the painting at once, and quick presses add up" {
+  set_time_limit(120s)
+  tab = open_with_motion()
+  wait(500ms)
+  for _ in 0..9 { tab.click("Zoom in") }
+  wait(1s)
+  expect tab.is_disabled("Zoom in") and tab.count(css(".so-far")) == 0
+  tab.press_in(canvas, "0")
+  wait(200ms)
+  expect is_octopus(color_at(tab, from_afar(tab, newest_paint)))
+}
+
+test "a hand on the sign stops a flight" {
+  set_time_limit(120s)
+  tab = open_with_motion()
+  tab.click(css(".regulars li:first-child button"))
+  tab.click("See the plate")
+  wait(500ms)
+  tab.point_at(canvas, middle(tab).x, 300.0)
+  tab.pointer_down()
+  tab.point_at(canvas, middle(tab).x, 360.0)
+  tab.pointer_up()
+  wait(2s)
+  expect tab.is_visible("See the plate") and tab.is_visible("Saturday 4 January 1997")
+}
