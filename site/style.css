@@ -185,6 +185,20 @@ aside .absence {
 .leaf input { flex: 1; min-width: 0; }
 .leaf .primary { flex: none; width: 6.8rem; padding-inline: 0; }
 
+aside .company {
+  display: flex;
+  align-items: baseline;
+  gap: 0.6rem;
+  margin-top: 0.6rem;
+  overflow-x: auto;
+  color: var(--pencil);
+  font-size: 0.88rem;
+  white-space: nowrap;
+  scrollbar-width: thin;
+}
+
+.company button { flex: none; font-size: inherit; }
+
 @media (max-width: 900px) and (orientation: portrait) {
   main { grid-template: min(94vw, 58dvh) minmax(0, 1fr) / minmax(0, 1fr); }
   aside { padding: 1rem; border-top: 5px solid #3a2019; border-left: 0; }

@@ -1,5 +1,5 @@
 // Reading a life back out of the ledger. Nothing here knows the stories, only the orders.
-import ./ledger { Breakfast, Ledger, Seat }
+import ./ledger { Breakfast, Ledger, Seat, sitting }
 import ./menu { Order }
 
 // An absence of more days than this ends a chapter. It's over a year, for those who come yearly.
@@ -109,4 +109,17 @@ pub fn vigils(ledger: Ledger) -> List<Vigil> {
   }
 
   found.filter(vigil => vigil.mornings.size >= 3)
+}
+
+// The other breakfasts that were being eaten at some time during this one.
+pub fn company(ledger: Ledger, id: Size) -> List<Size> {
+  start = ledger.breakfasts[id].start()
+  first = ledger.breakfasts.partition_point(other => other.start() + sitting <= start)
+  end = ledger.breakfasts.partition_point(other => other.start() < start + sitting)
+  var others = List<Size>()
+  for other in first..end {
+    if other != id and ledger.breakfasts[other].is_collected { others.push(other) }
+  }
+
+  others
 }

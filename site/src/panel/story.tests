@@ -64,3 +64,19 @@ test "close up, the picked dab is laid with its order, and the view follows the 
   tab.click("See the sign")
   expect tab.is_disabled("Zoom out")
 }
+
+test "the slip leads to whoever else was in that morning" {
+  set_time_limit(120s)
+  tab = open_on_marta()
+  tab.click(css(".chapters li:nth-child(2) button"))
+  expect not tab.is_visible("Tomas Reyes")
+  tab.click("The morning before")
+  tab.click("Tomas Reyes")
+  expect tab.texts(css("h2")) == ["Tomas Reyes"]
+  expect slip(tab) == ["One coffee", "Saturday 1 June 2002"]
+    and tab.is_disabled("The morning after")
+
+  // His slider is shorter than the place that hers has to go back to.
+  tab.click("Marta Quill")
+  expect tab.value("Their mornings") == "282"
+}

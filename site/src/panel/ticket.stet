@@ -1,5 +1,6 @@
 import icons { Icon }
 import ../cafe/calendar
+import ../cafe/life
 import ../cafe/menu
 import ../selection
 import ../viewpoint
@@ -61,5 +62,19 @@ pub view Ticket(id: Size, mornings: [Size]) {
         if viewpoint.camera.shows_plates() { "See the sign" } else { "See the plate" }
       </button>
     </div>
+    <Company id={id}/>
   </section>
+}
+
+view Company(id: Size) {
+  live others = life.company(world.cafe.ledger, id)
+
+  <p class="company">
+    if @others.is_empty() { "Nobody else was in." } else { "Also in:" }
+    for other in @others {
+      <button class="link" on.click={selection.turn_to(other)}>
+        {world.name_of(world.breakfast(other).customer)}
+      </button>
+    }
+  </p>
 }
