@@ -1,3 +1,4 @@
+import ./address
 import ./panel/story { Story }
 import ./panel/welcome { Welcome }
 import ./selection
