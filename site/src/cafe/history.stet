@@ -24,7 +24,12 @@ const closures: [(Day, Day); _] = [
 pub data History { names: List<Text>, ledger: Ledger }
 
 // Everyone who will come, and what's wanted on each day, before anyone has been seated.
-type Bookings { names: List<Text>, by_day: List<List<Breakfast>>, room_left: List<Int> }
+type Bookings {
+  names: List<Text>,
+  by_day: List<List<Breakfast>>,
+  room_left: List<Int>,
+  yearly_counts: List<List<Int>>,
+}
 
 pub fn thirty_years() -> History {
   var rng = random.new(seed)
@@ -32,6 +37,7 @@ pub fn thirty_years() -> History {
     names: [],
     by_day: List.filled(calendar.day_count, List<Breakfast>()),
     room_left: Seat.all.map(seat => share_of(seat)),
+    yearly_counts: Seat.all.map(_ => List.filled(30, 0)),
   }
 
   for regular in cast.regulars() { bookings.admit(regular) }
@@ -60,19 +66,27 @@ fn Bookings.admit(edit self, customer: Customer) {
   @names.push(customer.name)
   for wish in take wishes {
     @room_left[Int(wish.seat)] -= 1
+    @yearly_counts[Int(wish.seat)][wish.day * 30 / calendar.day_count] += 1
     @by_day[wish.day].push(wish)
   }
 }
 
 // Regulars take most of a seat's share, and visitors make it up exactly.
 fn Bookings.fill(edit self, edit rng: Rng, seat: Seat) {
-  while @room_left[Int(seat)] > share_of(seat) / 5 {
-    @admit(townsfolk.regular(edit rng, names.name(@names.size), seat))
+  while @room_left[Int(seat)] > share_of(seat) / 9 {
+    @admit(townsfolk.regular(edit rng, names.name(@names.size), seat, @quietest_time(seat)))
   }
 
   while @room_left[Int(seat)] > 0 {
     @admit(townsfolk.visitor(edit rng, names.name(@names.size), seat))
   }
+}
+
+// The middle of a seat's quietest year. Newcomers are sent there, or some years would be only a row
+// or two of dabs.
+fn Bookings.quietest_time(self, seat: Seat) -> Day {
+  counts = @yearly_counts[Int(seat)]
+  (counts.find(counts.min() else 0) else 0) * 365 + 182
 }
 
 // One morning's breakfasts, in order of time. Those who were booked first get the seat they want.

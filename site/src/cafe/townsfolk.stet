@@ -44,17 +44,14 @@ fn fortune(edit rng: Rng, dish: Item) -> List<Order> {
   }
 }
 
-// Someone who comes once or twice a week for years.
-pub fn regular(edit rng: Rng, name: Text, seat: Seat) -> Customer {
+// Someone who comes once or twice a week for years, with `midway` near the middle of their stay.
+pub fn regular(edit rng: Rng, name: Text, seat: Seat, midway: Day) -> Customer {
   minute = arrival(edit rng)
   dish = dish_for(edit rng, minute)
   orders = fortune(edit rng, dish)
 
-  // A stay may be cut short by either end of the thirty years, or the middle would be the busiest.
-  length = 2 * year + rng.below(13 * year)
-  uncut_start = year - length + rng.below(day_count + length - 2 * year)
-  first = max(uncut_start, 0)
-  end = min(uncut_start + length, day_count)
+  first = max(midway - year - rng.below(7 * year), 0)
+  end = min(midway + year + rng.below(7 * year), day_count)
 
   days_a_week = if rng.chance(0.25) { 2 } else { 1 }
   var turns: List<(Day, Turn)> = [(first, :comes(rng.sample(Weekday.all, days_a_week)))]
@@ -84,8 +81,11 @@ pub fn visitor(edit rng: Rng, name: Text, seat: Seat) -> Customer {
   Customer { name, seat, minute, order: [drink, dish_for(edit rng, minute)], turns }
 }
 
-test "any luck gives a regular at least a year of mornings, and a visitor at most six" (seed: u32) {
+test "any luck gives a regular at least a year of mornings, and a visitor at most six" (
+  seed: u32,
+  midway: Day,
+) {
   var rng = random.new(seed)
-  expect habits.wishes(regular(edit rng, "Ada", :one), 0).size >= 52
+  expect habits.wishes(regular(edit rng, "Ada", :one, midway), 0).size >= 52
   expect 1 <= habits.wishes(visitor(edit rng, "Ned", :one), 1).size <= 6
 }
