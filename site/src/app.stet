@@ -8,7 +8,7 @@ view Page() {
   <main class="light" on.keydown.escape={selection.pick(none)}>
     <Stage/>
     if selection.story is some(life) and selection.picked is some(id) {
-      <aside aria-label="A customer"><Story story={life} picked={id}/></aside>
+      <aside aria-label="A customer" key={life.customer}><Story story={life} picked={id}/></aside>
     } else {
       <aside aria-label="About the sign"><Welcome/></aside>
     }

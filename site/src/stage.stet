@@ -86,6 +86,17 @@ fn press_key(event: KeyEvent) {
   viewpoint.follow(motion)
 }
 
+// The buttons zoom about the picked breakfast while it's in view, so that it isn't lost.
+fn press_zoom(factor: F64) {
+  if factor == 0.0 { return viewpoint.show_all() }
+  var about = viewpoint.camera.center()
+  if selection.picked is some(id) and viewpoint.camera.visible().has(world.center_of(id)) {
+    about = world.center_of(id)
+  }
+
+  viewpoint.zoom_by(factor, about)
+}
+
 pub view Stage() {
   <div class="stage">
     <canvas
@@ -108,13 +119,7 @@ pub view Stage() {
     <Buttons
       can_zoom_in={viewpoint.can_zoom_in}
       can_zoom_out={viewpoint.can_zoom_out}
-      on.zoom={
-        if value == 0.0 {
-          viewpoint.show_all()
-        } else {
-          viewpoint.zoom_by(value, viewpoint.camera.center())
-        }
-      }
+      on.zoom={press_zoom(value)}
     />
   </div>
 }

@@ -51,3 +51,13 @@ test "Enter picks the breakfast in the middle, and leaves the keys with the sign
   tab.press_in(canvas, "enter")
   expect tab.texts(css("h2")) == [name] and tab.is_focused(canvas)
 }
+
+test "the zoom button closes in on the picked breakfast" {
+  set_time_limit(120s)
+  tab = open_cafe()
+  pixel = from_afar(tab, dab_of("Walter Pym", "2015-04-15").center)
+  click_at(tab, pixel)
+  for _ in 0..5 { tab.click("Zoom in") }
+  expect glance_at(tab, pixel)
+    == ["Walter Pym", "a tea and a very small sausage", "15 Apr 2015 · stool 1"]
+}

@@ -53,9 +53,8 @@ pub fn print(pen: Pen, text: Str, center: Point, size: F64, width: F64, color: S
   })
 }
 
-// Wipes the canvas, and readies its pen for the functions here.
-pub fn start_afresh(pen: Pen) {
-  pen.reset()
+// Sets what the functions here rely on. A canvas forgets it all whenever it's resized.
+pub fn prepare(pen: Pen) {
   pen.image_smoothing_quality = :medium
   pen.font = "bold 20px Georgia, 'Times New Roman', serif"
   pen.text_align = :center

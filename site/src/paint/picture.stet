@@ -44,7 +44,7 @@ pub fn Studio.paint(edit self, pen: Pen, picture: Picture) -> Bool {
   pixels_per_unit = picture.camera.scale() * picture.density
   origin = picture.camera.to_screen(Point {}) * picture.density
   visible = picture.camera.visible().grown(1.0)
-  brush.start_afresh(pen)
+  brush.prepare(pen)
   pen.set_transform(pixels_per_unit, 0, 0, pixels_per_unit, origin.x, origin.y)
 
   harbor.paint_harbor(pen, visible)

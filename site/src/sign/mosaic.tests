@@ -13,7 +13,9 @@ test "pointing at a dab finds its breakfast, and no other is close enough to cov
   for id in 0..100_000 {
     expect mosaic.nearest(mosaic.center(id) + Point(0.3, -0.3), 1.0, _ => true) == id
     expect mosaic.nearest(mosaic.center(id), 0.93, other => other != id) is none
-    expect not anatomy.is_on_a_feature(mosaic.center(id))
+
+    // Her face and the ribbon are painted over the dabs, so none may be under them.
+    expect not anatomy.is_on_a_feature(mosaic.center(id)) and mosaic.center(id).y < 213.0
   }
 }
 
