@@ -55,7 +55,7 @@ pub fn breakfast_at(pixel: Point) -> Size? {
   for tied in @tied_tags {
     anchor = view.to_screen(world.center_of(tied.tag.id))
     is_on_tag = tied.box(Point {}).has((pixel - anchor) / view.tag_unit())
-    if is_on_tag and not view.shows_plates() { return tied.tag.id }
+    if is_on_tag and view.shows_tags() { return tied.tag.id }
   }
 
   point = view.to_sign(pixel)

@@ -104,7 +104,7 @@ fn Studio.paint_spotlight(self, pen: Pen, picture: Picture) {
     }
   }
 
-  if not camera.shows_plates() {
+  if camera.shows_tags() {
     faint(pen, picture.dusk, () => trail.paint_tags(pen, picture.tags, camera))
   }
 

@@ -48,6 +48,9 @@ fn paint_tag(pen: Pen, tied: Tied) {
   pen.begin_path()
   pen.round_rect(box.left, box.top, box.width(), box.height(), 7)
   pen.fill_style = tied.tag.color.css()
+  pen.stroke_style = night
+  pen.line_width = 3
+  pen.stroke()
   pen.fill()
   for at, item in tied.tag.order {
     x = (F64(at) + 0.5 - F64(tied.tag.order.size) / 2.0) * item_width

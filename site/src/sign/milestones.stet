@@ -28,7 +28,9 @@ fn along_arm(breakfasts: [Breakfast], octopus: Octopus, seat: Seat) -> List<Mile
   found
 }
 
-// From afar, one arm is enough to show how they're all read.
+// From afar, one arm is enough to show how they're all read, and its curl has no room for a year.
 pub fn Milestone.shows_at(self, scale: F64) -> Bool {
-  scale > 6.0 or (@year % 5 == 0 and (scale > 1.9 or (scale > 0.7 and @seat == :two)))
+  if scale > 6.0 { return true }
+  if @year % 5 != 0 or scale < 0.7 { return false }
+  scale > 2.5 or (@seat == :two and @year < 2025)
 }

@@ -40,7 +40,8 @@ pub fn tie(spotlight: Spotlight, mosaic: Mosaic, scale: F64) -> List<Tied> {
   var all = List<Tied>()
   for tag in spotlight.tags {
     anchor = mosaic.center(tag.id) * scale
-    offset = offsets.first_where(it => room.fits(Tied { tag, offset: it }, anchor)) else continue
+    offset =
+      offsets.first_where(it => room.fits(Tied { tag: copy tag, offset: it }, anchor)) else continue
     tied = Tied { tag, offset }
     room.boxes.push(tied.box(anchor).grown(4.0))
     room.marks.extend(tied.string(anchor))
