@@ -1,4 +1,4 @@
-import test_tabs
+import test_tabs { wait }
 import ./helpers { canvas, color_at, from_afar, is_octopus, middle, open_cafe }
 import ./sign/point { Point }
 
@@ -33,4 +33,17 @@ test "the keys zoom in and all the way out" {
   expect tab.is_enabled("Zoom out")
   tab.press("0")
   expect tab.is_disabled("Zoom out")
+}
+
+test "her paint is there at every zoom, once it has had time to sharpen" {
+  set_time_limit(120s)
+  tab = open_cafe()
+  for _ in 0..4 {
+    tab.click("Zoom in")
+    wait(500ms)
+
+    // A little of the undercoat shows between the dabs.
+    samples = List.filled_by(10, step => color_at(tab, middle(tab) - Point(0.0, 7.0 * F64(step))))
+    expect samples.count(color => is_octopus(color)) >= 7
+  }
 }

@@ -1,4 +1,5 @@
 import test_tabs { BrowserTab, css }
+import ../cafe/history
 import ../helpers { click_at, color_at, dab_of, from_afar, middle, open_cafe, sign_says }
 import ../sign/point { Point }
 
@@ -79,4 +80,35 @@ test "the slip leads to whoever else was in that morning" {
   // His slider is shorter than the place that hers has to go back to.
   tab.click("Marta Quill")
   expect tab.value("Their mornings") == "282"
+}
+
+// Which pixels are inked, along a line across the mat that's in the middle of the frame.
+fn ink_along(tab: BrowserTab, below_center: F64) -> List<Bool> {
+  start = middle(tab) + Point(-36.0, below_center)
+  List.filled_by(24, step => color_at(tab, start + Point(3.0 * F64(step), 0.0)).r < 150)
+}
+
+test "a mat has each thing that was ordered, and its own name and date" {
+  set_time_limit(120s)
+  tab = open_on_marta()
+  tab.click("See the plate")
+  cups = [Point(-39.0, -7.0), Point(-6.0, -39.0)].map(at => color_at(tab, middle(tab) + at))
+  butter = color_at(tab, middle(tab) + Point(33.0, -11.0))
+  expect cups.all(cup => cup.r < 80) and butter.r > 240 and butter.g > 210
+
+  tab.click(css(".chapters li:nth-child(2) button"))
+  (her_name, wedding_day) = (ink_along(tab, 31.0), ink_along(tab, 47.0))
+  tab.click(css(".chapters li:nth-child(5) button"))
+  expect ink_along(tab, 31.0) == her_name and ink_along(tab, 47.0) != wedding_day
+  tab.visit("/?breakfast={dab_of("Edith Marsh", "2001-06-01").id + 1}")
+  tab.click("See the plate")
+  expect ink_along(tab, 31.0) != her_name
+}
+
+test "the slip has the breakfast's own time and seat" {
+  set_time_limit(120s)
+  id = dab_of("Marta Quill", "2022-05-07").id
+  past_eight = history.thirty_years().ledger.breakfasts[id].minute - 480
+  tab = open_cafe(address: "/?breakfast={id + 1}")
+  expect tab.texts(css(".serial span:last-child")) == ["8:{past_eight} · the hatch"]
 }

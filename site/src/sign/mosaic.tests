@@ -50,3 +50,13 @@ test "two spots in one cell make no mosaic" {
   expect Mosaic.of([spot, spot]) is none
   expect Mosaic.of([spot, Spot { ..spot, cell: 6 }])?.occupant(6) == 1
 }
+
+test "within a month at one seat, earlier breakfasts are further to the left" {
+  (breakfasts, mosaic) = whole_sign()
+  ids = List.filled_by(100_000, id => id).filter(id => {
+    breakfasts[id].seat == :seven and calendar.month_number(breakfasts[id].day) == 150
+  })
+
+  minutes = ids.sorted_by(id => mosaic.spots[id].across).map(id => breakfasts[id].minute)
+  expect minutes.size > 10 and minutes == minutes.sorted()
+}
