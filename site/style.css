@@ -163,8 +163,9 @@ aside .absence {
   text-transform: uppercase;
 }
 
-.served { display: flex; align-items: center; gap: 0.5rem; height: 5.6rem; font-size: 0.88rem; }
+.served { display: flex; align-items: center; gap: 0.5rem; min-height: 5.6rem; font-size: 0.88rem; }
 .served > div { flex: 1; }
+.served .tray { flex-wrap: wrap; justify-content: center; max-width: 4.4rem; }
 .served .order { font-size: 1.05rem; }
 
 .stamp {

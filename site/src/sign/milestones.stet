@@ -28,9 +28,9 @@ fn along_arm(breakfasts: [Breakfast], octopus: Octopus, seat: Seat) -> List<Mile
   found
 }
 
-// From afar, one arm is enough to show how they're all read, and its curl has no room for a year.
+// From afar, one arm is enough to show how they're all read, and only its middle has room.
 pub fn Milestone.shows_at(self, scale: F64) -> Bool {
   if scale > 6.0 { return true }
   if @year % 5 != 0 or scale < 0.7 { return false }
-  scale > 2.5 or (@seat == :two and @year < 2025)
+  scale > 2.5 or (@seat == :two and 2010 <= @year <= 2020)
 }
