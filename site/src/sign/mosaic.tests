@@ -1,3 +1,5 @@
+import codec
+import sha256 { Sha256 }
 import ../cafe/history
 import ./anatomy
 
@@ -59,4 +61,19 @@ test "within a month at one seat, earlier breakfasts are further to the left" {
 
   minutes = ids.sorted_by(id => mosaic.spots[id].across).map(id => breakfasts[id].minute)
   expect minutes.size > 10 and minutes == minutes.sorted()
+}
+
+// People have links to these, so a new digest means that their links have broken.
+test "every breakfast keeps its number, customer, date, time, order, seat and place" {
+  set_time_limit(120s)
+  cafe = history.thirty_years()
+  spots = lay_out(cafe.ledger.breakfasts).mosaic.spots
+  var all = Sha256()
+  for id, it in cafe.ledger.breakfasts {
+    order = it.order.map(item => item.name).join("+")
+    all.add("{cafe.names[it.customer]} {it.day} {it.minute} {order} {it.is_collected} ")
+    all.add("{it.seat.name} {spots[id].cell}\n")
+  }
+
+  expect codec.hex(all.digest()[..8]) == "b43c598d173a859f"
 }
