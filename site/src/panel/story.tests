@@ -112,3 +112,24 @@ test "the slip has the breakfast's own time and seat" {
   tab = open_cafe(address: "/?breakfast={id + 1}")
   expect tab.texts(css(".serial span:last-child")) == ["8:{past_eight} · the hatch"]
 }
+
+const seat_lines = css(".rows .words > :last-child")
+
+test "a row whose mornings were at several seats gives the count at each" {
+  set_time_limit(120s)
+  tab = open_cafe(address: "/?breakfast=5988")
+  expect tab.texts(seat_lines)
+    == ["926 mornings: 464 at stool 1, 232 at stool 2 and 230 at stool 3"]
+  tab.visit("/?breakfast=3437")
+  expect tab.texts(seat_lines).has("780 mornings: 455 at stool 8 and 325 at the hatch")
+  tab.visit("/?breakfast=21")
+  expect tab.texts(seat_lines)[0] == "283 mornings at stool 7"
+  tab.visit("/?breakfast=11154")
+  expect tab.texts(seat_lines) == ["2 mornings: 1 at stool 8 and 1 at the hatch"]
+
+  tab.visit("/?breakfast=83763")
+  rows = tab.texts(seat_lines)
+  expect rows.size == 4
+  expect rows[1] == "145 mornings: 73 at stool 5 and 72 at stool 4"
+  expect rows[2] == "104 mornings: 52 at stool 4 and 52 at stool 5"
+}
