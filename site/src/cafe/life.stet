@@ -88,6 +88,40 @@ pub fn Life.chapter_at(self, id: Size) -> Size {
   @chapters.find_last_where(chapter => chapter.first() <= id) else 0
 }
 
+pub data SeatCount { seat: Seat, count: Size }
+
+// How many of these mornings were at each seat.
+pub fn seat_counts(ledger: Ledger, mornings: [Size]) -> List<SeatCount> {
+  require mornings.all(id => id < ledger.breakfasts.size)
+
+  // Every count agrees with the slips, and no morning's seat is left out.
+  claim every it in result {
+    it.count == mornings.count(id => ledger.breakfasts[id].seat == it.seat)
+  }
+
+  claim every id in mornings {
+    any it in result { it.seat == ledger.breakfasts[id].seat }
+  }
+
+  // Nobody is put at a seat where they never were.
+  claim every it in result {
+    any id in mornings { ledger.breakfasts[id].seat == it.seat }
+  }
+
+  claim every later in 0..result.size {
+    every earlier in 0..later { is_told_before(result[earlier], result[later]) }
+  }
+
+  first_few = mornings[..min(settling_in, mornings.size)].map(id => ledger.breakfasts[id])
+  [SeatCount { seat: commonest_seat(first_few), count: mornings.size }]
+}
+
+// The seat with most mornings comes first. In a tie it's the lower stool, and the hatch is last.
+spec fn is_told_before(a: SeatCount, b: SeatCount) -> Bool {
+  if a.count != b.count { return a.count > b.count }
+  a.seat != :hatch and (b.seat == :hatch or Int(a.seat) < Int(b.seat))
+}
+
 // A stretch in which she kept making an order that nobody came for.
 pub data Vigil { customer: Size, mornings: List<Size> }
 

@@ -1,7 +1,8 @@
 // Putting a life into words. These give only what was ordered and when, and never say why.
 import ./calendar { Day, date_of, day_and_month, month_and_year, short_date }
 import ./ledger { Ledger }
-import ./life { Chapter }
+import ./life { Chapter, seat_counts }
+import ./menu
 
 // In all of these, `mornings` are ids in the ledger. There's at least one, and the oldest is first.
 fn ends(ledger: Ledger, mornings: [Size]) -> (Day, Day) {
@@ -10,6 +11,14 @@ fn ends(ledger: Ledger, mornings: [Size]) -> (Day, Day) {
 
 pub fn count(mornings: [Size]) -> Text {
   if mornings.size == 1 { "1 morning" } else { "{mornings.size.with_commas()} mornings" }
+}
+
+// Gives "283 mornings at stool 7" or "780 mornings: 455 at stool 8 and 325 at the hatch".
+pub fn seats(ledger: Ledger, mornings: [Size]) -> Text {
+  counts = seat_counts(ledger, mornings)
+  if counts is [only] { return "{count(mornings)} at {only.seat.label}" }
+  phrases = counts.map(it => "{it.count.with_commas()} at {it.seat.label}")
+  "{count(mornings)}: {menu.listed(phrases)}"
 }
 
 // Gives "2014" or "2006–2011".

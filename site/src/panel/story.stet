@@ -58,7 +58,7 @@ view ChapterButton(story: Life, chapter: Chapter, picked: Size) {
     <span class="words">
       <span class="order">"{menu.describe(chapter.order)}{@fate}"</span>
       <small>{telling.dates(world.cafe.ledger, chapter.mornings)}</small>
-      <small>"{telling.count(chapter.mornings)} at {chapter.seat.label}"</small>
+      <small>{telling.seats(world.cafe.ledger, chapter.mornings)}</small>
     </span>
     <Tray order={chapter.order}/>
   </button>
