@@ -45,7 +45,8 @@ renumbers the breakfasts, so that old links lead to different ones.
   page opens.
 - Tested: pointing at each of the 100,000 finds it, no plate covers another, and her face and the
   ribbon cover none. The layout never sees the camera, and a page test follows one dab from the
-  whole sign to the closest zoom.
+  whole sign to the closest zoom. A digest of every breakfast and its place fails a test if a change
+  would break old links.
 
 **Each arm is a stool, the years run from shoulder to tip, and the oldest paint has faded most.**
 - Proved: the amount of fading is greater for every day of age.
@@ -59,6 +60,13 @@ renumbers the breakfasts, so that old links lead to different ones.
   others, in order, and so does its list of the uncollected orders.
 - Tested: the fourteen hand-written regulars are served just what was written for them. A life's
   chapters, which are read from the ledger alone, hold each morning once, under what was ordered.
+
+**Every count of mornings at a seat agrees with the slips.** A row of a life that was at several
+seats gives its total, and then each seat's count. The seat with most mornings comes first. In a tie
+it's the lower stool, and the hatch is last.
+- Proved: the counts for a row's mornings are exact, name just the seats that were used, and come in
+  that order.
+- Tested: putting them into words, and that a long line wraps on a phone.
 
 All that's drawn or listed is only tested, by page tests that read back words and pixels.
 

@@ -204,4 +204,6 @@ aside .company {
   main { grid-template: min(94vw, 58dvh) minmax(0, 1fr) / minmax(0, 1fr); }
   aside { padding: 1rem; border-top: 5px solid #3a2019; border-left: 0; }
   aside h1, aside h2 { font-size: 1.5rem; }
+  .back { margin-bottom: 0.25rem; }
+  .ticket + h3 { margin-top: 0.8rem; }
 }

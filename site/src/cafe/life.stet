@@ -8,8 +8,9 @@ const longest_pause = 400
 // A new seat begins a chapter once it's been taken this many times running.
 const settling_in = 8
 
-// Some mornings that were alike, as ids in the ledger.
-pub data Chapter { order: Order, seat: Seat, is_collected: Bool, mornings: List<Size> }
+// Some mornings that were alike, as ids in the ledger. `settled_at` is where they mostly sat as it
+// began, and only serves to notice a move. For where they really sat, see `seat_counts`.
+pub data Chapter { order: Order, settled_at: Seat, is_collected: Bool, mornings: List<Size> }
   where mornings.size > 0
 
 pub fn Chapter.first(self) -> Size { @mornings[0] }
@@ -45,7 +46,7 @@ fn Life.add(edit self, id: Size, ahead: [Breakfast], pause: Int) {
   breakfast = ahead[0]
   fresh = Chapter {
     order: breakfast.order,
-    seat: commonest_seat(ahead),
+    settled_at: commonest_seat(ahead),
     is_collected: breakfast.is_collected,
     mornings: [id],
   }
@@ -70,7 +71,7 @@ fn commonest_seat(breakfasts: [Breakfast]) -> Seat {
 
 fn has_moved(chapter: Chapter, ahead: [Breakfast]) -> Bool {
   seat = ahead[0].seat
-  seat != chapter.seat and ahead.count(it => it.seat == seat) == settling_in
+  seat != chapter.settled_at and ahead.count(it => it.seat == seat) == settling_in
 }
 
 // What they ordered most often.
@@ -112,8 +113,23 @@ pub fn seat_counts(ledger: Ledger, mornings: [Size]) -> List<SeatCount> {
     every earlier in 0..later { is_told_before(result[earlier], result[later]) }
   }
 
-  first_few = mornings[..min(settling_in, mornings.size)].map(id => ledger.breakfasts[id])
-  [SeatCount { seat: commonest_seat(first_few), count: mornings.size }]
+  var counts = List<SeatCount>()
+  for at, seat in Seat.all {
+    invariant every id in mornings {
+      Int(ledger.breakfasts[id].seat) >= at
+        or any it in counts { it.seat == ledger.breakfasts[id].seat }
+    }
+
+    invariant every later in 0..counts.size {
+      Int(counts[later].seat) < at
+        and every earlier in 0..later { counts[earlier].seat != counts[later].seat }
+    }
+
+    count = mornings.count(id => ledger.breakfasts[id].seat == seat)
+    if count > 0 { counts.push(SeatCount { seat, count }) }
+  }
+
+  counts.sorted_by(it => (-it.count, it.seat == :hatch, Int(it.seat)))
 }
 
 // The seat with most mornings comes first. In a tie it's the lower stool, and the hatch is last.

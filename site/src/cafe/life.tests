@@ -5,7 +5,7 @@ import ./menu { Item }
 fn told(ledger: Ledger, chapters: [Chapter]) -> List<Text> {
   chapters.map(chapter => {
     year = calendar.date_of(ledger.breakfasts[chapter.first()].day).year
-    "{year}: {menu.describe(chapter.order)} at {chapter.seat.label}"
+    "{year}: {menu.describe(chapter.order)} at {chapter.settled_at.label}"
   })
 }
 

@@ -1,5 +1,5 @@
 import ./calendar { on }
-import ./ledger { Breakfast }
+import ./ledger { Breakfast, Seat }
 
 fn ledger_of(days: [Str]) -> Ledger {
   var ledger = Ledger()
@@ -17,7 +17,7 @@ fn ledger_of(days: [Str]) -> Ledger {
 }
 
 fn chapter(mornings: List<Size>) -> Chapter {
-  Chapter { order: [:tea], seat: :one, is_collected: true, mornings }
+  Chapter { order: [:tea], settled_at: :one, is_collected: true, mornings }
 }
 
 test "dates are called yearly only if no year is missed" {
@@ -33,4 +33,22 @@ test "a year away is an absence for a weekly customer, but not for a yearly one"
   expect absence(ledger, chapter([1, 2]), chapter([3])) == "Nothing for 12 months"
   expect absence(ledger, chapter([0, 2]), chapter([3])) is none
   expect absence(ledger, chapter([1]), chapter([2])) is none
+}
+
+// What a row says of some spells, each of so many days at one seat.
+fn seats_told(spells: [(Size, Seat)]) -> Text {
+  var ledger = Ledger()
+  for day, seat in spells.flat_map(spell => List.filled(spell.0, spell.1)) {
+    _ = ledger.record(Breakfast { customer: 0, day, minute: 420, seat, order: [:tea] })
+  }
+
+  seats(ledger, ledger.mornings_of(0))
+}
+
+test "seats are told by count, and in a tie by number, with the hatch last" {
+  expect seats_told([(1, :hatch)]) == "1 morning at the hatch"
+  expect seats_told([(1, :hatch), (1, :eight), (1, :two)])
+    == "3 mornings: 1 at stool 2, 1 at stool 8 and 1 at the hatch"
+  expect seats_told([(9, :one), (1200, :hatch), (1, :one)])
+    == "1,210 mornings: 1,200 at the hatch and 10 at stool 1"
 }

@@ -133,3 +133,13 @@ test "a row whose mornings were at several seats gives the count at each" {
   expect rows[1] == "145 mornings: 73 at stool 5 and 72 at stool 4"
   expect rows[2] == "104 mornings: 52 at stool 4 and 52 at stool 5"
 }
+
+test "on a phone, a long line of seats wraps, and stays inside its row" {
+  set_time_limit(120s)
+  tab = open_cafe(address: "/?breakfast=5988")
+  tab.resize(390, 800)
+  (line, row) = (tab.bounding_box(seat_lines), tab.bounding_box(css(".chapters button")))
+  expect not tab.overflows_horizontally(css("html, aside, .chapters button, .chapters small"))
+  expect line.x + line.width <= tab.bounding_box(css(".chapters .tray")).x
+  expect line.height > 30.0 and line.y + line.height <= min(row.y + row.height, 800.0)
+}
