@@ -35,10 +35,22 @@ pub fn is_octopus(color: TestColor) -> Bool { color.r > 170 and color.r > color.
 
 pub fn is_dim(color: TestColor) -> Bool { max(color.r, max(color.g, color.b)) < 110 }
 
-pub fn click_at(tab: BrowserTab, pixel: Point) {
+pub fn press_and_lift(tab: BrowserTab, pixel: Point) {
   tab.point_at(canvas, pixel.x, pixel.y)
   tab.pointer_down()
   tab.pointer_up()
+}
+
+// A single click has half a second to take effect.
+pub fn click_at(tab: BrowserTab, pixel: Point) {
+  press_and_lift(tab, pixel)
+  wait(500ms)
+}
+
+pub fn double_click_at(tab: BrowserTab, pixel: Point) {
+  press_and_lift(tab, pixel)
+  wait(100ms)
+  press_and_lift(tab, pixel)
 }
 
 pub fn sign_says(tab: BrowserTab) -> Text {

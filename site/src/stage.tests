@@ -1,7 +1,14 @@
 import test_tabs { BrowserTab, css, wait }
-import ./helpers { canvas, click_at, dab_of, from_afar, middle, open_cafe, sign_says }
+import ./helpers {
+  canvas, click_at, color_at, dab_of, double_click_at, from_afar, is_octopus, middle, open_cafe,
+  sign_says,
+}
 
 with test_tabs
+
+const bare_board = Point(110.0, -110.0)
+const forehead = Point(0.0, -110.0)
+const martas_first = "Marta Quill's usual: one coffee. 283 mornings · 1997–2002."
 
 fn glance_at(tab: BrowserTab, pixel: Point) -> List<Text> {
   tab.point_at(canvas, pixel.x, pixel.y)
@@ -17,10 +24,10 @@ test "a dab is the same breakfast at every zoom" {
     "two coffees and a very small pancake",
     "10 May 2008 · stool 7",
   ]
+  click_at(tab, pixel)
   for _ in 0..6 {
     expect glance_at(tab, pixel) == hers
-    click_at(tab, pixel)
-    click_at(tab, pixel)
+    double_click_at(tab, pixel)
     wait(600ms)
     expect tab.is_visible("Saturday 10 May 2008")
   }
@@ -60,4 +67,39 @@ test "the zoom button closes in on the picked breakfast" {
   for _ in 0..5 { tab.click("Zoom in") }
   expect glance_at(tab, pixel)
     == ["Walter Pym", "a tea and a very small sausage", "15 Apr 2015 · stool 1"]
+}
+
+test "a double click on the bare board keeps Marta's trail" {
+  set_time_limit(120s)
+  tab = open_cafe(address: "/?breakfast=21")
+  double_click_at(tab, from_afar(tab, bare_board))
+  wait(2s)
+  expect tab.is_enabled("Zoom out") and sign_says(tab) == martas_first
+  expect tab.is_visible("No. 21") and tab.address() == "/?breakfast=21"
+}
+
+test "a double click on her paint picks nobody, with the filter off or on" {
+  set_time_limit(120s)
+  tab = open_cafe()
+  double_click_at(tab, from_afar(tab, forehead))
+  wait(2s)
+  expect tab.is_enabled("Zoom out") and sign_says(tab).starts_with("The Usual")
+  expect tab.address() == "/" and is_octopus(color_at(tab, from_afar(tab, forehead)))
+
+  tab.click("Never collected")
+  double_click_at(tab, from_afar(tab, dab_of("Walter Pym", "2015-04-15").center))
+  wait(2s)
+  expect tab.is_enabled("Zoom out") and tab.address() == "/"
+  expect sign_says(tab) == "Kept warm: in case they come. 238 orders that nobody collected."
+}
+
+test "a single click picks, or lets go, within half a second" {
+  set_time_limit(120s)
+  tab = open_cafe(address: "/?breakfast=21")
+  his = dab_of("Walter Pym", "2015-04-15")
+  click_at(tab, from_afar(tab, his.center))
+  expect tab.is_visible("No. {(his.id + 1).with_commas()}")
+  wait(2s)
+  click_at(tab, from_afar(tab, bare_board))
+  expect tab.count(css(".ticket")) == 0 and tab.is_disabled("Zoom out")
 }
