@@ -1,13 +1,14 @@
 import test_tabs { BrowserTab, css, wait }
 import ./helpers {
   canvas, click_at, color_at, dab_of, double_click_at, from_afar, is_octopus, middle, open_cafe,
-  sign_says,
+  press_and_lift, sign_says,
 }
 
 with test_tabs
 
 const bare_board = Point(110.0, -110.0)
 const forehead = Point(0.0, -110.0)
+const martas_pancake_tag = Point(220.0, 100.0)
 const martas_first = "Marta Quill's usual: one coffee. 283 mornings · 1997–2002."
 
 fn glance_at(tab: BrowserTab, pixel: Point) -> List<Text> {
@@ -102,4 +103,75 @@ test "a single click picks, or lets go, within half a second" {
   wait(2s)
   click_at(tab, from_afar(tab, bare_board))
   expect tab.count(css(".ticket")) == 0 and tab.is_disabled("Zoom out")
+}
+
+type Means = double_click | slow_double_click | double_tap | wheel | pinch | keys | buttons
+
+fn zoom_in(tab: BrowserTab, means: Means, pixel: Point) {
+  match means {
+    :double_click => double_click_at(tab, pixel)
+    :slow_double_click => {
+      press_and_lift(tab, pixel)
+      wait(slowest_double_click())
+      press_and_lift(tab, pixel)
+    }
+    :double_tap => for wobble in [0.0, 9.0] {
+      tab.finger_down(canvas, pixel.x + wobble, pixel.y)
+      wait(100ms)
+      tab.finger_up()
+    }
+    :wheel => {
+      tab.point_at(canvas, pixel.x, pixel.y)
+      tab.scroll_by(canvas, 0.0, -200.0)
+    }
+    :pinch => {
+      tab.finger_down(canvas, pixel.x, pixel.y)
+      tab.finger_down(canvas, pixel.x + 40.0, pixel.y, finger: 2)
+      tab.finger_move(canvas, pixel.x + 90.0, pixel.y, finger: 2)
+      tab.finger_up(finger: 2)
+      tab.finger_up()
+    }
+    :keys => for key in ["+", "+", "-"] { tab.press_in(canvas, key) }
+    :buttons => for label in ["Zoom in", "Zoom in", "Zoom out"] { tab.click(label) }
+  }
+}
+
+// The longest gap between two clicks that extra/gestures still takes for a double click.
+fn slowest_double_click() -> Duration {
+  for gap in reverse 0..1000 {
+    var clicks = gestures.Taps.new()
+    _ = clicks.is_double(PointerEvent { time_stamp: 5000.0 })
+    if clicks.is_double(PointerEvent { time_stamp: 5000.0 + F64(gap) }) {
+      return Duration.from_ms(gap)
+    }
+  }
+
+  panic("some gap is short enough")
+}
+
+// The filter is the chosen tab, or while a life is open, the way back.
+fn looking_at(tab: BrowserTab) -> List<Text> {
+  tab.texts(css(".serial, .back, [role=tab][aria-selected=true]")) + [sign_says(tab), tab.address()]
+}
+
+test "zooming by any means, at any kind of place, leaves the pick and the filter alone" {
+  set_time_limit(300s)
+  tab = open_cafe()
+  (hers, his) = (dab_of("Marta Quill", "2015-05-09"), dab_of("Walter Pym", "2015-04-15"))
+  tab.click(each("Every breakfast", "Never collected"))
+  if each(false, true) {
+    click_at(tab, from_afar(tab, dab_of("Marta Quill", "1999-05-08").center))
+    expect sign_says(tab) == martas_first
+  }
+
+  wait(1s)
+  before = looking_at(tab)
+  for place in [bare_board, hers.center, his.center, martas_pancake_tag] {
+    for means in Means.all {
+      zoom_in(tab, means, from_afar(tab, place))
+      wait(1s)
+      expect (means, tab.is_enabled("Zoom out"), looking_at(tab)) == (means, true, before)
+      tab.click("Show all")
+    }
+  }
 }
