@@ -68,6 +68,12 @@ it's the lower stool, and the hatch is last.
   that order.
 - Tested: putting them into words, and that a long line wraps on a phone.
 
+**Zooming, by any means, leaves the pick and the filter as they were.** A double click or double tap
+only zooms. So a single click waits 0.38 seconds for a second one, and then picks what was under the
+pointer when it was made, unless something else has been chosen since.
+- Tested: each way of zooming, on the board, on dabs and on a tag, with and without a pick and the
+  filter.
+
 All that's drawn or listed is only tested, by page tests that read back words and pixels.
 
 ## Stet's parts

@@ -8,6 +8,9 @@ import ./sign/wording
 import ./viewpoint
 import ./world
 
+// This is just over the 350ms that extra/gestures allows between the clicks of a double click.
+const wait_for_second_click = 380ms
+
 pub table Filter | label: Str {
   everything     | "Every breakfast"
   uncollected    | "Never collected"
@@ -16,6 +19,9 @@ pub table Filter | label: Str {
 // A picked breakfast takes over from the filter, which comes back when it's let go.
 pub var picked: Size? = none
 pub var filter = Filter.everything
+
+// What the latest click fell on.
+var clicked: Size? = none
 
 live customer = @picked.map(id => world.breakfast(id).customer)
 pub live story: Life? = @customer.map(who => life_of(world.cafe.ledger, who))
@@ -41,11 +47,15 @@ pub live words = if @story is some(story) and @picked is some(id) {
   wording.everyday
 }
 
-pub fn pick(id: Size?) { @picked = id }
+// This overrules a click that's still held, since that came earlier.
+pub fn pick(id: Size?) {
+  drop_click()
+  @picked = id
+}
 
 pub fn filter_by(choice: Filter) {
   @filter = choice
-  @picked = none
+  pick(none)
   viewpoint.show_all()
 }
 
@@ -64,15 +74,37 @@ pub fn breakfast_at(pixel: Point) -> Size? {
     else world.octopus.mosaic.nearest(point, max(slack, 0.65), _ => true)
 }
 
+// A click is held until it can't be half of a double click. Its breakfast is found at once, since
+// the sign may have moved by then.
+pub fn click(pixel: Point) {
+  id = breakfast_at(pixel)
+  finish_click()
+  @clicked = id
+  hold_click()
+}
+
+action hold_click() {
+  restart if running
+
+  await sleep(wait_for_second_click)
+  @picked = @clicked
+}
+
+pub fn finish_click() {
+  if hold_click.running { pick(@clicked) }
+}
+
+pub fn drop_click() { hold_click.stop() }
+
 // Picks a breakfast, and goes close enough to see its plate.
 pub fn visit(id: Size, scale: F64 = reading_scale) {
-  @picked = id
+  pick(id)
   viewpoint.fly_to(Shot { center: world.center_of(id), scale }, time: 1800ms)
 }
 
 // Picks a breakfast, and keeps it in view without going any closer.
 pub fn turn_to(id: Size) {
-  @picked = id
+  pick(id)
   viewpoint.pan_to(world.center_of(id))
 }
 
@@ -80,6 +112,6 @@ pub fn turn_to(id: Size) {
 pub fn introduce(who: Size) {
   theirs = life_of(world.cafe.ledger, who)
   usual = theirs.usual()
-  @picked = theirs.mornings.first_where(id => world.breakfast(id).order == usual)
+  pick(theirs.mornings.first_where(id => world.breakfast(id).order == usual))
   viewpoint.show_all()
 }

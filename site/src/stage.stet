@@ -69,9 +69,10 @@ fn lift_pointer(event: PointerEvent) {
   pixel = Point(event.x, event.y)
   @resting_at = none
   if @taps.is_double(event) {
+    selection.drop_click()
     viewpoint.zoom_by(3.0, viewpoint.camera.to_sign(pixel))
   } else {
-    selection.pick(selection.breakfast_at(pixel))
+    selection.click(pixel)
   }
 }
 
@@ -89,6 +90,7 @@ fn press_key(event: KeyEvent) {
 // The buttons zoom about the picked breakfast while it's in view, so that it isn't lost.
 fn press_zoom(factor: F64) {
   if factor == 0.0 { return viewpoint.show_all() }
+  selection.finish_click()
   var about = viewpoint.camera.center()
   if selection.picked is some(id) and viewpoint.camera.visible().has(world.center_of(id)) {
     about = world.center_of(id)

@@ -49,6 +49,7 @@ test "a pinch that's interrupted picks nothing, and the next tap still works" {
   expect tab.is_enabled("Zoom out") and sign_says(tab).starts_with("The Usual")
   tab.finger_down(canvas, center.x, center.y)
   tab.finger_up()
+  wait(500ms)
   expect tab.count(css(".ticket")) == 1
 }
 
@@ -64,7 +65,8 @@ test "the zoom button closes in on the picked breakfast" {
   set_time_limit(120s)
   tab = open_cafe()
   pixel = from_afar(tab, dab_of("Walter Pym", "2015-04-15").center)
-  click_at(tab, pixel)
+  press_and_lift(tab, pixel)
+  wait(each(0ms, 500ms))
   for _ in 0..5 { tab.click("Zoom in") }
   expect glance_at(tab, pixel)
     == ["Walter Pym", "a tea and a very small sausage", "15 Apr 2015 · stool 1"]
@@ -173,5 +175,40 @@ test "zooming by any means, at any kind of place, leaves the pick and the filter
       expect (means, tab.is_enabled("Zoom out"), looking_at(tab)) == (means, true, before)
       tab.click("Show all")
     }
+  }
+}
+
+test "a click picks what was under it, though the sign and the pointer then move" {
+  set_time_limit(120s)
+  tab = open_cafe(address: "/?breakfast=21")
+  press_and_lift(tab, from_afar(tab, martas_pancake_tag))
+  zoom_in(tab, :wheel, from_afar(tab, forehead))
+  wait(500ms)
+  expect tab.is_visible("No. 62,433")
+}
+
+test "a click still counts if a double click elsewhere follows at once" {
+  set_time_limit(120s)
+  tab = open_cafe()
+  press_and_lift(tab, from_afar(tab, dab_of("Walter Pym", "2015-04-15").center))
+  double_click_at(tab, from_afar(tab, forehead))
+  wait(2s)
+  expect tab.is_enabled("Zoom out") and tab.is_visible("Wednesday 15 April 2015")
+}
+
+test "a click doesn't undo a choice that's made just after it" {
+  set_time_limit(120s)
+  tab = open_cafe()
+  for (button, words) in [
+    (css(".regulars li:first-child button"), "Marta Quill's usual: one coffee."),
+    (css(".chapters li:nth-child(2) button"), "Marta Quill's usual: two coffees."),
+    (css(".back"), "The Usual"),
+    (css("[role=tab]", text: "Never collected"), "Kept warm"),
+    (css(".vigils li:first-child button"), "Albert Finch"),
+  ] {
+    press_and_lift(tab, from_afar(tab, forehead))
+    tab.click(button)
+    wait(1s)
+    expect sign_says(tab).starts_with(words)
   }
 }
