@@ -1,5 +1,9 @@
-import test_tabs
-import ./helpers { click_at, color_at, dab_of, from_afar, is_dim, is_octopus, open_cafe, sign_says }
+import test_tabs { css }
+import ./cafe/history
+import ./helpers {
+  canvas, click_at, color_at, dab_of, from_afar, is_dim, is_octopus, open_cafe, sign_says,
+}
+import ./sign/mosaic
 
 with test_tabs
 
@@ -18,4 +22,29 @@ test "picking a dab dims all but that customer's mornings, and reletters the sig
   // This is bare board.
   click_at(tab, from_afar(tab, Point(110.0, -110.0)))
   expect sign_says(tab).starts_with("The Usual") and is_octopus(color_at(tab, forehead))
+}
+
+test "on a phone, Ruth's trail has a tag for each of her two orders" {
+  set_time_limit(120s)
+  tab = open_cafe()
+  tab.resize(390, 800)
+  tab.click(css(".regulars button", showing: "Ruth Abara"))
+
+  // The tags are only paint, so their places are worked out here, and then tried on the page.
+  frame = tab.bounding_box(canvas)
+  view = camera.Camera { width: frame.width, height: frame.height }
+  cafe = history.thirty_years()
+  dabs = mosaic.lay_out(cafe.ledger.breakfasts).mosaic
+  hers = tags.tie(on_life(cafe, life_of(cafe.ledger, 2)), dabs, view.scale() / view.tag_unit())
+  expect hers.any(it => it.tag.order == [:tea, :tea, :bun] and it.tag.text == "2017–2026")
+
+  var orders = Set<Text>()
+  for tied in hers {
+    pixel = view.to_screen(dabs.center(tied.tag.id)) + tied.offset * view.tag_unit()
+    expect not is_dim(color_at(tab, pixel - Point(23.0, 0.0)))
+    click_at(tab, pixel)
+    orders.add(tab.texts(css(".served .order"))[0])
+  }
+
+  expect orders.keys().sorted() == ["One tea", "Two teas and a bun"]
 }
