@@ -1,0 +1,49 @@
+import ../cafe/history
+import ../cafe/life { life_of }
+import ../cafe/menu { Order }
+
+// The orders that have no tag, though there'd be room for one if no order had a second.
+fn crowded_out(lights: Spotlight, dabs: Mosaic, scale: F64) -> List<Text> {
+  var room = Room {
+    bounds: open_board.scaled(scale),
+    boxes: [face.scaled(scale)],
+    marks: lights.lit().map(id => dabs.center(id) * scale),
+  }
+
+  var shown = Set<Order>()
+  for tied in tie(lights, dabs, scale) {
+    if shown.has(tied.tag.order) { continue }
+    shown.add(tied.tag.order)
+    anchor = dabs.center(tied.tag.id) * scale
+    room.boxes.push(tied.box(anchor).grown(4.0))
+    room.marks.extend(tied.string(anchor))
+  }
+
+  lights.tags
+    .filter(tag => not shown.has(tag.order))
+    .filter(
+      tag => offsets.any(
+        offset => room.fits(Tied { tag: copy tag, offset }, dabs.center(tag.id) * scale)
+      )
+    )
+    .map(tag => menu.describe(tag.order))
+}
+
+// These run from the smallest phone to a large desk. The third is 390 by 800.
+const scales = [0.45, 0.55, 0.6448, 0.8, 1.0, 1.3]
+
+test "in no life, at any size, does one order's second tag take the room for another's first" {
+  set_time_limit(120s)
+  cafe = history.thirty_years()
+  dabs = mosaic.lay_out(cafe.ledger.breakfasts).mosaic
+  for customer, name in cafe.names {
+    lights = spotlight.on_life(cafe, life_of(cafe.ledger, customer))
+    for scale in scales {
+      expect crowded_out(lights, dabs, scale).map(order => "{name}: {order}, at {scale}") == []
+    }
+  }
+
+  for scale in scales {
+    expect crowded_out(spotlight.on_uncollected(cafe), dabs, scale) == []
+  }
+}
