@@ -74,6 +74,14 @@ pointer when it was made, unless something else has been chosen since.
 - Tested: each way of zooming, on the board, on dabs and on a tag, with and without a pick and the
   filter.
 
+**Tags can be left off, mostly on a small screen.** Each chapter of a life has a tag if there's room
+for them all, clear of each other and of the lit dabs. If there isn't, each different order gets its
+chance of a tag, at any of its chapters, before any order gets a second. Within that rule, longer
+chapters go first. An order can still go without, if there's no room near it. The list always has
+every chapter. The tags of "Never collected" follow the same rule.
+- Tested: in every life and the filter, at six sizes, no second tag takes the room for another
+  order's first. For the fourteen regulars and the filter, no tag covers another, or a lit dab.
+
 All that's drawn or listed is only tested, by page tests that read back words and pixels.
 
 ## Stet's parts

@@ -6,7 +6,7 @@ import ../cafe/telling
 import ./pigment { Color, hex }
 
 pub data Strand { mornings: List<Size>, color: Color, is_collected: Bool }
-pub data Tag { id: Size, order: Order, text: Text, color: Color }
+pub data Tag { id: Size, order: Order, text: Text, color: Color, morning_count: Size }
 pub data Spotlight { strands: List<Strand> = [], tags: List<Tag> = [] }
 
 pub const frost = hex(0xcdeeff)
@@ -35,6 +35,7 @@ pub fn on_life(cafe: History, life: Life) -> Spotlight {
       order: chapter.order,
       text: telling.years(cafe.ledger, chapter.mornings),
       color: tint(life, chapter),
+      morning_count: chapter.mornings.size,
     }
   })
 
@@ -50,6 +51,7 @@ pub fn on_uncollected(cafe: History) -> Spotlight {
       order: cafe.ledger.breakfasts[id].order,
       text: cafe.names[vigil.customer],
       color: frost,
+      morning_count: vigil.mornings.size,
     }
   })
 

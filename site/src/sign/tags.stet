@@ -29,26 +29,34 @@ pub fn Tied.box(self, anchor: Point) -> Rect {
 }
 
 // `scale` is how many of a tag's units there are to one of the sign's, when all the sign shows.
-// On a small screen there may be no room for some tags, and those are left off.
+// If there isn't room for every tag, each order gets its chance of one before any gets a second,
+// and those that stand for most mornings go first.
 pub fn tie(spotlight: Spotlight, mosaic: Mosaic, scale: F64) -> List<Tied> {
-  var room = Room {
+  bare = Room {
     bounds: open_board.scaled(scale),
     boxes: [face.scaled(scale)],
     marks: spotlight.lit().map(id => mosaic.center(id) * scale),
   }
 
-  var all = List<Tied>()
+  var room = copy bare
   for tag in spotlight.tags {
-    anchor = mosaic.center(tag.id) * scale
-    offset =
-      offsets.first_where(it => room.fits(Tied { tag: copy tag, offset: it }, anchor)) else continue
-    tied = Tied { tag, offset }
-    room.boxes.push(tied.box(anchor).grown(4.0))
-    room.marks.extend(tied.string(anchor))
-    all.push(tied)
+    if not room.add(tag, mosaic.center(tag.id) * scale) { break }
   }
 
-  all
+  if room.tied.size == spotlight.tags.size { return room.tied }
+
+  room = bare
+  var repeats = List<Tag>()
+  for tag in spotlight.tags.sorted_by(it => -it.morning_count) {
+    if room.tied.any(other => other.tag.order == tag.order) {
+      repeats.push(tag)
+    } else {
+      _ = room.add(tag, mosaic.center(tag.id) * scale)
+    }
+  }
+
+  for tag in repeats { _ = room.add(tag, mosaic.center(tag.id) * scale) }
+  room.tied
 }
 
 // These go round in widening circles, so the first that's clear is among the nearest.
@@ -58,7 +66,18 @@ const offsets: List<Point> = List.filled_by(16 * 16, step => {
 })
 
 // No tag or string may cross one of the boxes, and no tag may cover one of the marks.
-data Room { bounds: Rect, boxes: List<Rect>, marks: List<Point> }
+data Room { bounds: Rect, boxes: List<Rect>, marks: List<Point>, tied: List<Tied> = [] }
+
+// Returns false if there's no room for the tag.
+fn Room.add(edit self, tag: Tag, anchor: Point) -> Bool {
+  offset =
+    offsets.first_where(it => @fits(Tied { tag: copy tag, offset: it }, anchor)) else return false
+  tied = Tied { tag, offset }
+  @boxes.push(tied.box(anchor).grown(4.0))
+  @marks.extend(tied.string(anchor))
+  @tied.push(tied)
+  true
+}
 
 fn Room.fits(self, tied: Tied, anchor: Point) -> Bool {
   box = tied.box(anchor)

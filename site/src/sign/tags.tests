@@ -47,3 +47,11 @@ test "in no life, at any size, does one order's second tag take the room for ano
     expect crowded_out(spotlight.on_uncollected(cafe), dabs, scale) == []
   }
 }
+
+test "on a phone, Marta's longest chapter goes first, and all five of her orders have a tag" {
+  cafe = history.thirty_years()
+  dabs = mosaic.lay_out(cafe.ledger.breakfasts).mosaic
+  hers = tie(spotlight.on_life(cafe, life_of(cafe.ledger, 0)), dabs, 0.6448)
+  expect hers[..5].map(it => it.tag.text)
+    == ["2011–2019", "1997–2002", "2006–2011", "2002–2006", "2022"]
+}
