@@ -23,8 +23,15 @@ pub data Customer {
 data Habit { days: List<Weekday> = [], seat: Seat, order: Order, is_collected: Bool = true }
 
 fn Habit.follow(edit self, turn: Turn) {
-  claim turn is :orders(_) or @order == old @order
-  claim turn is :moves_to(_) or @seat == old @seat
+  claim @order == if turn is :orders(order) { order } else { old @order }
+  claim @seat == if turn is :moves_to(seat) { seat } else { old @seat }
+  claim match turn {
+    :comes(days) => @days == days
+    :leaves => @days.is_empty()
+    else => @days == old @days
+  }
+
+  claim @is_collected == (turn is :comes(_) or (old @is_collected and turn is not :is_missed))
 
   match turn {
     :comes(days) => {
@@ -40,7 +47,7 @@ fn Habit.follow(edit self, turn: Turn) {
 
 // Every breakfast that the customer would have, if the café were always open and their seat free.
 pub fn wishes(customer: Customer, id: Size) -> List<Breakfast> {
-  claim every wish in result { wish.customer == id }
+  claim every wish in result { wish.customer == id and wish.minute == customer.minute }
   claim every at in 1..result.size { result[at - 1].day < result[at].day }
 
   var habit = Habit { seat: customer.seat, order: customer.order }
@@ -73,6 +80,6 @@ fn active_days(customer: Customer) -> (Int, Int) {
   days = customer.turns.map(turn => turn.0) + customer.occasions.keys()
   first = days.min() else return (0, 0)
   last = days.max() else first
-  has_left = customer.turns.has((last, :leaves))
+  has_left = customer.turns.last_where(turn => turn.0 == last) is some((_, :leaves))
   (first, if has_left { last + 1 } else { calendar.day_count })
 }

@@ -40,4 +40,67 @@ test "an occasion replaces the usual, and brings back someone who has left" {
   expect diary(turns, occasions) == ["6: a bun at stool 1", "30: a fried egg at stool 1"]
 }
 
+test "someone who leaves and comes back on one day goes on coming" {
+  day = on("2026-12-20")
+  expect diary([(day, :leaves), (day, :comes([:monday]))])
+    == ["21: one tea at stool 1", "28: one tea at stool 1"]
+}
+
 expect diary([]).is_empty()
+
+// The latest turn by this day that's of some kind. Of two on one day, it's the one listed last.
+fn latest_turn(customer: Customer, day: Day, is_of_kind: fn(Turn) -> Bool) -> Turn? {
+  var latest: (Day, Turn)? = none
+  for (when, turn) in customer.turns {
+    if (latest?.0 else 0) <= when <= day and is_of_kind(turn) { latest = (when, turn) }
+  }
+
+  latest?.1
+}
+
+// A slow model of `wishes`, which works each day out from the whole story and keeps no habit.
+fn wish_on(customer: Customer, day: Day) -> Breakfast? {
+  var wish = Breakfast {
+    customer: 0,
+    day,
+    minute: customer.minute,
+    seat: customer.seat,
+    order: customer.order,
+  }
+
+  if latest_turn(customer, day, it => it is :moves_to(_)) is some(:moves_to(seat)) {
+    wish.seat = seat
+  }
+
+  if customer.occasions.get(day) is some(order) { return Breakfast { ..wish, order } }
+
+  some(:comes(days)) = latest_turn(customer, day, it => it is :comes(_) | :leaves) else return none
+  if not days.has(calendar.weekday_of(day)) { return none }
+  if latest_turn(customer, day, it => it is :orders(_)) is some(:orders(order)) {
+    wish.order = order
+  }
+
+  wish.is_collected =
+    latest_turn(customer, day, it => it is :comes(_) | :is_missed) is some(:comes(_))
+  wish
+}
+
+// With so few days, turns often fall on the same one.
+type LateDay = Int where calendar.day_count - 20 <= it < calendar.day_count
+
+test "each morning follows from the latest turns before it" (
+  turns: List<(LateDay, Turn)>,
+  occasions: List<(LateDay, Order)>,
+) {
+  customer = Customer {
+    name: "Ada",
+    seat: :one,
+    minute: 420,
+    order: [:tea],
+    turns: turns.map(it => (Day(it.0), it.1)),
+    occasions: Map.of(occasions, it => (Day(it.0), it.1)),
+  }
+
+  days = List.filled_by(30, at => Day(calendar.day_count - 30 + at))
+  expect wishes(customer, 0) == days.filter_map(day => wish_on(customer, day))
+}
