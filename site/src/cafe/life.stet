@@ -29,20 +29,85 @@ pub data Life {
   exceptions: List<Chapter> = [],
 }
 
+// The mornings that its rows hold, with any repeats.
+pub spec fn Life.told(self) -> [Size] {
+  @chapters.flat_map(row => row.mornings) + @exceptions.flat_map(row => row.mornings)
+}
+
+// Each of the row's mornings had that order and that fate, and the oldest is first.
+pub spec fn agrees_with_slips(ledger: Ledger, row: Chapter) -> Bool {
+  every at, id in row.mornings {
+    id < ledger.breakfasts.size
+      and ledger.breakfasts[id].order == row.order
+      and ledger.breakfasts[id].is_collected == row.is_collected
+      and (at == 0 or row.mornings[at - 1] < id)
+  }
+}
+
+spec fn follow_in_turn(chapters: [Chapter]) -> Bool {
+  every at in 1..chapters.size { chapters[at - 1].last() < chapters[at].first() }
+}
+
 pub fn life_of(ledger: Ledger, customer: Size) -> Life {
+  claim result.customer == customer and result.mornings == ledger.mornings_of(customer)
+
+  // The rows hold each of the customer's mornings once, and no others.
+  claim is_permutation(result.told(), result.mornings)
+  claim every row in result.chapters { agrees_with_slips(ledger, row) }
+  claim every row in result.exceptions { agrees_with_slips(ledger, row) }
+
+  // The chapters begin with the first morning, and each ends before the next begins.
+  claim result.chapters.first()?.first() == result.mornings.first()
+  claim follow_in_turn(result.chapters)
+
   mornings = ledger.mornings_of(customer)
   breakfasts = mornings.map(id => ledger.breakfasts[id])
   var life = Life { customer, mornings }
   for at, id in mornings {
+    invariant is_permutation(life.told(), mornings[..at])
+    invariant are_true_up_to(ledger, life.chapters, if at == 0 { -1 } else { mornings[at - 1] })
+    invariant are_true_up_to(ledger, life.exceptions, if at == 0 { -1 } else { mornings[at - 1] })
+    invariant life.chapters.first()?.first() == mornings[..at].first()
+    invariant follow_in_turn(life.chapters)
+
     pause = if at == 0 { 0 } else { breakfasts[at].day - breakfasts[at - 1].day }
-    life.add(id, breakfasts[at..min(at + settling_in, breakfasts.size)], pause)
+    life.add(id, breakfasts[at..min(at + settling_in, breakfasts.size)], pause, proof_only(ledger))
   }
 
   life
 }
 
-// `ahead` is the breakfast that has this id, and then the customer's next few.
-fn Life.add(edit self, id: Size, ahead: [Breakfast], pause: Int) {
+// Whichever breakfast you look for, it's in its own customer's rows once, and in nobody else's.
+pub proof fn each_morning_is_told_once(ledger: Ledger, customer: Size, id: Size) {
+  require id < ledger.breakfasts.size
+  claim life_of(ledger, customer).told().count_of(id)
+    == if ledger.breakfasts[id].customer == customer { 1 } else { 0 }
+
+  life = life_of(ledger, customer)
+  permutation_count_of(life.told(), life.mornings, id)
+  rising_ids_have_no_repeats(life.mornings, id)
+}
+
+proof fn rising_ids_have_no_repeats(ids: [Size], id: Size) {
+  require every at in 1..ids.size { ids[at - 1] < ids[at] }
+  claim ids.count_of(id) == if ids.has(id) { 1 } else { 0 }
+}
+
+spec fn are_true_up_to(ledger: Ledger, rows: [Chapter], latest: Int) -> Bool {
+  every row in rows { agrees_with_slips(ledger, row) and row.last() <= latest }
+}
+
+// `ahead` is the breakfast that has this id, and then the customer's next few. The ledger is only
+// there for the claims.
+fn Life.add(edit self, id: Size, ahead: [Breakfast], pause: Int, ledger: ProofOnly<Ledger>) {
+  proved require ahead.size > 0 and ledger.breakfasts.get(id) == ahead[0]
+  proved require are_true_up_to(ledger, @chapters, id - 1) and follow_in_turn(@chapters)
+  proved require are_true_up_to(ledger, @exceptions, id - 1)
+  claim is_permutation(@told(), (old self).told() + [id])
+  claim are_true_up_to(ledger, @chapters, id) and follow_in_turn(@chapters)
+  claim are_true_up_to(ledger, @exceptions, id)
+  claim @chapters.first()?.first() == (old @chapters.first()?.first() else id)
+
   breakfast = ahead[0]
   fresh = Chapter {
     order: breakfast.order,
@@ -56,13 +121,33 @@ fn Life.add(edit self, id: Size, ahead: [Breakfast], pause: Int) {
     @chapters.push(fresh)
   } else if @chapters[latest].is_like(breakfast) {
     @chapters[latest].mornings.push(id)
+    proof one_row_grew(old @chapters, @chapters, latest, id)
   } else if ahead.size < 2 or not @chapters[latest].is_like(ahead[1]) {
     @chapters.push(fresh)
   } else if @exceptions.find_where(other => other.is_like(breakfast)) is some(found) {
     @exceptions[found].mornings.push(id)
+    proof one_row_grew(old @exceptions, @exceptions, found, id)
   } else {
     @exceptions.push(fresh)
   }
+}
+
+proof fn one_row_grew(before: [Chapter], after: [Chapter], at: Int, id: Size) {
+  require 0 <= at < before.size and after.size == before.size
+  require identical(after, before.with_item_at(at, after[at]))
+  require after[at].mornings == before[at].mornings + [id]
+  claim is_permutation(
+    after.flat_map(row => row.mornings),
+    before.flat_map(row => row.mornings) + [id],
+  )
+
+  prove identical(before, before[..at] + [before[at]] + before[at + 1..])
+  prove identical(after, before[..at] + [after[at]] + before[at + 1..])
+
+  spec head = before[..at].flat_map(row => row.mornings)
+  spec tail = before[at + 1..].flat_map(row => row.mornings)
+  prove before.flat_map(row => row.mornings) == head + before[at].mornings + tail
+  prove after.flat_map(row => row.mornings) == head + after[at].mornings + tail
 }
 
 fn commonest_seat(breakfasts: [Breakfast]) -> Seat {
@@ -86,6 +171,12 @@ fn Life.times_ordered(self, order: Order) -> Int {
 
 // The position of the chapter that they were living through at the time of this breakfast.
 pub fn Life.chapter_at(self, id: Size) -> Size {
+  claim every at, chapter in @chapters {
+    if chapter.first() <= id { at <= result }
+  }
+
+  claim result == 0 or (result < @chapters.size and @chapters[result].first() <= id)
+
   @chapters.find_last_where(chapter => chapter.first() <= id) else 0
 }
 
@@ -104,6 +195,8 @@ pub fn seat_counts(ledger: Ledger, mornings: [Size]) -> List<SeatCount> {
     any it in result { it.seat == ledger.breakfasts[id].seat }
   }
 
+  claim result.sum(it => it.count) == mornings.size
+
   // Nobody is put at a seat where they never were.
   claim every it in result {
     any id in mornings { ledger.breakfasts[id].seat == it.seat }
@@ -115,6 +208,8 @@ pub fn seat_counts(ledger: Ledger, mornings: [Size]) -> List<SeatCount> {
 
   var counts = List<SeatCount>()
   for at, seat in Seat.all {
+    invariant counts.sum(it => it.count)
+      == mornings.count(id => Int(ledger.breakfasts[id].seat) < at)
     invariant every id in mornings {
       Int(ledger.breakfasts[id].seat) >= at
         or any it in counts { it.seat == ledger.breakfasts[id].seat }
