@@ -36,6 +36,14 @@ pub live lights = if @story is some(story) {
 
 pub live lit = Set.of(@lights.lit())
 
+// The page tests check this after every event, since no proof follows the live values above.
+tested claim every id, breakfast in world.cafe.ledger.breakfasts {
+  @lit.has(id) == match @picked {
+    some(chosen) => breakfast.customer == world.cafe.ledger.breakfasts[chosen].customer
+    none => @filter == :uncollected and not breakfast.is_collected
+  }
+}
+
 live tag_scale = viewpoint.camera.fitting_scale() / viewpoint.camera.tag_unit()
 pub live tied_tags = tags.tie(@lights, world.octopus.mosaic, @tag_scale)
 

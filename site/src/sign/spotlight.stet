@@ -21,6 +21,12 @@ pub fn tint(life: Life, chapter: Chapter) -> Color {
 }
 
 pub fn on_life(cafe: History, life: Life) -> Spotlight {
+  claim result.lit() == life.told()
+  claim result.tags.size == life.chapters.size
+  claim every at, tag in result.tags {
+    life.chapters[at].mornings.has(tag.id) and tag.order == life.chapters[at].order
+  }
+
   strands = (life.chapters + life.exceptions).map(chapter => {
     Strand {
       mornings: chapter.mornings,
@@ -28,6 +34,13 @@ pub fn on_life(cafe: History, life: Life) -> Spotlight {
       is_collected: chapter.is_collected,
     }
   })
+
+  proof flat_map_same(
+    strands,
+    it => it.mornings,
+    life.chapters + life.exceptions,
+    it => it.mornings,
+  )
 
   tags = life.chapters.map(chapter => {
     Tag {
@@ -42,8 +55,20 @@ pub fn on_life(cafe: History, life: Life) -> Spotlight {
   Spotlight { strands, tags }
 }
 
+// Pick any breakfast, and another is lit just when it's the same customer's.
+pub proof fn a_pick_lights_one_customer(cafe: History, picked: Size, other: Size) {
+  require picked < cafe.ledger.breakfasts.size
+
+  spec customer = cafe.ledger.breakfasts[picked].customer
+  claim if on_life(cafe, life.life_of(cafe.ledger, customer)).lit() returns lit {
+    lit.has(other) == (cafe.ledger.breakfasts.get(other)?.customer == customer)
+  }
+}
+
 // Only the longer vigils get tags, or those would hide her.
 pub fn on_uncollected(cafe: History) -> Spotlight {
+  claim result.lit() == cafe.ledger.uncollected()
+
   tags = life.vigils(cafe.ledger).filter(vigil => vigil.mornings.size >= 10).map(vigil => {
     id = vigil.mornings[vigil.mornings.size / 2]
     Tag {
