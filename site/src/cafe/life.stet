@@ -233,31 +233,25 @@ spec fn is_told_before(a: SeatCount, b: SeatCount) -> Bool {
   a.seat != :hatch and (b.seat == :hatch or Int(a.seat) < Int(b.seat))
 }
 
-// A stretch in which she kept making an order that nobody came for.
-pub data Vigil { customer: Size, mornings: List<Size> }
-
-// Each has at least three orders, no more than a week apart. The oldest comes first.
-pub fn vigils(ledger: Ledger) -> List<Vigil> {
-  var found = List<Vigil>()
-  for id in ledger.uncollected() {
-    breakfast = ledger.breakfasts[id]
-    ongoing = found.find_where(vigil => {
-      vigil.customer == breakfast.customer
-        and vigil.mornings.any(other => breakfast.day - ledger.breakfasts[other].day <= 7)
-    })
-
-    if ongoing is some(at) {
-      found[at].mornings.push(id)
-    } else {
-      found.push(Vigil { customer: breakfast.customer, mornings: [id] })
-    }
-  }
-
-  found.filter(vigil => vigil.mornings.size >= 3)
-}
-
 // The other breakfasts that were being eaten at some time during this one.
 pub fn company(ledger: Ledger, id: Size) -> List<Size> {
+  require id < ledger.breakfasts.size
+  claim every other in result { other < ledger.breakfasts.size }
+  claim every other, breakfast in ledger.breakfasts {
+    result.has(other)
+      == (other != id
+        and breakfast.is_collected
+        and (breakfast.start() - ledger.breakfasts[id].start()).abs() < sitting)
+  }
+
+  claim every at in 1..result.size { result[at - 1] < result[at] }
+
+  // Nobody is their own company, or shares their stool with it.
+  claim every other in result {
+    (theirs, own) = (ledger.breakfasts[other], ledger.breakfasts[id])
+    theirs.customer != own.customer and (theirs.seat != own.seat or own.seat == :hatch)
+  }
+
   start = ledger.breakfasts[id].start()
   first = ledger.breakfasts.partition_point(other => other.start() + sitting <= start)
   end = ledger.breakfasts.partition_point(other => other.start() < start + sitting)

@@ -1,5 +1,6 @@
 import ./calendar
 import ./history
+import ./kept_warm { vigils }
 import ./menu { Item }
 
 fn told(ledger: Ledger, chapters: [Chapter]) -> List<Text> {

@@ -82,6 +82,19 @@ test "the slip leads to whoever else was in that morning" {
   expect tab.value("Their mornings") == "282"
 }
 
+// On 6 March 2014, Cormac came at 6:35, Emeka at 6:48, Basil at 7:01 and Dennis at 7:06.
+test "the slip names all who were in during its twenty minutes, or says that nobody was" {
+  set_time_limit(120s)
+  tab = open_cafe(address: "/?breakfast={dab_of("Basil Snow", "2014-03-06").id + 1}")
+  names = css(".company button")
+  expect tab.texts(names) == ["Emeka Webb", "Dennis Bulmer"]
+  tab.click("Emeka Webb")
+  expect tab.texts(names) == ["Cormac Ford", "Basil Snow", "Dennis Bulmer"]
+  expect tab.has_text(css(".company"), "Also in:")
+  tab.visit("/?breakfast=1")
+  expect tab.texts(css(".company")) == ["Nobody else was in."]
+}
+
 // Which pixels are inked, along a line across the mat that's in the middle of the frame.
 fn ink_along(tab: BrowserTab, below_center: F64) -> List<Bool> {
   start = middle(tab) + Point(-36.0, below_center)

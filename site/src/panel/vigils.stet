@@ -1,4 +1,4 @@
-import ../cafe/life { vigils }
+import ../cafe/kept_warm { vigils }
 import ../cafe/menu
 import ../cafe/telling
 import ../selection

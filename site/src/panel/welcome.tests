@@ -51,3 +51,22 @@ test "the filter lights what nobody collected, and leads to the weeks of Albert'
   settle()
   expect not is_dim(color_at(tab, from_afar(tab, Point(0.0, -110.0))))
 }
+
+// The cast's counts can be checked against their turns and a calendar.
+test "every stretch that was kept warm is listed, the longest first" {
+  set_time_limit(120s)
+  tab = open_cafe()
+  tab.click("Never collected")
+  expect tab.texts(css(".vigils strong, .vigils small:first-of-type")) == [
+    "Albert Finch", "63 mornings · toast",
+    "Col Maddern", "50 mornings · a cocoa and toast",
+    "Iris Penhale", "24 mornings · a coffee and toast",
+    "Ewan Maddern", "15 mornings · a tea and a kipper",
+    "Eamon Kemp", "7 mornings · a coffee and toast",
+    "Yusuf Vance", "6 mornings · two teas and toast",
+    "Dennis Bulmer", "5 mornings · a tea, a fry-up and toast",
+    "Luca Bloom", "5 mornings · a coffee and toast",
+    "Eamon Sato", "5 mornings · a coffee and toast",
+    "Felix Singh", "4 mornings · a tea and toast",
+  ]
+}

@@ -1,5 +1,6 @@
 // Which dabs stay lit when the rest are dimmed, and the tags that are tied to them.
 import ../cafe/history { History }
+import ../cafe/kept_warm { vigils }
 import ../cafe/life { Chapter, Life }
 import ../cafe/menu { Order }
 import ../cafe/telling
@@ -69,7 +70,7 @@ pub proof fn a_pick_lights_one_customer(cafe: History, picked: Size, other: Size
 pub fn on_uncollected(cafe: History) -> Spotlight {
   claim result.lit() == cafe.ledger.uncollected()
 
-  tags = life.vigils(cafe.ledger).filter(vigil => vigil.mornings.size >= 10).map(vigil => {
+  tags = vigils(cafe.ledger).filter(vigil => vigil.mornings.size >= 10).map(vigil => {
     id = vigil.mornings[vigil.mornings.size / 2]
     Tag {
       id,
