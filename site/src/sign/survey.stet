@@ -15,10 +15,42 @@ pub data Spot { cell: Cell, along: F64, across: F64, angle: F64, stride: F64 }
 // tip.
 pub data Limb { girth: F64, spots: List<Spot> }
 
+pub spec fn share_no_cell(spots: [Spot]) -> Bool { spots.all_distinct(spot => spot.cell) }
+
+pub spec fn run_to_the_tip(spots: [Spot]) -> Bool { spots.sorted((a, b) => a.along < b.along) }
+
+pub spec fn are_apart(limbs: [Limb]) -> Bool {
+  every later in 0..limbs.size {
+    every earlier in 0..later {
+      every a in limbs[earlier].spots {
+        every b in limbs[later].spots { a.cell != b.cell }
+      }
+    }
+  }
+}
+
 data Bid { seat: Seat, spot: Spot }
+
+spec fn are_filed_by_cell(bids: [Bid?]) -> Bool {
+  bids.size == lattice.cell_count and every cell, offer in bids {
+    if offer is some(bid) { bid.spot.cell == cell }
+  }
+}
+
+spec fn were_won_by(bids: [Bid?], seat: Int, spots: [Spot]) -> Bool {
+  every spot in spots {
+    bids.get(spot.cell) is some(some(bid)) and Int(bid.seat) == seat
+  }
+}
 
 // `counts` and the result both have an entry for each seat.
 pub fn limbs(counts: [Size]) -> List<Limb> {
+  proved require counts.size == Seat.all.size
+  claim result.size == counts.size and are_apart(result)
+  claim every seat, limb in result {
+    limb.spots.size == counts[seat] and share_no_cell(limb.spots) and run_to_the_tip(limb.spots)
+  }
+
   var bids = List<Bid?>.filled(lattice.cell_count, none)
   bid_for_cells(edit bids, :hatch)
   bare =
@@ -27,16 +59,41 @@ pub fn limbs(counts: [Size]) -> List<Limb> {
 
   // The arms come out from under the head, and share the web between them.
   bids.fill(none)
-  for seat in Seat.all[1..] { bid_for_cells(edit bids, seat) }
-  for spot in head.spots { bids[spot.cell] = none }
+  for seat in Seat.all[1..] {
+    invariant are_filed_by_cell(bids)
+
+    bid_for_cells(edit bids, seat)
+  }
+
+  for at, spot in head.spots {
+    invariant are_filed_by_cell(bids)
+    invariant every done in head.spots[..at] { bids[done.cell] is none }
+
+    bids[spot.cell] = none
+  }
 
   var all: List<Limb> = [head]
-  for at, spots in won_by_seat(bids)[1..] { all.push(innermost(spots, counts[at + 1])) }
+  for at, spots in won_by_seat(bids)[1..] {
+    invariant all.size == at + 1 and are_apart(all)
+    invariant every spot in all[0].spots { bids[spot.cell] is none }
+    invariant every seat in 1..all.size { were_won_by(bids, seat, all[seat].spots) }
+    invariant every seat, limb in all {
+      limb.spots.size == counts[seat] and share_no_cell(limb.spots) and run_to_the_tip(limb.spots)
+    }
+
+    prove were_won_by(bids, at + 1, spots)
+    all.push(innermost(spots, counts[at + 1]))
+    prove were_won_by(bids, at + 1, all[at + 1].spots)
+  }
+
   all
 }
 
 // A cell goes to the limb whose spine it's nearest, for that limb's width.
 fn bid_for_cells(edit bids: [Bid?], seat: Seat) {
+  proved require are_filed_by_cell(bids)
+  claim are_filed_by_cell(bids)
+
   for at, rib in anatomy.ribs_of(seat) {
     steps = (widest * rib.half_width / 0.7).ceil().to_int_clamped(1, 1000)
     for step in -steps..=steps {
@@ -63,8 +120,18 @@ fn spot_by(rib: Rib, distance: F64, cell: Cell) -> Spot {
 }
 
 fn won_by_seat(bids: [Bid?]) -> List<List<Spot>> {
+  proved require are_filed_by_cell(bids)
+  claim result.size == Seat.all.size
+  claim every seat, won in result { share_no_cell(won) and were_won_by(bids, seat, won) }
+
   var spots = List.filled(Seat.all.size, List<Spot>())
-  for offer in bids {
+  for cell, offer in bids {
+    invariant spots.size == Seat.all.size
+    invariant every seat, won in spots { share_no_cell(won) and were_won_by(bids, seat, won) }
+    invariant every won in spots {
+      every spot in won { spot.cell < cell }
+    }
+
     bid = offer else continue
     if anatomy.is_on_a_feature(lattice.center_of(bid.spot.cell)) { continue }
     spots[Int(bid.seat)].push(bid.spot)
@@ -75,6 +142,11 @@ fn won_by_seat(bids: [Bid?]) -> List<List<Spot>> {
 
 fn innermost(candidates: [Spot], count: Size) -> Limb {
   require count <= candidates.size
+  proved require share_no_cell(candidates)
+  claim result.spots.size == count and share_no_cell(result.spots) and run_to_the_tip(result.spots)
+  claim every spot in result.spots {
+    any other in candidates { other.cell == spot.cell }
+  }
 
   var spots = candidates.sorted_by(spot => spot.across.abs())
   spots.truncate(count)
