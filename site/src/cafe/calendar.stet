@@ -42,6 +42,11 @@ pub fn month_number(day: Day) -> Int {
   (date.year - first_year) * 12 + date.month - 1
 }
 
+pub proof fn months_never_go_back(earlier: Day, later: Day) {
+  require earlier <= later
+  claim month_number(earlier) <= month_number(later)
+}
+
 // The same date in each year, from this day to the end of the thirty years.
 pub fn anniversaries(first: Day) -> List<Day> {
   var days = List<Day>()

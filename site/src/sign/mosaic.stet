@@ -1,9 +1,9 @@
 // Which dab is which breakfast. It's settled once, and knows nothing of zooms or filters.
-import ../cafe/calendar
-import ../cafe/ledger { Breakfast, Seat }
+import ../cafe/ledger { Breakfast }
+import ./dealing
 import ./lattice { Cell, cell_count }
 import ./point { Point, Rect }
-import ./survey { Spot }
+import ./survey { Limb, Spot, run_to_the_tip, share_no_cell }
 
 // `spots` goes from a breakfast's id to its place, and `occupants` from a cell back to the id.
 pub type Mosaic { pub readonly spots: List<Spot>, occupants: List<Size?> }
@@ -15,6 +15,7 @@ pub type Mosaic { pub readonly spots: List<Spot>, occupants: List<Size?> }
 
 // Returns none if two of the spots are in one cell.
 pub fn Mosaic.of(spots: [Spot]) -> Mosaic? {
+  claim (result is not none) == share_no_cell(spots)
   claim if result is some(mosaic) { identical(mosaic.spots[..], spots) }
 
   var occupants = List<Size?>.filled(cell_count, none)
@@ -55,29 +56,18 @@ pub fn Mosaic.nearest(self, point: Point, reach: F64, is_wanted: fn(Size) -> Boo
 pub data Octopus { mosaic: Mosaic, girths: List<F64> }
 
 pub fn lay_out(breakfasts: [Breakfast]) -> Octopus {
+  proved require dealing.are_by_date(breakfasts)
   claim result.mosaic.spots.size == breakfasts.size
+  claim last survey.limbs returned limbs
+    and dealing.are_on_own_limbs(breakfasts, result.mosaic.spots, limbs)
+  claim dealing.follow_the_calendar(breakfasts, result.mosaic.spots)
 
-  var ids_by_seat = List.filled(Seat.all.size, List<Size>())
-  for id, breakfast in breakfasts { ids_by_seat[Int(breakfast.seat)].push(id) }
+  // A layout is only refused if some limb hasn't room for its breakfasts.
+  claim never panics except [survey.innermost]
+
+  ids_by_seat = dealing.group_by_seat(breakfasts)
   limbs = survey.limbs(ids_by_seat.map(ids => ids.size))
-
-  var dealt = List<Spot?>.filled(breakfasts.size, none)
-  for seat, limb in limbs { deal(edit dealt, breakfasts, ids_by_seat[seat], limb.spots) }
-  spots = dealt.map(spot => spot else panic("every breakfast is dealt a spot"))
+  spots = dealing.arrange(breakfasts, ids_by_seat, limbs)
   mosaic = Mosaic.of(spots) else panic("no cell is dealt twice")
   Octopus { mosaic, girths: limbs.map(limb => limb.girth) }
-}
-
-// The months follow one another along a limb, and the hours run across it. So someone who always
-// comes at the same time leaves a thin line.
-fn deal(edit dealt: [Spot?], breakfasts: [Breakfast], ids: [Size], spots: [Spot]) {
-  var start = 0
-  while start < ids.size {
-    month = calendar.month_number(breakfasts[ids[start]].day)
-    end = start
-      + ids[start..].partition_point(id => calendar.month_number(breakfasts[id].day) == month)
-    band = spots[start..end].sorted_by(spot => spot.across)
-    for at, id in ids[start..end].sorted_by(id => breakfasts[id].minute) { dealt[id] = band[at] }
-    start = end
-  }
 }

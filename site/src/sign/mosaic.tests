@@ -2,6 +2,7 @@ import codec
 import sha256 { Sha256 }
 import ../cafe/history
 import ./anatomy
+import ../cafe/calendar
 
 fn whole_sign() -> (List<Breakfast>, Mosaic) {
   breakfasts = history.thirty_years().ledger.breakfasts
@@ -25,7 +26,7 @@ test "pointing at a dab finds its breakfast, and no other is close enough to cov
 test "each dab is on its own seat's limb, and no later month is nearer the shoulder" {
   set_time_limit(120s)
   (breakfasts, mosaic) = whole_sign()
-  for seat in Seat.all {
+  for seat in ledger.Seat.all {
     ribs = anatomy.ribs_of(seat)
     var month = 0, furthest = 0.0, furthest_before = 0.0
     for id in 0..100_000 by 7 {
@@ -51,6 +52,14 @@ test "two spots in one cell make no mosaic" {
   spot = Spot { cell: 5, along: 0.0, across: 0.0, angle: 0.0, stride: 0.0 }
   expect Mosaic.of([spot, spot]) is none
   expect Mosaic.of([spot, Spot { ..spot, cell: 6 }])?.occupant(6) == 1
+}
+
+test "a café with no breakfasts, or with an idle stool, can be laid out" {
+  set_time_limit(120s)
+  expect lay_out([]).mosaic.spots.is_empty()
+  only = Breakfast { customer: 0, day: 0, minute: 420, seat: :three, order: [:tea] }
+  mosaic = lay_out([only]).mosaic
+  expect mosaic.within(lattice.bounds) == [0]
 }
 
 test "within a month at one seat, earlier breakfasts are further to the left" {

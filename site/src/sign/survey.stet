@@ -141,13 +141,13 @@ fn won_by_seat(bids: [Bid?]) -> List<List<Spot>> {
 }
 
 fn innermost(candidates: [Spot], count: Size) -> Limb {
-  require count <= candidates.size
   proved require share_no_cell(candidates)
   claim result.spots.size == count and share_no_cell(result.spots) and run_to_the_tip(result.spots)
   claim every spot in result.spots {
     any other in candidates { other.cell == spot.cell }
   }
 
+  if candidates.size < count { panic("a limb hasn't room for its breakfasts") }
   var spots = candidates.sorted_by(spot => spot.across.abs())
   spots.truncate(count)
   girth = spots.last()?.across.abs() else 0.0
