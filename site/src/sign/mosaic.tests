@@ -1,8 +1,9 @@
 import codec
 import sha256 { Sha256 }
-import ../cafe/history
-import ./anatomy
 import ../cafe/calendar
+import ../cafe/history
+import ../cafe/ledger { Seat }
+import ./anatomy
 
 fn whole_sign() -> (List<Breakfast>, Mosaic) {
   breakfasts = history.thirty_years().ledger.breakfasts
@@ -22,14 +23,19 @@ test "pointing at a dab finds its breakfast, and no other is close enough to cov
   }
 }
 
+fn is_on_rib(point: Point, rib: anatomy.Rib) -> Bool {
+  offset = point - rib.center
+  offset.dot(rib.heading).abs() < 1.0 and offset.length() < 1.2 * rib.half_width + 1.0
+}
+
 // This measures from where the dabs ended up, and doesn't trust what the survey said of them.
 test "each dab is on its own seat's limb, and no later month is nearer the shoulder" {
   set_time_limit(120s)
   (breakfasts, mosaic) = whole_sign()
-  for seat in ledger.Seat.all {
+  for seat in Seat.all {
     ribs = anatomy.ribs_of(seat)
     var month = 0, furthest = 0.0, furthest_before = 0.0
-    for id in 0..100_000 by 7 {
+    for id in 0..100_000 {
       if breakfasts[id].seat != seat { continue }
       center = mosaic.center(id)
       distances = ribs.map(rib => (rib.center - center).length())
@@ -37,10 +43,16 @@ test "each dab is on its own seat's limb, and no later month is nearer the shoul
       expect distances[closest] < 1.2 * ribs[closest].half_width + 1.0 or seat == :hatch
       expect distances[closest] < 90.0
 
+      // Her crown narrows too fast for the nearest rib to give its width, so this covers her head.
+      expect ribs.any(rib => is_on_rib(center, rib))
+
       if calendar.month_number(breakfasts[id].day) > month { furthest_before = furthest }
       month = calendar.month_number(breakfasts[id].day)
       along = F64(closest) * anatomy.rib_spacing
       furthest = max(furthest, along)
+
+      // The proof of the months' order goes by the survey's distances, so those have to be true.
+      expect (mosaic.spots[id].along - along).abs() < 1.5
 
       // The edge of a month is ragged by up to two dabs.
       expect along >= furthest_before - 2.0
