@@ -2,6 +2,8 @@
 
 // A number from 0 up to 1 that looks random, but depends only on the key and the salt.
 pub fn noise(key: Int, salt: u32) -> F64 {
+  claim 0.0 <= result < 1.0
+
   var mixed = u32.wrap(key) +% salt *% 0x9e37_79b9
   mixed = (mixed ^ (mixed >> 16)) *% 0x7feb_352d
   mixed = (mixed ^ (mixed >> 15)) *% 0x846c_a68b

@@ -2,12 +2,14 @@
 // her body, and has been fading in the salt air ever since.
 import ../cafe/calendar { Day, day_count }
 import ../cafe/ledger { Breakfast }
-import ../cafe/menu { Item }
+import ../cafe/menu { Item, Order }
 import ../noise { noise, wobble }
 import ./anatomy
 import ./lattice
 import ./point { Point }
 import ./survey { Spot }
+
+part proofs/pigment
 
 pub data Color { red: F64, green: F64, blue: F64 }
 pub Color is vector
@@ -52,17 +54,63 @@ pub proof fn older_paint_has_faded_more(older: Day, newer: Day) {
   claim 0 <= fading(newer) < fading(older) < 70_000
 }
 
+fn dish_of(order: Order) -> Item { order.first_where(item => not item.is_drink) else order[0] }
+
+fn faded(dish: Item, day: Day) -> Color {
+  hex(paint_for(dish)).toward(chalk, F64(fading(day)) / 100_000.0)
+}
+
 pub fn color_of(breakfast: Breakfast, spot: Spot) -> Color {
-  dish = breakfast.order.first_where(item => not item.is_drink) else breakfast.order[0]
-  faded = hex(paint_for(dish)).toward(chalk, F64(fading(breakfast.day)) / 100_000.0)
-  shaded = if breakfast.seat == :hatch { on_head(faded, spot) } else { on_arm(faded, spot) }
+  paint = faded(dish_of(breakfast.order), breakfast.day)
+  shaded = if breakfast.seat == :hatch { on_head(paint, spot) } else { on_arm(paint, spot) }
   shaded * (1.0 + 0.05 * wobble(spot.cell, 6))
 }
+
+// No place is further than this from its limb's spine or shoulder.
+pub fn is_on_a_limb(spot: Spot) -> Bool { spot.across.abs() <= 1.2 and spot.along.abs() <= 1000.0 }
+
+// Her paints are all reds and oranges, so a paler one has more green and blue, and is lighter.
+spec fn is_paler_by(a: Color, b: Color, margin: F64) -> Bool {
+  a.green - b.green >= margin
+    and a.blue - b.blue >= margin
+    and (a.red + a.green + a.blue) - (b.red + b.green + b.blue) >= margin
+}
+
+// Had a breakfast been served even a day earlier, its dab would be paler, however it's shaded.
+pub proof fn older_paint_is_paler(older: Breakfast, newer: Breakfast, spot: Spot) {
+  require older.day < newer.day and older.order == newer.order and older.seat == newer.seat
+  require is_on_a_limb(spot)
+
+  spec a = color_of(older, spot)
+  spec b = color_of(newer, spot)
+  claim is_paler_by(a, b, 1e-8)
+
+  // Rounding to the screen's levels can hide that, but never turns it round.
+  claim channel(a.green) >= channel(b.green) and channel(a.blue) >= channel(b.blue)
+
+  fresh = (faded(dish_of(older.order), older.day), faded(dish_of(older.order), newer.day))
+  fading_pales(dish_of(older.order), older.day, newer.day)
+  arms_keep_the_lead(fresh, spot)
+  the_head_keeps_the_lead(fresh, spot)
+  shaded = if older.seat == :hatch {
+    (on_head(fresh.0, spot), on_head(fresh.1, spot))
+  } else {
+    (on_arm(fresh.0, spot), on_arm(fresh.1, spot))
+  }
+
+  brushwork_keeps_the_lead(shaded, 1.0 + 0.05 * wobble(spot.cell, 6))
+  prove leads_by((a, b), 1e-8, 50.0)
+  levels_keep_their_order(a.green, b.green)
+  levels_keep_their_order(a.blue, b.blue)
+}
+
+// Proofs can follow this, and can't follow `pow`.
+fn squared(x: F64) -> F64 { x * x }
 
 // The arms are rounded and have a row of suckers, from where they part at the web.
 fn on_arm(color: Color, spot: Spot) -> Color {
   parted = ((spot.along - 30.0) / 50.0).clamp(0.0, 1.0)
-  rounded = color.toward(shadow, parted * 0.34 * (spot.across - 0.2).pow(2.0))
+  rounded = color.toward(shadow, parted * 0.34 * squared(spot.across - 0.2))
   if spot.stride < 4.5 { return rounded }
 
   from_sucker = Point(spot.stride % 0.9 - 0.45, spot.across - 0.45).length()
@@ -80,18 +128,25 @@ const freckles = [
 fn on_head(color: Color, spot: Spot) -> Color {
   at = lattice.center_of(spot.cell)
   clear_of_arms = ((spot.along - 35.0) / 35.0).clamp(0.0, 1.0)
-  var shaded = color.toward(shadow, clear_of_arms * 0.26 * (spot.across + 0.12).pow(4.0))
+  var shaded = color.toward(shadow, clear_of_arms * 0.26 * squared(squared(spot.across + 0.12)))
   shaded = shaded.toward(cream, 0.5 * glow(at, Point(-34.0, -148.0), 34.0))
-  for eye in anatomy.eyes {
-    shaded = shaded.toward(blush, 0.6 * glow(at, Point(eye.x * 1.3, eye.y + 22.0), 15.0))
-  }
+  shaded = shaded.toward(blush, cheek(at, anatomy.eyes[0]))
+  shaded = shaded.toward(blush, cheek(at, anatomy.eyes[1]))
 
   is_freckle = freckles.any(((center, radius)) => (at - center).length() < radius)
   if is_freckle { shaded.toward(shadow, 0.24) } else { shaded }
 }
 
+fn cheek(at: Point, eye: Point) -> F64 { 0.6 * glow(at, Point(eye.x * 1.3, eye.y + 22.0), 15.0) }
+
 // From 1 at the center, smoothly down to 0 at the radius.
 fn glow(at: Point, center: Point, radius: F64) -> F64 {
+  claim if (at - center).x.abs() <= 1e4
+      and (at - center).y.abs() <= 1e4
+      and 1.0 <= radius <= 100.0 {
+    0.0 <= result <= 1.2
+  }
+
   nearness = max(0.0, 1.0 - (at - center).length() / radius)
   nearness * nearness * (3.0 - 2.0 * nearness)
 }
