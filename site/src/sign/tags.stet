@@ -28,19 +28,52 @@ pub fn Tied.box(self, anchor: Point) -> Rect {
   }
 }
 
+spec fn Tied.outline(self, mosaic: Mosaic, scale: F64) -> Rect {
+  @box(mosaic.center(@tag.id) * scale)
+}
+
+// These two are written out afresh, so that the claims don't share a slip in Rect's own tests.
+spec fn covers(box: Rect, point: Point) -> Bool {
+  box.left <= point.x <= box.right and box.top <= point.y <= box.bottom
+}
+
+spec fn cross(a: Rect, b: Rect) -> Bool {
+  a.left < b.right and b.left < a.right and a.top < b.bottom and b.top < a.bottom
+}
+
+spec fn hides_a_dab(tied: Tied, lit: [Size], mosaic: Mosaic, scale: F64) -> Bool {
+  any id in lit {
+    covers(tied.outline(mosaic, scale), mosaic.center(id) * scale)
+  }
+}
+
+// No tag covers a lit dab, or another tag.
+spec fn are_clear(all: [Tied], lit: [Size], mosaic: Mosaic, scale: F64) -> Bool {
+  every at, tied in all {
+    not hides_a_dab(tied, lit, mosaic, scale) and every earlier in 0..at {
+      not cross(all[earlier].outline(mosaic, scale), tied.outline(mosaic, scale))
+    }
+  }
+}
+
 // `scale` is how many of a tag's units there are to one of the sign's, when all the sign shows.
 // If there isn't room for every tag, each order gets its chance of one before any gets a second,
 // and those that stand for most mornings go first.
 pub fn tie(spotlight: Spotlight, mosaic: Mosaic, scale: F64) -> List<Tied> {
+  claim are_clear(result, spotlight.lit(), mosaic, scale)
+
+  lit = spotlight.lit()
   bare = Room {
     bounds: open_board.scaled(scale),
     boxes: [face.scaled(scale)],
-    marks: spotlight.lit().map(id => mosaic.center(id) * scale),
+    marks: lit.map(id => mosaic.center(id) * scale),
   }
 
   var room = copy bare
   for tag in spotlight.tags {
-    if not room.add(tag, mosaic.center(tag.id) * scale) { break }
+    invariant room.guards(lit, mosaic, scale)
+
+    if not room.add(tag, mosaic, scale, proof_only(lit)) { break }
   }
 
   if room.tied.size == spotlight.tags.size { return room.tied }
@@ -48,14 +81,21 @@ pub fn tie(spotlight: Spotlight, mosaic: Mosaic, scale: F64) -> List<Tied> {
   room = bare
   var repeats = List<Tag>()
   for tag in spotlight.tags.sorted_by(it => -it.morning_count) {
+    invariant room.guards(lit, mosaic, scale)
+
     if room.tied.any(other => other.tag.order == tag.order) {
       repeats.push(tag)
     } else {
-      _ = room.add(tag, mosaic.center(tag.id) * scale)
+      _ = room.add(tag, mosaic, scale, proof_only(lit))
     }
   }
 
-  for tag in repeats { _ = room.add(tag, mosaic.center(tag.id) * scale) }
+  for tag in repeats {
+    invariant room.guards(lit, mosaic, scale)
+
+    _ = room.add(tag, mosaic, scale, proof_only(lit))
+  }
+
   room.tied
 }
 
@@ -68,18 +108,50 @@ const offsets: List<Point> = List.filled_by(16 * 16, step => {
 // No tag or string may cross one of the boxes, and no tag may cover one of the marks.
 data Room { bounds: Rect, boxes: List<Rect>, marks: List<Point>, tied: List<Tied> = [] }
 
+// Its tags are clear so far, and it has a mark for each lit dab and a box around each tag.
+spec fn Room.guards(self, lit: [Size], mosaic: Mosaic, scale: F64) -> Bool {
+  are_clear(@tied, lit, mosaic, scale)
+    and @marks.size >= lit.size
+    and every at, id in lit { identical(@marks[at], mosaic.center(id) * scale) }
+    and @boxes.size == @tied.size + 1
+    and every at, tied in @tied {
+      identical(@boxes[at + 1], tied.outline(mosaic, scale).grown(4.0))
+    }
+}
+
 // Returns false if there's no room for the tag.
-fn Room.add(edit self, tag: Tag, anchor: Point) -> Bool {
+fn Room.add(edit self, tag: Tag, mosaic: Mosaic, scale: F64, lit: ProofOnly<List<Size>>) -> Bool {
+  proved require @guards(lit, mosaic, scale)
+  claim @guards(lit, mosaic, scale)
+
+  anchor = mosaic.center(tag.id) * scale
   offset =
     offsets.first_where(it => @fits(Tied { tag: copy tag, offset: it }, anchor)) else return false
   tied = Tied { tag, offset }
+  prove not hides_a_dab(tied, lit, mosaic, scale)
+  prove every other in @tied { not cross(other.outline(mosaic, scale), tied.box(anchor)) } by {
+    a_margin_only_adds(other.outline(mosaic, scale), tied.box(anchor))
+  }
+
   @boxes.push(tied.box(anchor).grown(4.0))
   @marks.extend(tied.string(anchor))
   @tied.push(tied)
   true
 }
 
+proof fn a_margin_only_adds(a: Rect, b: Rect) {
+  claim if cross(a, b) { cross(a.grown(4.0), b) }
+}
+
 fn Room.fits(self, tied: Tied, anchor: Point) -> Bool {
+  claim if result {
+    every mark in @marks { not covers(tied.box(anchor), mark) }
+  }
+
+  claim if result {
+    every other in @boxes { not cross(other, tied.box(anchor)) }
+  }
+
   box = tied.box(anchor)
   if not @bounds.has(Point(box.left, box.top)) { return false }
   if not @bounds.has(Point(box.right, box.bottom)) { return false }

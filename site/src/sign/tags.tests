@@ -48,6 +48,40 @@ test "in no life, at any size, does one order's second tag take the room for ano
   }
 }
 
+// The words of each tag that covers a lit dab, or an earlier tag.
+fn in_the_way(all: [Tied], lights: Spotlight, dabs: Mosaic, scale: F64) -> List<Text> {
+  boxes = all.map(it => it.box(dabs.center(it.tag.id) * scale))
+  marks = lights.lit().map(id => dabs.center(id) * scale)
+  var found = List<Text>()
+  for at, box in boxes {
+    if boxes[..at].any(other => other.overlaps(box)) or marks.any(mark => box.has(mark)) {
+      found.push(all[at].tag.text)
+    }
+  }
+
+  found
+}
+
+test "everyone has a tag at every size, and none covers another, a lit dab, her face or the words" {
+  set_time_limit(120s)
+  cafe = history.thirty_years()
+  dabs = mosaic.lay_out(cafe.ledger.breakfasts).mosaic
+  for customer, name in cafe.names {
+    lights = spotlight.on_life(cafe, life_of(cafe.ledger, customer))
+    for scale in scales {
+      all = tie(lights, dabs, scale)
+      expect (name, scale, in_the_way(all, lights, dabs, scale)) == (name, scale, [])
+      expect not all.is_empty() and Set.of(all.map(it => it.tag.id)).size == all.size
+      for tied in all {
+        box = tied.box(dabs.center(tied.tag.id) * scale)
+        expect lights.tags.has(tied.tag) and not box.overlaps(face.scaled(scale))
+        expect open_board.scaled(scale).has(Point(box.left, box.top))
+        expect open_board.scaled(scale).has(Point(box.right, box.bottom))
+      }
+    }
+  }
+}
+
 test "on a phone, Marta's longest chapter goes first, and all five of her orders have a tag" {
   cafe = history.thirty_years()
   dabs = mosaic.lay_out(cafe.ledger.breakfasts).mosaic
