@@ -45,7 +45,12 @@ tested claim every id, breakfast in world.cafe.ledger.breakfasts {
 }
 
 live tag_scale = viewpoint.camera.fitting_scale() / viewpoint.camera.tag_unit()
-pub live tied_tags = tags.tie(@lights, world.octopus.mosaic, @tag_scale)
+live tied_tags = tags.tie(@lights, world.octopus.mosaic, @tag_scale)
+
+live zoomed_tag_scale = viewpoint.camera.scale() / viewpoint.camera.tag_unit()
+
+pub live shown_tags =
+  tags.still_clear(@tied_tags, @lights.lit(), world.octopus.mosaic, @zoomed_tag_scale)
 
 pub live words = if @story is some(story) and @picked is some(id) {
   wording.advertising(world.cafe, story, id)
@@ -70,7 +75,7 @@ pub fn filter_by(choice: Filter) {
 // What a click here would pick. From afar, a lit dab counts if it's within a few pixels.
 pub fn breakfast_at(pixel: Point) -> Size? {
   view = viewpoint.camera
-  for tied in @tied_tags {
+  for tied in @shown_tags {
     anchor = view.to_screen(world.center_of(tied.tag.id))
     is_on_tag = tied.box(Point {}).has((pixel - anchor) / view.tag_unit())
     if is_on_tag and view.shows_tags() { return tied.tag.id }

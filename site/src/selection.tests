@@ -24,6 +24,33 @@ test "picking a dab dims all but that customer's mornings, and reletters the sig
   expect sign_says(tab).starts_with("The Usual") and is_octopus(color_at(tab, forehead))
 }
 
+test "a tag gives way when a zoom slides the trail under it, and comes back after" {
+  set_time_limit(120s)
+  cafe = history.thirty_years()
+  dabs = mosaic.lay_out(cafe.ledger.breakfasts).mosaic
+  hers = on_life(cafe, life_of(cafe.ledger, 5))
+  tied =
+    tags.tie(hers, dabs, 1.0).first_where(it => it.tag.text == "2019–2026") else panic("it fits")
+
+  // This is a dab of Iris's that her last tag would hide, at twice the size.
+  box = tied.box(dabs.center(tied.tag.id) * 2.0).grown(-2.0)
+  id = hers.lit().first_where(it => box.has(dabs.center(it) * 2.0)) else panic("it hides some")
+  tab = open_cafe(address: "/?breakfast={id + 1}")
+  (on_tag, on_dab) =
+    (from_afar(tab, dabs.center(tied.tag.id) + tied.offset), from_afar(tab, dabs.center(id)))
+
+  // The button zooms about the picked dab, which stays where it is.
+  tab.click("Zoom in")
+  tag_corner = on_dab + Point(box.left + 4.0, box.bottom - 4.0) - dabs.center(id) * 2.0
+  expect is_dim(color_at(tab, tag_corner))
+  click_at(tab, on_dab)
+  expect tab.is_visible("No. {(id + 1).with_commas()}")
+
+  tab.click("Show all")
+  click_at(tab, on_tag)
+  expect tab.is_visible("No. {(tied.tag.id + 1).with_commas()}")
+}
+
 test "on a phone, Ruth's trail has a tag for each of her two orders" {
   set_time_limit(120s)
   tab = open_cafe()

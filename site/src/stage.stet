@@ -28,7 +28,7 @@ live wanted = Picture {
   lettering: transitions.lettering,
   dusk: transitions.dusk,
   strands: selection.lights.strands,
-  tags: selection.tied_tags,
+  tags: selection.shown_tags,
   picked: selection.picked,
 }
 

@@ -22,7 +22,7 @@ pub fn Camera.scale(self) -> F64 { @fitting_scale() * @view.scale }
 // Pixels to a unit of a tag. Tags are a little smaller on a phone.
 pub fn Camera.tag_unit(self) -> F64 { @fitting_scale().clamp(0.72, 1.2) }
 
-// Any closer, and the trail would spread out under its own tags.
+// Any closer, and the trail would spread out under too many of its tags.
 pub fn Camera.shows_tags(self) -> Bool { @view.scale < 4.5 }
 
 pub fn Camera.shows_plates(self) -> Bool { @scale() >= plate_scale }

@@ -99,6 +99,39 @@ pub fn tie(spotlight: Spotlight, mosaic: Mosaic, scale: F64) -> List<Tied> {
   room.tied
 }
 
+// Zooming spreads the dabs out, while a tag keeps its size and its string. So this leaves off the
+// tags that would be in the way at `scale`, which is as for `tie`, but for the present zoom.
+pub fn still_clear(all: [Tied], lit: [Size], mosaic: Mosaic, scale: F64) -> List<Tied> {
+  claim are_clear(result, lit, mosaic, scale)
+  claim every kept in result {
+    any tied in all { identical(kept, tied) }
+  }
+
+  // None is left off without need.
+  claim every tied in all {
+    hides_a_dab(tied, lit, mosaic, scale) or any kept in result {
+      identical(kept, tied) or cross(kept.outline(mosaic, scale), tied.outline(mosaic, scale))
+    }
+  }
+
+  marks = lit.map(id => mosaic.center(id) * scale)
+  var shown = List<Tied>()
+  for at, tied in all {
+    invariant are_clear(shown, lit, mosaic, scale)
+    invariant every done in all[..at] {
+      hides_a_dab(done, lit, mosaic, scale) or any kept in shown {
+        identical(kept, done) or cross(kept.outline(mosaic, scale), done.outline(mosaic, scale))
+      }
+    }
+
+    box = tied.box(mosaic.center(tied.tag.id) * scale)
+    is_on_a_tag = shown.any(other => other.box(mosaic.center(other.tag.id) * scale).overlaps(box))
+    if not is_on_a_tag and not marks.any(mark => box.has(mark)) { shown.push(tied) }
+  }
+
+  shown
+}
+
 // These go round in widening circles, so the first that's clear is among the nearest.
 const offsets: List<Point> = List.filled_by(16 * 16, step => {
   angle = tau * F64(step % 16) / 16.0

@@ -82,6 +82,23 @@ test "everyone has a tag at every size, and none covers another, a lit dab, her 
   }
 }
 
+test "at every zoom, the tags that show are clear, and from afar that's all of them" {
+  set_time_limit(120s)
+  cafe = history.thirty_years()
+  dabs = mosaic.lay_out(cafe.ledger.breakfasts).mosaic
+  lives = List.filled_by(cafe.names.size, who => spotlight.on_life(cafe, life_of(cafe.ledger, who)))
+  for lights in lives + [spotlight.on_uncollected(cafe)] {
+    for scale in [0.6448, 1.0] {
+      all = tie(lights, dabs, scale)
+      expect still_clear(all, lights.lit(), dabs, scale) == all
+      for zoom in [1.5, 2.0, 3.0, 4.4] {
+        shown = still_clear(all, lights.lit(), dabs, scale * zoom)
+        expect in_the_way(shown, lights, dabs, scale * zoom) == []
+      }
+    }
+  }
+}
+
 test "on a phone, Marta's longest chapter goes first, and all five of her orders have a tag" {
   cafe = history.thirty_years()
   dabs = mosaic.lay_out(cafe.ledger.breakfasts).mosaic
