@@ -1,13 +1,44 @@
+import extra/gestures
 import ./address
+import ./choice
 import ./panel/story { Story }
 import ./panel/welcome { Welcome }
 import ./selection
 import ./stage { Stage }
+import ./viewpoint
+
+// Only these can change the pick or the filter, so nothing that moves or follows the camera can.
+// The first two also zoom, and have narrower claims of their own.
+claim never uses choice.set_picked except [
+  stage.Sign,
+  stage.press_zoom,
+  Story,
+  Welcome,
+  let_go,
+  address.open_link,
+]
+
+claim never uses choice.set_filter except [Welcome]
+
+// The end of a pinch or a drag is no click, and nor is the second half of a double click.
+claim before selection.click(_) { is_a_single_click() }
+claim before selection.hold_click() { is_a_single_click() }
+
+spec fn is_a_single_click() -> Bool {
+  gestures.Pointers.lift returned true and gestures.Taps.is_double returned false
+}
+
+// Before they zoom, a double click drops its first half, and a button finishes an earlier click.
+claim before viewpoint.zoom_by(_, _) {
+  selection.drop_click called or selection.finish_click called
+}
+
+fn let_go() { selection.pick(none) }
 
 view Page() {
-  <main class="light" on.keydown.escape={selection.pick(none)}>
+  <main class="light" on.keydown.escape={let_go()}>
     <Stage/>
-    if selection.story is some(life) and selection.picked is some(id) {
+    if selection.story is some(life) and choice.picked is some(id) {
       <aside aria-label="A customer" key={life.customer}><Story story={life} picked={id}/></aside>
     } else {
       <aside aria-label="About the sign"><Welcome/></aside>

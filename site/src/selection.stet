@@ -1,5 +1,6 @@
-// What's been picked or filtered for, and what the sign shows because of it.
+// The ways to pick and filter, and what the sign shows because of them.
 import ./cafe/life { Life, life_of }
+import ./choice { Filter }
 import ./sign/camera { Shot, reading_scale }
 import ./sign/point { Point }
 import ./sign/spotlight { Spotlight, on_life, on_uncollected }
@@ -11,24 +12,15 @@ import ./world
 // This is just over the 350ms that extra/gestures allows between the clicks of a double click.
 const wait_for_second_click = 380ms
 
-pub table Filter | label: Str {
-  everything     | "Every breakfast"
-  uncollected    | "Never collected"
-}
-
-// A picked breakfast takes over from the filter, which comes back when it's let go.
-pub var picked: Size? = none
-pub var filter = Filter.everything
-
 // What the latest click fell on.
 var clicked: Size? = none
 
-live customer = @picked.map(id => world.breakfast(id).customer)
+live customer = choice.picked.map(id => world.breakfast(id).customer)
 pub live story: Life? = @customer.map(who => life_of(world.cafe.ledger, who))
 
 pub live lights = if @story is some(story) {
   on_life(world.cafe, story)
-} else if @filter == :uncollected {
+} else if choice.filter == :uncollected {
   on_uncollected(world.cafe)
 } else {
   Spotlight {}
@@ -38,9 +30,9 @@ pub live lit = Set.of(@lights.lit())
 
 // The page tests check this after every event, since no proof follows the live values above.
 tested claim every id, breakfast in world.cafe.ledger.breakfasts {
-  @lit.has(id) == match @picked {
+  @lit.has(id) == match choice.picked {
     some(chosen) => breakfast.customer == world.cafe.ledger.breakfasts[chosen].customer
-    none => @filter == :uncollected and not breakfast.is_collected
+    none => choice.filter == :uncollected and not breakfast.is_collected
   }
 }
 
@@ -52,9 +44,9 @@ live zoomed_tag_scale = viewpoint.camera.scale() / viewpoint.camera.tag_unit()
 pub live shown_tags =
   tags.still_clear(@tied_tags, @lights.lit(), world.octopus.mosaic, @zoomed_tag_scale)
 
-pub live words = if @story is some(story) and @picked is some(id) {
+pub live words = if @story is some(story) and choice.picked is some(id) {
   wording.advertising(world.cafe, story, id)
-} else if @filter == :uncollected {
+} else if choice.filter == :uncollected {
   wording.waiting(@lit.size)
 } else {
   wording.everyday
@@ -63,11 +55,11 @@ pub live words = if @story is some(story) and @picked is some(id) {
 // This overrules a click that's still held, since that came earlier.
 pub fn pick(id: Size?) {
   drop_click()
-  @picked = id
+  choice.set_picked(id)
 }
 
-pub fn filter_by(choice: Filter) {
-  @filter = choice
+pub fn filter_by(wanted: Filter) {
+  choice.set_filter(wanted)
   pick(none)
   viewpoint.show_all()
 }
@@ -100,7 +92,7 @@ action hold_click() {
   restart if running
 
   await sleep(wait_for_second_click)
-  @picked = @clicked
+  choice.set_picked(@clicked)
 }
 
 pub fn finish_click() {

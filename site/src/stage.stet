@@ -4,6 +4,7 @@ import extra/gestures
 import extra/zoomable/buttons { Buttons }
 import ./cafe/calendar
 import ./cafe/history { breakfast_count }
+import ./choice
 import ./glance { Glance }
 import ./paint/picture { Picture, Studio }
 import ./selection
@@ -29,7 +30,7 @@ live wanted = Picture {
   dusk: transitions.dusk,
   strands: selection.lights.strands,
   tags: selection.shown_tags,
-  picked: selection.picked,
+  picked: choice.picked,
 }
 
 fn measure(canvas: HTMLCanvasElement) {
@@ -65,6 +66,9 @@ fn move_pointer(event: PointerEvent) {
 }
 
 fn lift_pointer(event: PointerEvent) {
+  // It only picks by way of a click, and app.stet claims when there is one.
+  claim never uses choice.set_picked except [selection.click, selection.hold_click]
+
   if not @pointers.lift(event) { return }
   pixel = Point(event.x, event.y)
   @resting_at = none
@@ -77,7 +81,9 @@ fn lift_pointer(event: PointerEvent) {
 }
 
 // Enter picks the breakfast that's nearest the middle, for those who steer with the arrow keys.
-fn pick_middle() {
+fn pick_middle(event: KeyEvent) {
+  proved require event.key == "Enter"
+
   selection.pick(world.octopus.mosaic.nearest(viewpoint.camera.center(), 30.0, _ => true))
 }
 
@@ -89,10 +95,13 @@ fn press_key(event: KeyEvent) {
 
 // The buttons zoom about the picked breakfast while it's in view, so that it isn't lost.
 fn press_zoom(factor: F64) {
+  // A click that's still held was made before this press, and takes effect first.
+  claim never uses choice.set_picked except [selection.finish_click]
+
   if factor == 0.0 { return viewpoint.show_all() }
   selection.finish_click()
   var about = viewpoint.camera.center()
-  if selection.picked is some(id) and viewpoint.camera.visible().has(world.center_of(id)) {
+  if choice.picked is some(id) and viewpoint.camera.visible().has(world.center_of(id)) {
     about = world.center_of(id)
   }
 
@@ -101,21 +110,7 @@ fn press_zoom(factor: F64) {
 
 pub view Stage() {
   <div class="stage">
-    <canvas
-      class="sign"
-      class.pickable={@hovered is not none}
-      role="img"
-      tabindex="0"
-      aria-label="A café sign with an octopus. {selection.words.aloud()}"
-      on.mount={await keep_painted(element)}
-      on.pointerdown={if event.button == 0 { @pointers.press(event) }}
-      on.pointermove={move_pointer(event)}
-      on.pointerup={lift_pointer(event)}
-      on.pointerleave={@resting_at = none}
-      on.pointercancel={@pointers.cancel(event)}
-      on.wheel.prevent={viewpoint.follow(gestures.wheel(event, always_zooms: true))}
-      on.keydown={if event.key == "Enter" { pick_middle() } else { press_key(event) }}
-    ></canvas>
+    <Sign/>
     if @hovered is some(id) and @resting_at is some(pixel) { <Glance id={id} pointer={pixel}/> }
     if 0 < transitions.served < breakfast_count { <Tally served={transitions.served}/> }
     <Buttons
@@ -124,6 +119,28 @@ pub view Stage() {
       on.zoom={press_zoom(value)}
     />
   </div>
+}
+
+view Sign() {
+  // So the wheel, a pinch, a drag, the zoom keys and a resize can't pick.
+  claim never uses choice.set_picked except [lift_pointer, pick_middle]
+  claim never uses choice.set_filter
+
+  <canvas
+    class="sign"
+    class.pickable={@hovered is not none}
+    role="img"
+    tabindex="0"
+    aria-label="A café sign with an octopus. {selection.words.aloud()}"
+    on.mount={await keep_painted(element)}
+    on.pointerdown={if event.button == 0 { @pointers.press(event) }}
+    on.pointermove={move_pointer(event)}
+    on.pointerup={lift_pointer(event)}
+    on.pointerleave={@resting_at = none}
+    on.pointercancel={@pointers.cancel(event)}
+    on.wheel.prevent={viewpoint.follow(gestures.wheel(event, always_zooms: true))}
+    on.keydown={if event.key == "Enter" { pick_middle(event) } else { press_key(event) }}
+  ></canvas>
 }
 
 view Tally(served: Size) {

@@ -178,6 +178,20 @@ test "zooming by any means, at any kind of place, leaves the pick and the filter
   }
 }
 
+test "going to the plate and back leaves the pick and the filter alone" {
+  set_time_limit(120s)
+  tab = open_cafe()
+  tab.click("Never collected")
+  tab.click(css(".vigils li:first-child button"))
+  wait(1s)
+  before = looking_at(tab)
+  for button in ["See the sign", "See the plate", "Show all"] {
+    tab.click(button)
+    wait(1s)
+    expect looking_at(tab) == before
+  }
+}
+
 test "a click picks what was under it, though the sign and the pointer then move" {
   set_time_limit(120s)
   tab = open_cafe(address: "/?breakfast=21")

@@ -3,6 +3,7 @@ import icons { Icon }
 import ../cafe/life { Chapter, Life }
 import ../cafe/menu
 import ../cafe/telling
+import ../choice
 import ../selection
 import ../sign/spotlight
 import ../world
@@ -13,7 +14,7 @@ pub view Story(story: Life, picked: Size) {
   live span = telling.dates(world.cafe.ledger, story.mornings)
 
   <button id="back" class="link back" on.click={selection.pick(none)}>
-    <Icon name={icons.arrow_left}/>{selection.filter.label}
+    <Icon name={icons.arrow_left}/>{choice.filter.label}
   </button>
   <hgroup>
     <h2>{world.name_of(story.customer)}</h2>

@@ -1,7 +1,8 @@
 // What's beside the sign while no breakfast is picked.
 import widgets/tabs
 import ../cafe/history { breakfast_count }
-import ../selection { Filter }
+import ../choice { Filter }
+import ../selection
 import ./regulars { Regulars }
 import ./vigils { Vigils }
 
@@ -17,13 +18,13 @@ pub view Welcome() {
     id="filter"
     aria-label="Breakfasts to show"
     items={Filter.all}
-    selected={selection.filter}
+    selected={choice.filter}
     on.select={selection.filter_by(value)}
   >
-    view label(choice) { {choice.label} }
+    view label(filter) { {filter.label} }
   </tabs.Tabs>
   <tabs.Panel id="filter">
-    match selection.filter {
+    match choice.filter {
       :everything => <Regulars/>
       :uncollected => <Vigils/>
     }
