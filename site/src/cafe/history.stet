@@ -5,6 +5,7 @@ import ./calendar { Day, on }
 import ./cast
 import ./habits { Customer }
 import ./ledger { Breakfast, Ledger, Seat }
+import ./menu { Order }
 import ./names
 import ./townsfolk
 
@@ -89,10 +90,20 @@ fn Bookings.quietest_time(self, seat: Seat) -> Day {
   (counts.find(counts.min() else 0) else 0) * 365 + 182
 }
 
+spec fn request(breakfast: Breakfast) -> (Size, Day, Order) {
+  (breakfast.customer, breakfast.day, breakfast.order)
+}
+
 // One morning's breakfasts, in order of time. Those who were booked first get the seat they want.
 fn serve(wishes: [Breakfast]) -> List<Breakfast> {
+  // Whoever has to move along, everyone is served once, on their day, with what they ordered.
+  claim is_permutation(result.map(it => request(it)), wishes.map(it => request(it)))
+  claim every at in 1..result.size { result[at - 1].minute <= result[at].minute }
+
   var served = List<Breakfast>()
-  for wish in wishes {
+  for at, wish in wishes {
+    invariant served.map(it => request(it)) == wishes[..at].map(it => request(it))
+
     var breakfast = as_it_happened(wish)
     while served.any(other => other.seat != :hatch and ledger.clash(other, breakfast)) {
       // They try each stool further along, and after the last comes the hatch.
@@ -109,6 +120,12 @@ fn serve(wishes: [Breakfast]) -> List<Breakfast> {
 
 // People are a few minutes late, and now and then a boat sails without its order.
 fn as_it_happened(wish: Breakfast) -> Breakfast {
+  claim request(result) == request(wish) and result.seat == wish.seat
+  claim wish.minute <= result.minute <= wish.minute + 7
+
+  // A missed customer never turns up, and only an order at the hatch is ever forgotten.
+  claim result.is_collected == wish.is_collected or (wish.is_collected and wish.seat == :hatch)
+
   key = wish.customer * calendar.day_count + wish.day
   delay = (noise(key, 1) * 8.0).to_int_clamped(0, 7)
   is_forgotten = wish.seat == :hatch and wish.customer >= cast.size and noise(key, 2) < 0.002

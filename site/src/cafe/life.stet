@@ -180,6 +180,22 @@ pub fn Life.chapter_at(self, id: Size) -> Size {
   @chapters.find_last_where(chapter => chapter.first() <= id) else 0
 }
 
+// So on any morning of a chapter, the sign advertises that chapter, and no other.
+pub proof fn a_morning_finds_its_own_chapter(ledger: Ledger, customer: Size, at: Size, id: Size) {
+  spec life = life_of(ledger, customer)
+  claim if at < life.chapters.size and life.chapters[at].mornings.has(id) {
+    life.chapter_at(id) == at
+  }
+
+  prove every row in life.chapters {
+    every other in row.mornings { row.first() <= other <= row.last() }
+  }
+
+  prove every later in 0..life.chapters.size {
+    every earlier in 0..later { life.chapters[earlier].last() < life.chapters[later].first() }
+  }
+}
+
 pub data SeatCount { seat: Seat, count: Size }
 
 // How many of these mornings were at each seat.

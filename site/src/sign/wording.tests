@@ -12,6 +12,23 @@ test "the sign advertises the usual of the time, even on an anniversary" {
   expect ribbons == ["two coffees & a very small pancake", "one coffee"]
 }
 
+test "in every life, the sign has their name, and the order of each morning but the exceptions" {
+  set_time_limit(120s)
+  cafe = history.thirty_years()
+  for customer, name in cafe.names {
+    story = life.life_of(cafe.ledger, customer)
+    var usual = ""
+    for id in story.mornings {
+      if not story.exceptions.any(it => it.mornings.has(id)) {
+        usual = menu.describe(cafe.ledger.breakfasts[id].order)
+      }
+
+      words = advertising(cafe, story, id)
+      expect (words.headline, words.ribbon.replace("&", "and")) == ("{name}'s usual", usual)
+    }
+  }
+}
+
 test "the painter has a letter for all that the sign can ever say" {
   set_time_limit(120s)
   cafe = history.thirty_years()
