@@ -49,6 +49,22 @@ test "one odd morning or a borrowed stool doesn't end a chapter" {
   expect life.chapter_at(1) == 0
 }
 
+test "a new stool begins a chapter once it's been taken eight times running" {
+  (times, sizes) = each((7, "17"), (8, "8 10"))
+  seats = List.filled(8, Seat.one) + List.filled(times, Seat.two) + List.filled(2, Seat.one)
+  life = life_of(daily(seats.map(seat => (Item.tea, seat, true))), 0)
+  expect life.chapters.map(it => "{it.mornings.size}").join(" ") == sizes
+}
+
+test "an absence ends a chapter once it's over four hundred days" {
+  var ledger = Ledger()
+  for day in [0, 400, 801] {
+    _ = ledger.record(Breakfast { customer: 0, day, minute: 420, seat: :one, order: [:tea] })
+  }
+
+  expect life_of(ledger, 0).chapters.map(it => it.mornings) == [[0, 1], [2]]
+}
+
 test "the usual counts every chapter that had it" {
   items: List<Item> = [:tea, :tea, :bun, :bun, :bun, :tea, :tea]
   expect life_of(daily(items.map(item => (item, Seat.one, true))), 0).usual() == [:tea]

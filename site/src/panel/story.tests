@@ -35,6 +35,18 @@ test "a life is listed in order, with its dates and counts" {
   expect tab.count(css(".chapters")) == 0 and sign_says(tab).starts_with("The Usual")
 }
 
+test "rows that were never collected say so, and the picked morning's row is marked" {
+  set_time_limit(120s)
+  tab = open_cafe(address: "/?breakfast={dab_of("Albert Finch", "2014-02-10").id + 1}")
+  expect tab.texts(css(".chapters .order")) == [
+    "Two teas and toast",
+    "A tea and toast",
+    "A tea and toast, never collected",
+    "Toast, never collected",
+  ]
+  expect tab.texts(css("[aria-current] .order")) == ["A tea and toast, never collected"]
+}
+
 test "leafing through the mornings changes the slip and the sign, and stops at each end" {
   set_time_limit(120s)
   tab = open_on_marta()

@@ -1,0 +1,70 @@
+import test_tabs { BrowserTab, css }
+import ../cafe/history
+import ../cafe/life { life_of }
+import ../helpers { canvas, color_at, dab_of, from_afar, is_dim, middle, open_cafe }
+import ../sign/mosaic
+import ../sign/point { Rect }
+
+with test_tabs
+
+test "from afar, every row of a life is lit, however short, and so are its exceptions" {
+  set_time_limit(120s)
+  cafe = history.thirty_years()
+  dabs = mosaic.lay_out(cafe.ledger.breakfasts).mosaic
+  dennis = life_of(cafe.ledger, cafe.names.find("Dennis Bulmer") else panic("he's a regular"))
+  expect dennis.chapters.any(row => row.mornings.size == 5) and dennis.exceptions.size == 1
+
+  tab = open_cafe(address: "/?breakfast={dennis.mornings[180] + 1}")
+  for row in dennis.chapters + dennis.exceptions {
+    for at in 0..row.mornings.size by row.mornings.size.ceil_div(12) {
+      id = row.mornings[at]
+
+      // The ring is there.
+      if (dabs.center(id) - dabs.center(dennis.mornings[180])).length() < 12.0 { continue }
+      expect (id, is_dim(color_at(tab, from_afar(tab, dabs.center(id))))) == (id, false)
+    }
+  }
+
+  // Samuel's two chapters are both short, and his dabs are a year apart.
+  samuel = cafe.ledger.mornings_of(cafe.names.find("Samuel Okafor") else panic("he's a regular"))
+  tab.visit("/?breakfast={samuel[0] + 1}")
+  for id in samuel[3..] {
+    expect not is_dim(color_at(tab, from_afar(tab, dabs.center(id))))
+  }
+}
+
+fn open_on_plate(id: Size) -> BrowserTab {
+  tab = open_cafe(address: "/?breakfast={id + 1}")
+  tab.click("See the plate")
+  tab
+}
+
+test "close up, a mat is lit just when it's the picked customer's" {
+  set_time_limit(120s)
+  breakfasts = history.thirty_years().ledger.breakfasts
+  dabs = mosaic.lay_out(breakfasts).mosaic
+  hers = dab_of("Marta Quill", "2015-05-09")
+  tab = open_on_plate(hers.id)
+  nearby = dabs.within(Rect.around(hers.center, 1.6))
+  lit = nearby.filter(id => {
+    bare_edge = (dabs.center(id) - hers.center + Point(0.0, 0.42)) * camera.reading_scale
+    not is_dim(color_at(tab, middle(tab) + bare_edge))
+  })
+
+  expect lit == nearby.filter(id => breakfasts[id].customer == breakfasts[hers.id].customer)
+  expect 1 < lit.size < nearby.size
+}
+
+test "an order that nobody collected is under glass, and says so under the pointer" {
+  set_time_limit(120s)
+  (date, words, is_under_glass) = each(
+    ("2014-02-02", "a tea and toast", false),
+    ("2014-02-03", "a tea and toast, never collected", true),
+  )
+
+  tab = open_on_plate(dab_of("Albert Finch", date).id)
+  knob = color_at(tab, middle(tab) - Point(0.0, 59.0))
+  expect (knob.r < 100) == is_under_glass
+  tab.point_at(canvas, middle(tab).x, middle(tab).y)
+  expect tab.texts(css(".glance span")) == [words]
+}
