@@ -141,7 +141,6 @@ proof fn one_row_grew(before: [Chapter], after: [Chapter], at: Int, id: Size) {
     before.flat_map(row => row.mornings) + [id],
   )
 
-  prove identical(before, before[..at] + [before[at]] + before[at + 1..])
   prove identical(after, before[..at] + [after[at]] + before[at + 1..])
 
   spec head = before[..at].flat_map(row => row.mornings)

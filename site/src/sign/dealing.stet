@@ -52,11 +52,7 @@ pub fn group_by_seat(breakfasts: [Breakfast]) -> List<List<Size>> {
   claim are_grouped(breakfasts, result)
 
   var ids_by_seat = List.filled(Seat.all.size, List<Size>())
-  for id, breakfast in breakfasts {
-    invariant are_grouped(breakfasts[..id], ids_by_seat)
-
-    ids_by_seat[Int(breakfast.seat)].push(id)
-  }
+  for id, breakfast in breakfasts { ids_by_seat[Int(breakfast.seat)].push(id) }
 
   ids_by_seat
 }
@@ -78,7 +74,6 @@ pub fn arrange(breakfasts: [Breakfast], ids_by_seat: [List<Size>], limbs: [Limb]
 
   var dealt = List<Spot?>.filled(breakfasts.size, none)
   for seat, limb in limbs {
-    invariant dealt.size == breakfasts.size
     invariant every done in 0..seat {
       is_dealt(dealt, breakfasts, ids_by_seat[done], limbs[done].spots)
     }
@@ -90,11 +85,7 @@ pub fn arrange(breakfasts: [Breakfast], ids_by_seat: [List<Size>], limbs: [Limb]
     dealt[id] is some(spot) and is_among(spot, limbs[Int(breakfast.seat)].spots)
   }
 
-  spots = dealt.map(spot => spot else panic("every breakfast is dealt a spot"))
-  prove are_on_own_limbs(breakfasts, spots, limbs)
-  prove follow_the_calendar(breakfasts, spots)
-  prove share_no_cell(spots)
-  spots
+  dealt.map(spot => spot else panic("every breakfast is dealt a spot"))
 }
 
 // These breakfasts each have a different one of these spots, in order of months.
@@ -175,15 +166,6 @@ proof fn join_deals(
   require is_dealt(dealt, breakfasts, ids[..start], spots[..start])
   require is_dealt(dealt, breakfasts, ids[start..end], spots[start..end])
   claim is_dealt(dealt, breakfasts, ids[..end], spots[..end])
-
-  prove every i in 0..start {
-    every j in start..end {
-      dealt[ids[i]] is some(first)
-        and dealt[ids[j]] is some(second)
-        and first.cell != second.cell
-        and not (second.along < first.along)
-    }
-  }
 }
 
 // The hours run across a limb, so someone who always comes at the same time leaves a thin line.
@@ -205,9 +187,6 @@ fn deal_month(edit dealt: [Spot?], breakfasts: [Breakfast], ids: [Size], spots: 
   prove every spot in band { is_among(spot, spots) }
   for at, id in queue {
     invariant every done in 0..at { identical(dealt[queue[done]], some(band[done])) }
-    invariant every other in 0..dealt.size {
-      ids.has(other) or identical(dealt[other], (old dealt)[other])
-    }
 
     dealt[id] = band[at]
   }

@@ -59,14 +59,9 @@ pub fn limbs(counts: [Size]) -> List<Limb> {
 
   // The arms come out from under the head, and share the web between them.
   bids.fill(none)
-  for seat in Seat.all[1..] {
-    invariant are_filed_by_cell(bids)
-
-    bid_for_cells(edit bids, seat)
-  }
+  for seat in Seat.all[1..] { bid_for_cells(edit bids, seat) }
 
   for at, spot in head.spots {
-    invariant are_filed_by_cell(bids)
     invariant every done in head.spots[..at] { bids[done.cell] is none }
 
     bids[spot.cell] = none
@@ -75,15 +70,12 @@ pub fn limbs(counts: [Size]) -> List<Limb> {
   var all: List<Limb> = [head]
   for at, spots in won_by_seat(bids)[1..] {
     invariant all.size == at + 1 and are_apart(all)
-    invariant every spot in all[0].spots { bids[spot.cell] is none }
     invariant every seat in 1..all.size { were_won_by(bids, seat, all[seat].spots) }
-    invariant every seat, limb in all {
-      limb.spots.size == counts[seat] and share_no_cell(limb.spots) and run_to_the_tip(limb.spots)
-    }
 
-    prove were_won_by(bids, at + 1, spots)
+    // No arm can be given a cell of the head's, since the bids for those were struck out.
+    invariant every spot in all[0].spots { bids[spot.cell] is none }
+
     all.push(innermost(spots, counts[at + 1]))
-    prove were_won_by(bids, at + 1, all[at + 1].spots)
   }
 
   all
@@ -126,8 +118,6 @@ fn won_by_seat(bids: [Bid?]) -> List<List<Spot>> {
 
   var spots = List.filled(Seat.all.size, List<Spot>())
   for cell, offer in bids {
-    invariant spots.size == Seat.all.size
-    invariant every seat, won in spots { share_no_cell(won) and were_won_by(bids, seat, won) }
     invariant every won in spots {
       every spot in won { spot.cell < cell }
     }

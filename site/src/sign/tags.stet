@@ -71,8 +71,6 @@ pub fn tie(spotlight: Spotlight, mosaic: Mosaic, scale: F64) -> List<Tied> {
 
   var room = copy bare
   for tag in spotlight.tags {
-    invariant room.guards(lit, mosaic, scale)
-
     if not room.add(tag, mosaic, scale, proof_only(lit)) { break }
   }
 
@@ -81,8 +79,6 @@ pub fn tie(spotlight: Spotlight, mosaic: Mosaic, scale: F64) -> List<Tied> {
   room = bare
   var repeats = List<Tag>()
   for tag in spotlight.tags.sorted_by(it => -it.morning_count) {
-    invariant room.guards(lit, mosaic, scale)
-
     if room.tied.any(other => other.tag.order == tag.order) {
       repeats.push(tag)
     } else {
@@ -90,11 +86,7 @@ pub fn tie(spotlight: Spotlight, mosaic: Mosaic, scale: F64) -> List<Tied> {
     }
   }
 
-  for tag in repeats {
-    invariant room.guards(lit, mosaic, scale)
-
-    _ = room.add(tag, mosaic, scale, proof_only(lit))
-  }
+  for tag in repeats { _ = room.add(tag, mosaic, scale, proof_only(lit)) }
 
   room.tied
 }
@@ -117,7 +109,6 @@ pub fn still_clear(all: [Tied], lit: [Size], mosaic: Mosaic, scale: F64) -> List
   marks = lit.map(id => mosaic.center(id) * scale)
   var shown = List<Tied>()
   for at, tied in all {
-    invariant are_clear(shown, lit, mosaic, scale)
     invariant every done in all[..at] {
       hides_a_dab(done, lit, mosaic, scale) or any kept in shown {
         identical(kept, done) or cross(kept.outline(mosaic, scale), done.outline(mosaic, scale))
