@@ -29,11 +29,10 @@ pub live lights = if @story is some(story) {
 pub live lit = Set.of(@lights.lit())
 
 // The page tests check this after every event, since no proof follows the live values above.
-tested claim every id, breakfast in world.cafe.ledger.breakfasts {
-  @lit.has(id) == match choice.picked {
-    some(chosen) => breakfast.customer == world.cafe.ledger.breakfasts[chosen].customer
-    none => choice.filter == :uncollected and not breakfast.is_collected
-  }
+tested claim @lit == match choice.picked {
+  some(id) => Set.of(world.cafe.ledger.mornings_of(world.cafe.ledger.breakfasts[id].customer))
+  none if choice.filter == :uncollected => Set.of(world.cafe.ledger.uncollected())
+  none => Set<Size>()
 }
 
 live tag_scale = viewpoint.camera.fitting_scale() / viewpoint.camera.tag_unit()
