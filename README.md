@@ -33,6 +33,9 @@ renumbers the breakfasts, so that old links lead to different ones.
 
 ## The rules that it keeps
 
+No proof says what's drawn or listed. They stop at the values that the canvas and the panel are
+given, and page tests read back samples of the words and pixels.
+
 **Nobody sits on two stools at once.**
 - Proved: at any minute, the ledger has nobody in two places, and no two people on one stool. It
   accepts a breakfast just when that's in order of time and clashes with no other.
@@ -41,48 +44,89 @@ renumbers the breakfasts, so that old links lead to different ones.
 
 **Every dab is one particular breakfast, and stays put at any zoom.**
 - Proved: a finished layout has one place for each breakfast, no two share a place, and looking up a
-  place gives its breakfast. That the places dealt out are all different is checked each time the
-  page opens.
+  place gives its breakfast. A layout is only refused if too few places were found on some limb.
+- Checked each time the page opens: enough are found.
 - Tested: pointing at each of the 100,000 finds it, no plate covers another, and her face and the
   ribbon cover none. The layout never sees the camera, and a page test follows one dab from the
   whole sign to the closest zoom. A digest of every breakfast and its place fails a test if a change
   would break old links.
 
-**Each arm is a stool, the years run from shoulder to tip, and the oldest paint has faded most.**
-- Proved: the amount of fading is greater for every day of age.
-- Tested: that this makes the paint paler, and, for one dab in seven, that it's on its own seat's
-  limb and in order of months, to within two dabs. Within a month, dabs run across a limb by time of
-  day, which is what makes a regular's trail thin.
+**Each arm is a stool, and the years run from shoulder to tip.** Within a month, dabs run across a
+limb by time of day, which is what makes a regular's trail thin.
+- Proved: each breakfast gets one of the places that were found for its own seat. By the distances
+  that are noted for those places, a later month is never nearer the shoulder, and within a month, a
+  later hour is never further left.
+- Tested: finding the places. Each of the 100,000 is measured against its limb's curve, and is on
+  that limb, about as far along as was noted, and in order of months to within two dabs.
+
+**The oldest paint has faded most.**
+- Proved: the same order in the same place has a paler color for every day of its age, after all the
+  shading. Paler means more green, more blue, and more light in all. Rounding to the screen's levels
+  can hide a small difference, but never gives the older dab less green or blue. This covers places
+  that are no further out than 1.2 half widths of their limb. An old kipper may still be darker than
+  new porridge.
+- Tested: every dab's place is covered, and each limb has plainly faded more for each five years.
+  Close up, an old dab and a new one have just those colors on the canvas.
 
 **Regulars have consistent histories, told only through what they ordered and when.**
-- Proved: a turn of fortune changes the usual order or seat only if it says so, and nobody asks for
-  two breakfasts in a day. The ledger's list of a customer's mornings has all of theirs and no
-  others, in order, and so does its list of the uncollected orders.
-- Tested: the fourteen hand-written regulars are served just what was written for them. A life's
-  chapters, which are read from the ledger alone, hold each morning once, under what was ordered.
+- Proved: a turn of fortune makes the change that it names, to the days, the order, the seat or
+  whether it's collected, and no other, except that coming back ends being missed. Nobody asks for
+  two breakfasts in a day. Seating a morning serves each of its bookings once, with what was ordered.
+  The ledger's list of a customer's mornings has all of theirs and no others, in order, and so does
+  its list of the uncollected orders.
+- Tested: that each turn takes effect on its day, against a slow model, and that the fourteen
+  hand-written regulars are served just what was written for them.
+
+**A life's rows hold each of its mornings once, under what was ordered.**
+- Proved: just that, and that they hold nobody else's, and never mix collected orders with
+  uncollected ones. The chapters follow one another, and the one that's found for any of their
+  mornings is its own.
+- Tested: where a chapter ends, and that the sign has the right name and usual for all 100,000.
 
 **Every count of mornings at a seat agrees with the slips.** A row of a life that was at several
 seats gives its total, and then each seat's count. The seat with most mornings comes first. In a tie
 it's the lower stool, and the hatch is last.
-- Proved: the counts for a row's mornings are exact, name just the seats that were used, and come in
-  that order.
+- Proved: the counts for a row's mornings are exact, add up to its total, name just the seats that
+  were used, and come in that order.
 - Tested: putting them into words, and that a long line wraps on a phone.
+
+**A pick lights that customer's mornings, and the filter lights the uncollected orders.**
+- Proved: the spotlight for a customer, and the one for the filter, have all of those and no others.
+- Tested: that the page uses the right spotlight, after every event of every page test. One life is
+  read back from the canvas row by row, and some mats close up.
+
+**"Kept warm" lists each stretch of three or more orders that one customer left, with no more than
+a week from one to the next.**
+- Proved: each stretch is that, none is cut short or left out, and no order is in two.
+- Tested: the list's words and order. A row names only the order of its middle morning.
+
+**"Also in" is everyone who came less than twenty minutes before or after.**
+- Proved: it has just those breakfasts, in order of time, and none that wasn't collected. It never
+  has the same customer, or the same stool.
 
 **Zooming, by any means, leaves the pick and the filter as they were.** A double click or double tap
 only zooms. So a single click waits 0.38 seconds for a second one, and then picks what was under the
 pointer when it was made, unless something else has been chosen since.
-- Tested: each way of zooming, on the board, on dabs and on a tag, with and without a pick and the
-  filter.
+- Proved, or checked by the compiler, of every handler and task: nothing on the canvas, and no zoom
+  button, can change the filter. The canvas can only change the pick on Enter, or by a click that
+  extra/gestures reports as a single one. A zoom button can only finish a click. A double click
+  drops its first half before it zooms. These rest on Stet's experimental model of pages.
+- Tested: that a dropped click picks nothing, that only a waiting click is finished, and that the
+  wait outlasts a double click. Each way of zooming is tried on the board, on dabs and on a tag, with
+  and without a pick and the filter. "See the plate" and "See the sign" are only tested.
 
-**Tags can be left off, mostly on a small screen.** Each chapter of a life has a tag if there's room
-for them all, clear of each other and of the lit dabs. If there isn't, each different order gets its
-chance of a tag, at any of its chapters, before any order gets a second. Within that rule, longer
-chapters go first. An order can still go without, if there's no room near it. The list always has
-every chapter. The tags of "Never collected" follow the same rule.
-- Tested: in every life and the filter, at six sizes, no second tag takes the room for another
-  order's first. For the fourteen regulars and the filter, no tag covers another, or a lit dab.
-
-All that's drawn or listed is only tested, by page tests that read back words and pixels.
+**No tag covers another, or a lit dab. So tags can be left off, mostly on a small screen.** Each
+chapter of a life has a tag if there's room for them all. If there isn't, each different order gets
+its chance of a tag, at any of its chapters, before any order gets a second. Within that rule, longer
+chapters go first. An order can still go without, if there's no room near it. That's settled for the
+whole sign. Zooming in spreads the dabs out, and any tag is left off while it would be in the way.
+The list always has every chapter. The tags of "Never collected" follow the same rules.
+- Proved: at any size and zoom, no tag's box overlaps another's, or holds the middle of a lit dab. Until
+  they all go, at 4.5 times the size, a zoom only leaves off one that would. The proof takes a box's
+  size from the code, and doesn't cover the strings, or say that any tag is placed.
+- Tested: at six sizes, every customer has a tag, and none is on her face or the lettering while the
+  whole sign shows. In every life and the filter, no second tag takes the room for another order's
+  first.
 
 ## Stet's parts
 
