@@ -24,6 +24,15 @@ test "a regular can be chosen from the list, or found by part of their name" {
   expect sign_says(tab).starts_with("Ewan Maddern's usual: a tea & a kipper.")
 }
 
+test "spare spaces don't hide a customer from the search" {
+  set_time_limit(120s)
+  tab = open_cafe()
+  for typed in ["Marta Quill ", " marta q", "marta  quill"] {
+    tab.type("Find a customer", typed)
+    expect (typed, tab.texts(role(:option))) == (typed, ["Marta Quill 1,534 mornings · 1997–2026"])
+  }
+}
+
 test "the filter lights what nobody collected, and leads to the weeks of Albert's toast" {
   set_time_limit(120s)
   tab = open_cafe()
