@@ -60,9 +60,10 @@ view Search() {
 }
 
 fn customers_named(query: Str) -> List<Size> {
+  wanted = query.words().list().join(" ")
   var found = List<Size>()
   for customer, name in world.cafe.names {
-    if text_search.contains(name, query) { found.push(customer) }
+    if text_search.contains(name, wanted) { found.push(customer) }
     if found.size == most_suggestions { break }
   }
 
