@@ -49,7 +49,7 @@ test "the filter lights what nobody collected, and leads to the weeks of Albert'
     "the {total} orders that nobody came for, {total - counts.sum()} were",
   )
   expect tab.texts(css(".vigils li:first-child .words > *"))
-    == ["Albert Finch", "63 mornings · toast", "3 Feb 2014 to 6 Apr 2014"]
+    == ["Albert Finch", "63 mornings · a tea and toast, then toast", "3 Feb 2014 to 6 Apr 2014"]
 
   tab.click(css(".vigils li:first-child button"))
   expect tab.texts(css(".served p")) == ["Toast", "Thursday 6 March 2014", "Never collected"]
@@ -67,15 +67,25 @@ test "every stretch that was kept warm is listed, the longest first" {
   tab = open_cafe()
   tab.click("Never collected")
   expect tab.texts(css(".vigils strong, .vigils small:first-of-type")) == [
-    "Albert Finch", "63 mornings · toast",
-    "Col Maddern", "50 mornings · a cocoa and toast",
-    "Iris Penhale", "24 mornings · a coffee and toast",
-    "Ewan Maddern", "15 mornings · a tea and a kipper",
-    "Eamon Kemp", "7 mornings · a coffee and toast",
-    "Yusuf Vance", "6 mornings · two teas and toast",
-    "Dennis Bulmer", "5 mornings · a tea, a fry-up and toast",
-    "Luca Bloom", "5 mornings · a coffee and toast",
-    "Eamon Sato", "5 mornings · a coffee and toast",
-    "Felix Singh", "4 mornings · a tea and toast",
+    "Albert Finch",
+    "63 mornings · a tea and toast, then toast",
+    "Col Maddern",
+    "50 mornings · a cocoa and toast",
+    "Iris Penhale",
+    "24 mornings · a coffee and toast",
+    "Ewan Maddern",
+    "15 mornings · a tea and a kipper",
+    "Eamon Kemp",
+    "7 mornings · a coffee and toast",
+    "Yusuf Vance",
+    "6 mornings · two teas and toast",
+    "Dennis Bulmer",
+    "5 mornings · a tea, a fry-up and toast",
+    "Luca Bloom",
+    "5 mornings · a coffee and toast",
+    "Eamon Sato",
+    "5 mornings · a coffee and toast",
+    "Felix Singh",
+    "4 mornings · a tea and toast",
   ]
 }
