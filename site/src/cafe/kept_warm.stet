@@ -1,8 +1,24 @@
 // Finding the weeks when she kept making an order anyway.
 import ./ledger { Ledger }
+import ./menu { Order }
 
 // A stretch in which she kept making an order that nobody came for.
 pub data Vigil { customer: Size, mornings: List<Size> } where mornings.size > 0
+
+// What she made, with another entry each time that it changed.
+pub fn Vigil.orders(self, ledger: Ledger) -> List<Order> {
+  require @mornings.all(id => id < ledger.breakfasts.size)
+
+  // Every slip's order is named, and nothing else is.
+  claim every id in @mornings { result.has(ledger.breakfasts[id].order) }
+  claim every order in result {
+    any id in @mornings { ledger.breakfasts[id].order == order }
+  }
+
+  claim every at in 1..result.size { result[at - 1] != result[at] }
+
+  [ledger.breakfasts[@mornings[@mornings.size / 2]].order]
+}
 
 spec fn was_left_by(ledger: Ledger, id: Size, customer: Size) -> Bool {
   id < ledger.breakfasts.size

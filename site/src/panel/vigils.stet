@@ -26,15 +26,15 @@ pub view Vigils() {
   <ul class="rows vigils">
     for vigil in @all.sorted_by(it => -it.mornings.size) key vigil.mornings[0] {
       id = vigil.mornings[vigil.mornings.size / 2]
-      order = world.breakfast(id).order
+      made = vigil.orders(world.cafe.ledger).map(order => menu.describe(order)).join(", then ")
       <li>
         <button class="plain" on.click={visit(id)}>
           <span class="words">
             <strong>{world.name_of(vigil.customer)}</strong>
-            <small>"{telling.count(vigil.mornings)} · {menu.describe(order)}"</small>
+            <small>"{telling.count(vigil.mornings)} · {made}"</small>
             <small>{telling.dates(world.cafe.ledger, vigil.mornings)}</small>
           </span>
-          <Tray order={order}/>
+          <Tray order={world.breakfast(id).order}/>
         </button>
       </li>
     }
