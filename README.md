@@ -97,8 +97,9 @@ it's the lower stool, and the hatch is last.
 
 **"Kept warm" lists each stretch of three or more orders that one customer left, with no more than
 a week from one to the next.**
-- Proved: each stretch is that, none is cut short or left out, and no order is in two.
-- Tested: the list's words and order. A row names only the order of its middle morning.
+- Proved: each stretch is that, none is cut short or left out, and no order is in two. What a row
+  is given to name is every order on its slips, and no other.
+- Tested: the list's words and order.
 
 **"Also in" is everyone who came less than twenty minutes before or after.**
 - Proved: it has just those breakfasts, in order of time, and none that wasn't collected. It never

@@ -17,7 +17,13 @@ pub fn Vigil.orders(self, ledger: Ledger) -> List<Order> {
 
   claim every at in 1..result.size { result[at - 1] != result[at] }
 
-  [ledger.breakfasts[@mornings[@mornings.size / 2]].order]
+  var made = List<Order>()
+  for id in @mornings {
+    order = ledger.breakfasts[id].order
+    if made.last() != order { made.push(order) }
+  }
+
+  made
 }
 
 spec fn was_left_by(ledger: Ledger, id: Size, customer: Size) -> Bool {
