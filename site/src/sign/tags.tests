@@ -106,3 +106,11 @@ test "on a phone, Marta's longest chapter goes first, and all five of her orders
   expect hers[..5].map(it => it.tag.text)
     == ["2011–2019", "1997–2002", "2006–2011", "2002–2006", "2022"]
 }
+
+test "on a phone, Marta's two coffees keep a tag at twice the size" {
+  cafe = history.thirty_years()
+  dabs = mosaic.lay_out(cafe.ledger.breakfasts).mosaic
+  hers = spotlight.on_life(cafe, life_of(cafe.ledger, 0))
+  shown = still_clear(tie(hers, dabs, 0.6448), hers.lit(), dabs, 2.0 * 0.6448)
+  expect shown.map(it => menu.describe(it.tag.order)).has("two coffees")
+}
