@@ -99,6 +99,27 @@ test "at every zoom, the tags that show are clear, and from afar that's all of t
   }
 }
 
+test "in no life, at any size, does zooming in take away an order's last tag" {
+  set_time_limit(300s)
+  cafe = history.thirty_years()
+  dabs = mosaic.lay_out(cafe.ledger.breakfasts).mosaic
+  lives = List.filled_by(cafe.names.size, who => spotlight.on_life(cafe, life_of(cafe.ledger, who)))
+  var lost = List<Text>()
+  for lights in lives + [spotlight.on_uncollected(cafe)] {
+    for scale in scales {
+      all = tie(lights, dabs, scale)
+      for zoom in [1.1, 1.5, 2.0, 3.0, 4.4] {
+        shown = still_clear(all, lights.lit(), dabs, scale * zoom).map(it => it.tag.order)
+        for tied in all.filter(it => not shown.has(it.tag.order)) {
+          lost.push("No. {tied.tag.id + 1} at {scale} times {zoom}")
+        }
+      }
+    }
+  }
+
+  expect (lost.size, lost.first()) == (0, none)
+}
+
 test "on a phone, Marta's longest chapter goes first, and all five of her orders have a tag" {
   cafe = history.thirty_years()
   dabs = mosaic.lay_out(cafe.ledger.breakfasts).mosaic
