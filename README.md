@@ -120,14 +120,15 @@ pointer when it was made, unless something else has been chosen since.
 chapter of a life has a tag if there's room for them all. If there isn't, each different order gets
 its chance of a tag, at any of its chapters, before any order gets a second. Within that rule, longer
 chapters go first. An order can still go without, if there's no room near it. That's settled for the
-whole sign. Zooming in spreads the dabs out, and any tag is left off while it would be in the way.
+whole sign. Zooming in spreads the dabs out, and a tag that would be in the way moves to the nearest
+clear place. If there's none, they're all placed afresh. They all go at 4.5 times the size.
 The list always has every chapter. The tags of "Never collected" follow the same rules.
-- Proved: at any size and zoom, no tag's box overlaps another's, or holds the middle of a lit dab. Until
-  they all go, at 4.5 times the size, a zoom only leaves off one that would. The proof takes a box's
-  size from the code, and doesn't cover the strings, or say that any tag is placed.
-- Tested: at six sizes, every customer has a tag, and none is on her face or the lettering while the
+- Proved: at any size and zoom, no tag's box overlaps another's, or holds the middle of a lit dab.
+  The proof takes a box's size from the code, and doesn't cover the strings, or say that any tag is
+  placed.
+- Tested: at seven sizes, every customer has a tag, and none is on her face or the lettering while the
   whole sign shows. In every life and the filter, no second tag takes the room for another order's
-  first.
+  first, and at five zooms, no order loses its last tag.
 
 ## Stet's parts
 

@@ -40,8 +40,7 @@ live tied_tags = tags.tie(@lights, world.octopus.mosaic, @tag_scale)
 
 live zoomed_tag_scale = viewpoint.camera.scale() / viewpoint.camera.tag_unit()
 
-pub live shown_tags =
-  tags.still_clear(@tied_tags, @lights.lit(), world.octopus.mosaic, @zoomed_tag_scale)
+pub live shown_tags = tags.retie(@tied_tags, @lights, world.octopus.mosaic, @zoomed_tag_scale)
 
 pub live words = if @story is some(story) and choice.picked is some(id) {
   wording.advertising(world.cafe, story, id)

@@ -24,13 +24,13 @@ test "picking a dab dims all but that customer's mornings, and reletters the sig
   expect sign_says(tab).starts_with("The Usual") and is_octopus(color_at(tab, forehead))
 }
 
-test "a tag gives way when a zoom slides the trail under it, and comes back after" {
+test "a tag moves aside when a zoom slides the trail under it, and comes back after" {
   set_time_limit(120s)
   cafe = history.thirty_years()
   dabs = mosaic.lay_out(cafe.ledger.breakfasts).mosaic
   hers = on_life(cafe, life_of(cafe.ledger, 5))
-  tied =
-    tags.tie(hers, dabs, 1.0).first_where(it => it.tag.text == "2019–2026") else panic("it fits")
+  all = tags.tie(hers, dabs, 1.0)
+  tied = all.first_where(it => it.tag.text == "2019–2026") else panic("it fits")
 
   // This is a dab of Iris's that her last tag would hide, at twice the size.
   box = tied.box(dabs.center(tied.tag.id) * 2.0).grown(-2.0)
@@ -46,6 +46,14 @@ test "a tag gives way when a zoom slides the trail under it, and comes back afte
   click_at(tab, on_dab)
   expect tab.is_visible("No. {(id + 1).with_commas()}")
 
+  moved =
+    tags.retie(all, hers, dabs, 2.0).first_where(it => it.tag == tied.tag) else panic("it stays")
+  on_moved_tag = on_dab + (dabs.center(tied.tag.id) - dabs.center(id)) * 2.0 + moved.offset
+  expect not is_dim(color_at(tab, on_moved_tag - Point(32.0, 0.0)))
+  click_at(tab, on_moved_tag)
+  expect tab.is_visible("No. {(tied.tag.id + 1).with_commas()}")
+
+  tab.click("The morning after")
   tab.click("Show all")
   click_at(tab, on_tag)
   expect tab.is_visible("No. {(tied.tag.id + 1).with_commas()}")

@@ -56,19 +56,14 @@ spec fn are_clear(all: [Tied], lit: [Size], mosaic: Mosaic, scale: F64) -> Bool 
   }
 }
 
-// `scale` is how many of a tag's units there are to one of the sign's, when all the sign shows.
+// `scale` is how many of a tag's units there are to one of the sign's.
 // If there isn't room for every tag, each order gets its chance of one before any gets a second,
 // and those that stand for most mornings go first.
 pub fn tie(spotlight: Spotlight, mosaic: Mosaic, scale: F64) -> List<Tied> {
   claim are_clear(result, spotlight.lit(), mosaic, scale)
 
   lit = spotlight.lit()
-  bare = Room {
-    bounds: open_board.scaled(scale),
-    boxes: [face.scaled(scale)],
-    marks: lit.map(id => mosaic.center(id) * scale),
-  }
-
+  bare = Room(lit, mosaic, scale)
   var room = copy bare
   for tag in spotlight.tags {
     if not room.add(tag, mosaic, scale, proof_only(lit)) { break }
@@ -91,15 +86,31 @@ pub fn tie(spotlight: Spotlight, mosaic: Mosaic, scale: F64) -> List<Tied> {
   room.tied
 }
 
-// Zooming spreads the dabs out, while a tag keeps its size and its string. So this leaves off the
-// tags that would be in the way at `scale`, which is as for `tie`, but for the present zoom.
-pub fn still_clear(all: [Tied], lit: [Size], mosaic: Mosaic, scale: F64) -> List<Tied> {
+// Zooming spreads the dabs out, while a tag keeps its size and its string. So this takes `all` as
+// they were tied for the whole sign, and moves those that would be in the way at `scale`. The rest
+// hold still, unless that leaves one with no room.
+pub fn retie(all: [Tied], spotlight: Spotlight, mosaic: Mosaic, scale: F64) -> List<Tied> {
+  claim are_clear(result, spotlight.lit(), mosaic, scale)
+
+  lit = spotlight.lit()
+  staying = still_clear(all, lit, mosaic, scale)
+  var room = Room(lit, mosaic, scale, tied: staying)
+  for tied in all.filter(it => not staying.has(it)) {
+    if not room.add(tied.tag, mosaic, scale, proof_only(lit)) {
+      return tie(spotlight, mosaic, scale)
+    }
+  }
+
+  room.tied
+}
+
+fn still_clear(all: [Tied], lit: [Size], mosaic: Mosaic, scale: F64) -> List<Tied> {
   claim are_clear(result, lit, mosaic, scale)
   claim every kept in result {
     any tied in all { identical(kept, tied) }
   }
 
-  // None is left off without need.
+  // None has to move without need.
   claim every tied in all {
     hides_a_dab(tied, lit, mosaic, scale) or any kept in result {
       identical(kept, tied) or cross(kept.outline(mosaic, scale), tied.outline(mosaic, scale))
@@ -129,7 +140,8 @@ const offsets: List<Point> = List.filled_by(16 * 16, step => {
   Point(angle.cos(), angle.sin()) * (48.0 + 14.0 * F64(step / 16))
 })
 
-// No tag or string may cross one of the boxes, and no tag may cover one of the marks.
+// No tag may cover one of the boxes or marks. A string may only cross a box that it starts in, as
+// it does from a dab between her eyes.
 data Room { bounds: Rect, boxes: List<Rect>, marks: List<Point>, tied: List<Tied> = [] }
 
 // Its tags are clear so far, and it has a mark for each lit dab and a box around each tag.
@@ -141,6 +153,20 @@ spec fn Room.guards(self, lit: [Size], mosaic: Mosaic, scale: F64) -> Bool {
     and every at, tied in @tied {
       identical(@boxes[at + 1], tied.outline(mosaic, scale).grown(4.0))
     }
+}
+
+fn Room.new(lit: [Size], mosaic: Mosaic, scale: F64, tied: [Tied] = []) -> Room {
+  proved require are_clear(tied, lit, mosaic, scale)
+  claim result.guards(lit, mosaic, scale)
+
+  boxes = tied.map(it => it.box(mosaic.center(it.tag.id) * scale).grown(4.0))
+  knots = tied.flat_map(it => it.string(mosaic.center(it.tag.id) * scale))
+  Room {
+    bounds: open_board.scaled(scale),
+    boxes: [face.scaled(scale)] + boxes,
+    marks: lit.map(id => mosaic.center(id) * scale) + knots,
+    tied,
+  }
 }
 
 // Returns false if there's no room for the tag.
@@ -180,7 +206,10 @@ fn Room.fits(self, tied: Tied, anchor: Point) -> Bool {
   if not @bounds.has(Point(box.left, box.top)) { return false }
   if not @bounds.has(Point(box.right, box.bottom)) { return false }
   (margin, string) = (box.grown(12.0), tied.string(anchor))
-  is_blocked = @boxes.any(other => other.overlaps(box) or string.any(knot => other.has(knot)))
+  is_blocked = @boxes.any(other => {
+    other.overlaps(box) or (not other.has(anchor) and string.any(knot => other.has(knot)))
+  })
+
   not is_blocked and not @marks.any(mark => margin.has(mark))
 }
 

@@ -29,8 +29,8 @@ fn crowded_out(lights: Spotlight, dabs: Mosaic, scale: F64) -> List<Text> {
     .map(tag => menu.describe(tag.order))
 }
 
-// These run from the smallest phone to a large desk. The third is 390 by 800.
-const scales = [0.45, 0.55, 0.6448, 0.8, 1.0, 1.3]
+// These run from the smallest phone to a 4K screen. The third is 390 by 800.
+const scales = [0.45, 0.55, 0.6448, 0.8, 1.0, 1.3, 2.3]
 
 test "in no life, at any size, does one order's second tag take the room for another's first" {
   set_time_limit(120s)
@@ -90,9 +90,9 @@ test "at every zoom, the tags that show are clear, and from afar that's all of t
   for lights in lives + [spotlight.on_uncollected(cafe)] {
     for scale in [0.6448, 1.0] {
       all = tie(lights, dabs, scale)
-      expect still_clear(all, lights.lit(), dabs, scale) == all
+      expect retie(all, lights, dabs, scale) == all
       for zoom in [1.5, 2.0, 3.0, 4.4] {
-        shown = still_clear(all, lights.lit(), dabs, scale * zoom)
+        shown = retie(all, lights, dabs, scale * zoom)
         expect in_the_way(shown, lights, dabs, scale * zoom) == []
       }
     }
@@ -109,7 +109,7 @@ test "in no life, at any size, does zooming in take away an order's last tag" {
     for scale in scales {
       all = tie(lights, dabs, scale)
       for zoom in [1.1, 1.5, 2.0, 3.0, 4.4] {
-        shown = still_clear(all, lights.lit(), dabs, scale * zoom).map(it => it.tag.order)
+        shown = retie(all, lights, dabs, scale * zoom).map(it => it.tag.order)
         for tied in all.filter(it => not shown.has(it.tag.order)) {
           lost.push("No. {tied.tag.id + 1} at {scale} times {zoom}")
         }
@@ -132,6 +132,6 @@ test "on a phone, Marta's two coffees keep a tag at twice the size" {
   cafe = history.thirty_years()
   dabs = mosaic.lay_out(cafe.ledger.breakfasts).mosaic
   hers = spotlight.on_life(cafe, life_of(cafe.ledger, 0))
-  shown = still_clear(tie(hers, dabs, 0.6448), hers.lit(), dabs, 2.0 * 0.6448)
+  shown = retie(tie(hers, dabs, 0.6448), hers, dabs, 2.0 * 0.6448)
   expect shown.map(it => menu.describe(it.tag.order)).has("two coffees")
 }
