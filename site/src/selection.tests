@@ -59,6 +59,16 @@ test "a tag moves aside when a zoom slides the trail under it, and comes back af
   expect tab.is_visible("No. {(tied.tag.id + 1).with_commas()}")
 }
 
+test "a tag's dark rim doesn't hide a lit dab" {
+  set_time_limit(120s)
+  dabs = mosaic.lay_out(history.thirty_years().ledger.breakfasts).mosaic
+
+  // At four times the size, this morning of Walter's comes to the very edge of his second tag.
+  tab = open_cafe(address: "/?breakfast=54658")
+  for _ in 0..2 { tab.click("Zoom in") }
+  expect not is_dim(color_at(tab, from_afar(tab, dabs.center(54657))))
+}
+
 test "on a phone, Ruth's trail has a tag for each of her two orders" {
   set_time_limit(120s)
   tab = open_cafe()
