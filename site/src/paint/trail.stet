@@ -3,7 +3,7 @@ import browser
 import ../sign/camera { Camera }
 import ../sign/point { Point }
 import ../sign/spotlight { Strand }
-import ../sign/tags { Tied, item_width }
+import ../sign/tags { Tied, item_width, lit_radius, rim }
 import ../world
 import ./brush { Pen, disc, faint, ink, line, night, placed, print, ring }
 import ./crockery
@@ -11,8 +11,8 @@ import ./crockery
 // From afar a dab is about a pixel, so the fewer there are, the larger each is drawn.
 pub fn paint_strand(pen: Pen, strand: Strand, camera: Camera) {
   is_spark = strand.mornings.size < 40 or not strand.is_collected
-  least_pixels = camera.tag_unit() * (if is_spark { 1.4 } else { 0.85 })
-  radius = max(0.47, least_pixels / camera.scale())
+  tag_scale = camera.scale() / camera.tag_unit()
+  radius = lit_radius(tag_scale, is_spark) / tag_scale
   visible = camera.visible().grown(1.0)
   color = strand.color.css()
   for id in strand.mornings {
@@ -49,7 +49,7 @@ fn paint_tag(pen: Pen, tied: Tied) {
   pen.round_rect(box.left, box.top, box.width(), box.height(), 7)
   pen.fill_style = tied.tag.color.css()
   pen.stroke_style = night
-  pen.line_width = 3
+  pen.line_width = 2.0 * rim
   pen.stroke()
   pen.fill()
   for at, item in tied.tag.order {

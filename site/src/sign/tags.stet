@@ -7,6 +7,9 @@ import ./spotlight { Spotlight, Tag }
 // Tags have a unit of their own, which is about a pixel, since they don't grow with the zoom.
 pub const item_width = 29.0
 
+// A tag's dark edge reaches this far outside its box.
+pub const rim = 1.5
+
 const height = 50.0
 
 // The part of the board that has no lettering, and the part of that which is her face.
@@ -28,6 +31,14 @@ pub fn Tied.box(self, anchor: Point) -> Rect {
   }
 }
 
+// How large a lit dab is painted, in a tag's units. From afar it's enlarged, and a spark more so.
+pub fn lit_radius(scale: F64, is_spark: Bool) -> F64 {
+  max(0.47 * scale, if is_spark { 1.4 } else { 0.85 })
+}
+
+// Any nearer to a tag's box than this, and some of a lit dab could be under the rim.
+fn clearance(scale: F64) -> F64 { rim + lit_radius(scale, is_spark: true) }
+
 spec fn Tied.outline(self, mosaic: Mosaic, scale: F64) -> Rect {
   @box(mosaic.center(@tag.id) * scale)
 }
@@ -43,16 +54,19 @@ spec fn cross(a: Rect, b: Rect) -> Bool {
 
 spec fn hides_a_dab(tied: Tied, lit: [Size], mosaic: Mosaic, scale: F64) -> Bool {
   any id in lit {
-    covers(tied.outline(mosaic, scale), mosaic.center(id) * scale)
+    covers(tied.outline(mosaic, scale).grown(clearance(scale)), mosaic.center(id) * scale)
   }
 }
 
-// No tag covers a lit dab, or another tag.
+spec fn rims_cross(a: Tied, b: Tied, mosaic: Mosaic, scale: F64) -> Bool {
+  cross(a.outline(mosaic, scale).grown(2.0 * rim), b.outline(mosaic, scale))
+}
+
+// No tag or its rim covers any part of a lit dab, or of another tag.
 spec fn are_clear(all: [Tied], lit: [Size], mosaic: Mosaic, scale: F64) -> Bool {
   every at, tied in all {
-    not hides_a_dab(tied, lit, mosaic, scale) and every earlier in 0..at {
-      not cross(all[earlier].outline(mosaic, scale), tied.outline(mosaic, scale))
-    }
+    not hides_a_dab(tied, lit, mosaic, scale)
+      and every earlier in 0..at { not rims_cross(all[earlier], tied, mosaic, scale) }
   }
 }
 
@@ -113,7 +127,7 @@ fn still_clear(all: [Tied], lit: [Size], mosaic: Mosaic, scale: F64) -> List<Tie
   // None has to move without need.
   claim every tied in all {
     hides_a_dab(tied, lit, mosaic, scale) or any kept in result {
-      identical(kept, tied) or cross(kept.outline(mosaic, scale), tied.outline(mosaic, scale))
+      identical(kept, tied) or rims_cross(kept, tied, mosaic, scale)
     }
   }
 
@@ -122,7 +136,7 @@ fn still_clear(all: [Tied], lit: [Size], mosaic: Mosaic, scale: F64) -> List<Tie
   for at, tied in all {
     invariant every done in all[..at] {
       hides_a_dab(done, lit, mosaic, scale) or any kept in shown {
-        identical(kept, done) or cross(kept.outline(mosaic, scale), done.outline(mosaic, scale))
+        identical(kept, done) or rims_cross(kept, done, mosaic, scale)
       }
     }
 
