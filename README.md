@@ -123,9 +123,9 @@ chapters go first. An order can still go without, if there's no room near it. Th
 whole sign. Zooming in spreads the dabs out, and a tag that would be in the way moves to the nearest
 clear place. If there's none, they're all placed afresh. They all go at 4.5 times the size.
 The list always has every chapter. The tags of "Never collected" follow the same rules.
-- Proved: at any size and zoom, no tag's box overlaps another's, or holds the middle of a lit dab.
-  The proof takes a box's size from the code, and doesn't cover the strings, or say that any tag is
-  placed.
+- Proved: at any size and zoom, no tag or its rim overlaps another, or any part of a lit dab. The
+  proof takes the sizes that the painter is given. It doesn't cover the strings or a dab's glow, or
+  say that any tag is placed.
 - Tested: at seven sizes, every customer has a tag, and none is on her face or the lettering while the
   whole sign shows. In every life and the filter, no second tag takes the room for another order's
   first, and at five zooms, no order loses its last tag.

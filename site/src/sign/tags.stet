@@ -141,8 +141,12 @@ fn still_clear(all: [Tied], lit: [Size], mosaic: Mosaic, scale: F64) -> List<Tie
     }
 
     box = tied.box(mosaic.center(tied.tag.id) * scale)
-    is_on_a_tag = shown.any(other => other.box(mosaic.center(other.tag.id) * scale).overlaps(box))
-    if not is_on_a_tag and not marks.any(mark => box.has(mark)) { shown.push(tied) }
+    reach = box.grown(clearance(scale))
+    is_on_a_tag = shown.any(other => {
+      other.box(mosaic.center(other.tag.id) * scale).grown(2.0 * rim).overlaps(box)
+    })
+
+    if not is_on_a_tag and not marks.any(mark => reach.has(mark)) { shown.push(tied) }
   }
 
   shown
@@ -189,11 +193,15 @@ fn Room.add(edit self, tag: Tag, mosaic: Mosaic, scale: F64, lit: ProofOnly<List
   claim @guards(lit, mosaic, scale)
 
   anchor = mosaic.center(tag.id) * scale
-  offset =
-    offsets.first_where(it => @fits(Tied { tag: copy tag, offset: it }, anchor)) else return false
+
+  // Close up on a large screen, a string has to be longer to reach past her face.
+  stretch = max(1.0, scale / 5.0)
+  places = offsets.map(it => it * stretch)
+  offset = places.first_where(it => @fits(Tied { tag: copy tag, offset: it }, anchor, scale))
+    else return false
   tied = Tied { tag, offset }
   prove not hides_a_dab(tied, lit, mosaic, scale)
-  prove every other in @tied { not cross(other.outline(mosaic, scale), tied.box(anchor)) } by {
+  prove every other in @tied { not rims_cross(other, tied, mosaic, scale) } by {
     a_margin_only_adds(other.outline(mosaic, scale), tied.box(anchor))
   }
 
@@ -204,12 +212,12 @@ fn Room.add(edit self, tag: Tag, mosaic: Mosaic, scale: F64, lit: ProofOnly<List
 }
 
 proof fn a_margin_only_adds(a: Rect, b: Rect) {
-  claim if cross(a, b) { cross(a.grown(4.0), b) }
+  claim if cross(a.grown(2.0 * rim), b) { cross(a.grown(4.0), b) }
 }
 
-fn Room.fits(self, tied: Tied, anchor: Point) -> Bool {
+fn Room.fits(self, tied: Tied, anchor: Point, scale: F64) -> Bool {
   claim if result {
-    every mark in @marks { not covers(tied.box(anchor), mark) }
+    every mark in @marks { not covers(tied.box(anchor).grown(clearance(scale)), mark) }
   }
 
   claim if result {
@@ -219,7 +227,7 @@ fn Room.fits(self, tied: Tied, anchor: Point) -> Bool {
   box = tied.box(anchor)
   if not @bounds.has(Point(box.left, box.top)) { return false }
   if not @bounds.has(Point(box.right, box.bottom)) { return false }
-  (margin, string) = (box.grown(12.0), tied.string(anchor))
+  (margin, string) = (box.grown(max(12.0, clearance(scale))), tied.string(anchor))
   is_blocked = @boxes.any(other => {
     other.overlaps(box) or (not other.has(anchor) and string.any(knot => other.has(knot)))
   })

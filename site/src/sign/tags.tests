@@ -23,7 +23,7 @@ fn crowded_out(lights: Spotlight, dabs: Mosaic, scale: F64) -> List<Text> {
     .filter(tag => not shown.has(tag.order))
     .filter(
       tag => offsets.any(
-        offset => room.fits(Tied { tag: copy tag, offset }, dabs.center(tag.id) * scale)
+        offset => room.fits(Tied { tag: copy tag, offset }, dabs.center(tag.id) * scale, scale)
       )
     )
     .map(tag => menu.describe(tag.order))
