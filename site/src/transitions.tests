@@ -1,16 +1,16 @@
 import test_tabs { BrowserTab, css, open_blank_tab, wait }
-import ./helpers { canvas, color_at, from_afar, is_octopus, middle }
+import ./helpers { canvas, color_at, double_click_at, from_afar, is_octopus, middle }
 import ./sign/point { Point }
 
 with test_tabs
 
 const newest_paint = Point(-4.0, -172.0)
 
-fn open_with_motion() -> BrowserTab {
+fn open_with_motion(address: Str = "/") -> BrowserTab {
   tab = open_blank_tab()
   tab.resize(1280, 784)
   tab.set_frame_rate(10)
-  tab.visit("/")
+  tab.visit(address)
   tab
 }
 
@@ -50,4 +50,16 @@ test "a hand on the sign stops a flight" {
   tab.pointer_up()
   wait(2s)
   expect tab.is_visible("See the plate") and tab.is_visible("Saturday 4 January 1997")
+}
+
+test "a double click just after \"See the plate\" zooms in on what it fell on" {
+  set_time_limit(120s)
+  tab = open_with_motion(address: "/?breakfast=62433")
+  forehead = from_afar(tab, Point(0.0, -110.0))
+  tab.click("See the plate")
+  wait(100ms)
+  double_click_at(tab, forehead)
+  wait(500ms)
+  tab.point_at(canvas, forehead.x + 1.0, forehead.y)
+  expect tab.has_text(css(".glance"), "the hatch") and tab.is_visible("See the plate")
 }
