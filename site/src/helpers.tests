@@ -35,6 +35,11 @@ pub fn is_octopus(color: TestColor) -> Bool { color.r > 170 and color.r > color.
 
 pub fn is_dim(color: TestColor) -> Bool { max(color.r, max(color.g, color.b)) < 110 }
 
+pub fn glance_at(tab: BrowserTab, pixel: Point) -> List<Text> {
+  tab.point_at(canvas, pixel.x, pixel.y)
+  tab.texts(css(".glance > *"))
+}
+
 pub fn press_and_lift(tab: BrowserTab, pixel: Point) {
   tab.point_at(canvas, pixel.x, pixel.y)
   tab.pointer_down()

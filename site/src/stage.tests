@@ -1,6 +1,6 @@
 import test_tabs { BrowserTab, css, wait }
 import ./helpers {
-  canvas, click_at, color_at, dab_of, double_click_at, from_afar, is_octopus, middle, open_cafe,
+  canvas, click_at, color_at, dab_of, double_click_at, from_afar, glance_at, is_octopus, middle, open_cafe,
   press_and_lift, sign_says,
 }
 
@@ -10,11 +10,6 @@ const bare_board = Point(110.0, -110.0)
 const forehead = Point(0.0, -110.0)
 const martas_pancake_tag = Point(220.0, 100.0)
 const martas_first = "Marta Quill's usual: one coffee. 283 mornings · 1997–2002."
-
-fn glance_at(tab: BrowserTab, pixel: Point) -> List<Text> {
-  tab.point_at(canvas, pixel.x, pixel.y)
-  tab.texts(css(".glance > *"))
-}
 
 test "a dab is the same breakfast at every zoom" {
   set_time_limit(120s)

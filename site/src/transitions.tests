@@ -1,5 +1,5 @@
 import test_tabs { BrowserTab, css, open_blank_tab, wait }
-import ./helpers { canvas, color_at, double_click_at, from_afar, is_octopus, middle }
+import ./helpers { canvas, color_at, double_click_at, from_afar, glance_at, is_octopus, middle }
 import ./sign/point { Point }
 
 with test_tabs
@@ -62,4 +62,42 @@ test "a double click just after \"See the plate\" zooms in on what it fell on" {
   wait(500ms)
   tab.point_at(canvas, forehead.x + 1.0, forehead.y)
   expect tab.has_text(css(".glance"), "the hatch") and tab.is_visible("See the plate")
+}
+
+const later_chapter = css(".chapters li:nth-child(3) button")
+
+// Each button's flight is left to finish, but for the last, which is under way for this long.
+fn in_flight(buttons: [Text], time: Duration) -> BrowserTab {
+  tab = open_with_motion(address: "/?breakfast=21")
+  for at, button in buttons {
+    tab.click(button)
+    wait(if at == buttons.size - 1 { time } else { 2s })
+  }
+
+  tab
+}
+
+test "in any kind of flight, what's under a double click stays under it" {
+  set_time_limit(300s)
+  tab = match each(0..4) {
+    0 => in_flight(["See the plate"], 1s)
+    1 => in_flight(["See the plate", "See the sign"], 400ms)
+    2 => in_flight(["See the plate", later_chapter], 200ms)
+    else => in_flight(["See the plate", "Zoom out"], 100ms)
+  }
+
+  pixel = middle(tab) - Point(90.0, 0.0)
+  double_click_at(tab, pixel)
+  under = glance_at(tab, pixel)
+  wait(2s)
+  expect under.size == 3 and glance_at(tab, pixel) == under
+}
+
+test "on the way to a plate, no zoom button loses it" {
+  set_time_limit(300s)
+  tab = in_flight(["See the plate", later_chapter], each(0ms, 200ms))
+  tab.click(each("Zoom in", "Zoom out"))
+  wait(1s)
+  expect glance_at(tab, middle(tab))
+    == ["Marta Quill", "two coffees and a very small pancake", "16 Sep 2006 · stool 7"]
 }
