@@ -29,7 +29,7 @@ spec fn is_a_single_click() -> Bool {
 }
 
 // Before they zoom, a double click drops its first half, and a button finishes an earlier click.
-claim before viewpoint.zoom_by(_, _) {
+claim before viewpoint.zoom_by(_, _, _) {
   selection.drop_click called or selection.finish_click called
 }
 

@@ -74,7 +74,7 @@ fn lift_pointer(event: PointerEvent) {
   @resting_at = none
   if @taps.is_double(event) {
     selection.drop_click()
-    viewpoint.zoom_by(3.0, viewpoint.camera.to_sign(pixel))
+    viewpoint.zoom_by(viewpoint.camera, 3.0, pixel)
   } else {
     selection.click(pixel)
   }
@@ -100,12 +100,15 @@ fn press_zoom(factor: F64) {
 
   if factor == 0.0 { return viewpoint.show_all() }
   selection.finish_click()
-  var about = viewpoint.camera.center()
-  if choice.picked is some(id) and viewpoint.camera.visible().has(world.center_of(id)) {
+
+  // This starts from where a flight would end, so that quick presses add up.
+  start = viewpoint.landing()
+  var about = start.center()
+  if choice.picked is some(id) and start.visible().has(world.center_of(id)) {
     about = world.center_of(id)
   }
 
-  viewpoint.zoom_by(factor, about)
+  viewpoint.zoom_by(start, factor, start.to_screen(about))
 }
 
 pub view Stage() {

@@ -33,16 +33,17 @@ pub action fly_to(shot: Shot, time: Duration = 1200ms) {
 
 pub fn show_all() { fly_to(@camera.whole_scene()) }
 
-// This starts from where a flight would end, so that quick presses add up.
-pub fn zoom_by(factor: F64, about: Point) {
+// The camera as it will be once any flight is over.
+pub fn landing() -> Camera {
   var ahead = copy @camera
   if fly_to.running { ahead.cut_to(@destination) }
-  pixel = ahead.to_screen(about)
-  ahead.follow(Motion { x: pixel.x, y: pixel.y, scale: factor })
-  fly_to(ahead.shot(), time: 300ms)
+  ahead
 }
 
-pub fn pan_to(center: Point) {
-  scale = if fly_to.running { @destination.scale } else { @camera.scale() }
-  fly_to(Shot { center, scale }, time: 500ms)
+// Whatever `start` shows at this pixel ends up there.
+pub fn zoom_by(take start: Camera, factor: F64, pixel: Point) {
+  start.follow(Motion { x: pixel.x, y: pixel.y, scale: factor })
+  fly_to(start.shot(), time: 300ms)
 }
+
+pub fn pan_to(center: Point) { fly_to(Shot { center, scale: landing().scale() }, time: 500ms) }
