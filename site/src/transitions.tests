@@ -101,3 +101,15 @@ test "on the way to a plate, no zoom button loses it" {
   expect glance_at(tab, middle(tab))
     == ["Marta Quill", "two coffees and a very small pancake", "16 Sep 2006 · stool 7"]
 }
+
+test "\"Show all\" shows all, though the phone is turned on the way" {
+  set_time_limit(120s)
+  tab = open_with_motion()
+  tab.resize(844, 390)
+  tab.press_in(canvas, "+")
+  tab.click("Show all")
+  wait(300ms)
+  tab.resize(390, 844)
+  wait(2s)
+  expect tab.is_disabled("Show all")
+}
