@@ -113,3 +113,16 @@ test "\"Show all\" shows all, though the phone is turned on the way" {
   wait(2s)
   expect tab.is_disabled("Show all")
 }
+
+test "any flight ends in the same place, whether the window changes during it or after" {
+  set_time_limit(300s)
+  button = each("See the sign", "Zoom out", later_chapter)
+  ends = [100ms, 2s].map(time => {
+    tab = in_flight(["See the plate", button], time)
+    tab.resize(900, 500)
+    wait(2s)
+    glance_at(tab, middle(tab) - Point(0.0, 70.0))
+  })
+
+  expect ends[0].size == 3 and ends[0] == ends[1]
+}
