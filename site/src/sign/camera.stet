@@ -64,6 +64,12 @@ pub fn Camera.cut_to(edit self, shot: Shot) {
   @follow(Motion { x: @width / 2.0, y: @height / 2.0 })
 }
 
+pub fn Camera.view_of(self, shot: Shot) -> Zoom {
+  var moved = copy self
+  moved.cut_to(shot)
+  moved.view
+}
+
 // A moment of a flight, for `progress` from 0 to 1. If the two ends are more than `frame` pixels
 // apart, it draws back on the way so as not to pass in a blur.
 pub fn between(from: Shot, to: Shot, progress: F64, frame: F64) -> Shot {
