@@ -1,7 +1,7 @@
 import test_tabs { BrowserTab, css, wait }
 import ./helpers {
-  canvas, click_at, color_at, dab_of, double_click_at, from_afar, glance_at, is_octopus, middle, open_cafe,
-  press_and_lift, sign_says,
+  canvas, click_at, color_at, dab_of, double_click_at, from_afar, glance_at, is_octopus, middle,
+  open_cafe, press_and_lift, sign_says,
 }
 
 with test_tabs

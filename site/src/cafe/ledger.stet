@@ -30,8 +30,9 @@ pub data Breakfast {
 // Minutes since midnight on the day that the café opened.
 pub fn Breakfast.start(self) -> Int { @day * 24 * 60 + @minute }
 
+// This uses neither `start` nor `sitting`, so that a slip in those can't change the rule as well.
 spec fn is_under_way(breakfast: Breakfast, moment: Int) -> Bool {
-  breakfast.start() <= moment < breakfast.start() + sitting
+  0 <= moment - (breakfast.day * 1440 + breakfast.minute) < 20
 }
 
 // Whether both can't be served, since they'd need the same person or the same stool at once.

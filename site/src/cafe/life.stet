@@ -256,7 +256,7 @@ pub fn company(ledger: Ledger, id: Size) -> List<Size> {
     result.has(other)
       == (other != id
         and breakfast.is_collected
-        and (breakfast.start() - ledger.breakfasts[id].start()).abs() < sitting)
+        and (breakfast.start() - ledger.breakfasts[id].start()).abs() < 20)
   }
 
   claim every at in 1..result.size { result[at - 1] < result[at] }
