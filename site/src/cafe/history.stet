@@ -87,7 +87,8 @@ fn Bookings.fill(edit self, edit rng: Rng, seat: Seat) {
 // or two of dabs.
 fn Bookings.quietest_time(self, seat: Seat) -> Day {
   counts = @yearly_counts[Int(seat)]
-  (counts.find(counts.min() else 0) else 0) * 365 + 182
+  year = counts.find_where(count => count == counts.min()) else panic("there are thirty years")
+  year * 365 + 182
 }
 
 spec fn request(breakfast: Breakfast) -> (Size, Day, Order) {

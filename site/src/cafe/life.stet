@@ -150,7 +150,7 @@ proof fn one_row_grew(before: [Chapter], after: [Chapter], at: Int, id: Size) {
 }
 
 fn commonest_seat(breakfasts: [Breakfast]) -> Seat {
-  Seat.all.max_by(seat => breakfasts.count(it => it.seat == seat)) else :hatch
+  Seat.all.max_by(seat => breakfasts.count(it => it.seat == seat)) else panic("there are seats")
 }
 
 fn has_moved(chapter: Chapter, ahead: [Breakfast]) -> Bool {

@@ -10,7 +10,7 @@ import ./tray { Tray }
 // The slip for one breakfast, with a way to leaf through the rest of that customer's `mornings`.
 pub view Ticket(id: Size, mornings: [Size]) {
   live breakfast = world.breakfast(id)
-  live place: Int = mornings.find(id) else 0
+  live place: Int = mornings.find(id) else panic("it's one of their mornings")
 
   fn leaf_to(wanted: Int) { selection.turn_to(mornings.get(wanted) else return) }
 

@@ -55,7 +55,10 @@ pub table glyph(letter: Char) -> (F64, Str)? {
 
 pub fn width_of(text: Str) -> F64 {
   var width = -gap
-  for letter in text.chars { width += (glyph(letter)?.0 else 0.0) + gap }
+  for letter in text.chars {
+    width += (glyph(letter)?.0 else panic("the alphabet lacks a letter")) + gap
+  }
+
   width
 }
 

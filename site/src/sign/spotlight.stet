@@ -18,7 +18,8 @@ const tints = [0xffd45e, 0xff8f66, 0xff9fd0, 0xa5e887, 0xbba6ff, 0x62e0cf]
 pub fn tint(life: Life, chapter: Chapter) -> Color {
   if not chapter.is_collected { return frost }
   orders = Set.of((life.chapters + life.exceptions).map(other => other.order)).keys()
-  hex(tints[(orders.find(chapter.order) else 0) % tints.size])
+  place = orders.find(chapter.order) else panic("the chapter is one of this life's")
+  hex(tints[place % tints.size])
 }
 
 pub fn on_life(cafe: History, life: Life) -> Spotlight {
