@@ -16,6 +16,14 @@ head is the takeaway hatch, with the years running from chin to crown.
 The page never tells anyone's story, only what they ordered. Start with Marta Quill, and see who
 else was in on the Saturday before her first second coffee.
 
+## Questions for the owner
+
+- **How slow may a double click be?** Its two clicks have to end within 0.35 seconds. A slower pair
+  is two single clicks, which don't zoom, and can lose the trail. Most systems allow 0.5 seconds,
+  but then a single click couldn't pick within half a second.
+- **Should a third quick click pick?** It counts as a single click, so a triple click zooms, and then
+  picks or lets go. It could be ignored instead.
+
 ## Running it
 
 It's written in Stet, whose pages are experimental. It has only been tried in Chromium. It needs
@@ -36,7 +44,7 @@ renumbers the breakfasts, so that old links lead to different ones.
 No proof says what's drawn or listed. They stop at the values that the canvas and the panel are
 given, and page tests read back samples of the words and pixels.
 
-**Nobody sits on two stools at once.**
+**Nobody sits on two stools at once.** A breakfast takes twenty minutes.
 - Proved: at any minute, the ledger has nobody in two places, and no two people on one stool. It
   accepts a breakfast just when that's in order of time and clashes with no other.
 - Checked each time the page opens: the ledger accepts every breakfast that's made up for it.
@@ -115,6 +123,10 @@ pointer when it was made, unless something else has been chosen since.
 - Tested: that a dropped click picks nothing, that only a waiting click is finished, and that the
   wait outlasts a double click. Each way of zooming is tried on the board, on dabs and on a tag, with
   and without a pick and the filter. "See the plate" and "See the sign" are only tested.
+
+**A zoom keeps its point, even while the sign is moving.** A double click starts from what's
+showing. A button starts from where the sign was going, so that quick presses add up.
+- Tested: both of those during flights, and that resizing the window doesn't change where one ends.
 
 **No tag covers another, or a lit dab. So tags can be left off, mostly on a small screen.** Each
 chapter of a life has a tag if there's room for them all. If there isn't, each different order gets
