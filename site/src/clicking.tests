@@ -1,0 +1,96 @@
+// What clicks and taps do to the page, by how soon and how near they follow one another.
+import test_tabs { BrowserTab, css, wait }
+import ./helpers { canvas, double_click_at, glance_at, open_cafe, press_and_lift, sign_says }
+import ./sign/point { Point }
+
+with test_tabs
+
+// These are pixels of the canvas, while the whole sign shows.
+const bare_board = Point(648.0, 116.0)
+const arm_one = Point(298.0, 346.0)
+const landmark = Point(436.0, 234.0)
+
+const martas_link = "/?breakfast=21"
+
+// The view is measured by where the dab at the landmark has gone.
+fn is_closer(tab: BrowserTab, times: F64, about: Point) -> Bool {
+  glance_at(tab, about + (landmark - about) * times)
+    == ["Morag Chen", "an orange juice and toast", "10 Aug 2017 · the hatch"]
+}
+
+type Hand = mouse | finger
+
+fn click_with(tab: BrowserTab, hand: Hand, pixel: Point) {
+  match hand {
+    :mouse => press_and_lift(tab, pixel)
+    :finger => {
+      tab.finger_down(canvas, pixel.x, pixel.y)
+      tab.finger_up()
+    }
+  }
+}
+
+fn click_often(tab: BrowserTab, hand: Hand, pixel: Point, count: Int, gap: Duration) {
+  for made in 0..count {
+    if made > 0 { wait(gap) }
+    click_with(tab, hand, pixel)
+  }
+}
+
+// Marta's first slip has to show all through these steps, and for two seconds after them.
+fn keeping_marta(tab: BrowserTab, steps: fn()) {
+  always(
+    () => tab.is_visible("No. 21") and tab.address() == martas_link,
+    () => {
+      steps()
+      wait(2s)
+    },
+  )
+}
+
+test "an unhurried double click on the bare board zooms, and keeps Marta's trail" {
+  set_time_limit(120s)
+  tab = open_cafe(address: martas_link)
+  keeping_marta(tab, () => click_often(tab, :mouse, bare_board, 2, 450ms))
+  expect is_closer(tab, 3.0, bare_board) and sign_says(tab).starts_with("Marta Quill's usual")
+}
+
+test "an unhurried double click on an arm zooms, and keeps the filter" {
+  set_time_limit(120s)
+  tab = open_cafe()
+  tab.click("Never collected")
+  click_often(tab, :mouse, arm_one, 2, 450ms)
+  wait(2s)
+  expect sign_says(tab) == "Kept warm: in case they come. 238 orders that nobody collected."
+  expect is_closer(tab, 3.0, arm_one)
+}
+
+test "one click picks within 0.6 seconds, and one tap within half a second" {
+  set_time_limit(120s)
+  tab = open_cafe(address: martas_link)
+  (hand, limit) = each((Hand.mouse, 600ms), (Hand.finger, 500ms))
+  click_with(tab, hand, arm_one)
+  wait(limit)
+  expect tab.is_visible("No. 34,524") and tab.texts(css("h2")) == ["Walter Pym"]
+  expect tab.is_disabled("Zoom out")
+}
+
+test "two clicks or taps that are too slow let go, and don't zoom" {
+  set_time_limit(120s)
+  tab = open_cafe(address: martas_link)
+  (hand, gap) = each((Hand.mouse, 700ms), (Hand.finger, 450ms))
+  click_often(tab, hand, bare_board, 2, gap)
+  wait(2s)
+  expect tab.count(css(".ticket")) == 0 and tab.is_disabled("Zoom out")
+}
+
+test "after a double click, one that comes later or somewhere else starts afresh" {
+  set_time_limit(120s)
+  tab = open_cafe(address: martas_link)
+  (gap, across) = each((700ms, 0.0), (400ms, 100.0))
+  double_click_at(tab, bare_board)
+  wait(gap)
+  press_and_lift(tab, bare_board + Point(across, 0.0))
+  wait(2s)
+  expect tab.count(css(".ticket")) == 0 and is_closer(tab, 3.0, bare_board)
+}
