@@ -94,3 +94,34 @@ test "after a double click, one that comes later or somewhere else starts afresh
   wait(2s)
   expect tab.count(css(".ticket")) == 0 and is_closer(tab, 3.0, bare_board)
 }
+
+// Choosing her from the list picks her first slip, and shows the whole sign.
+fn return_to_marta(tab: BrowserTab) {
+  tab.press("escape")
+  tab.click(css(".regulars li:first-child button"))
+  wait(1s)
+}
+
+// Unless both are a mouse's, a finger's time applies.
+fn longest_gap(first: Hand, second: Hand) -> Duration {
+  if first == :mouse and second == :mouse { 500ms } else { 350ms }
+}
+
+test "two clicks zoom if they're soon and near enough, and otherwise pick" {
+  set_time_limit(300s)
+  tab = open_cafe(address: martas_link)
+  (first, second) = (each(Hand.mouse, Hand.finger), each(Hand.mouse, Hand.finger))
+  limit = longest_gap(first, second)
+  for gap in [120ms, limit - 1ms, limit, limit + 1ms, limit + 100ms] {
+    for wobble in [23.0, 24.0] {
+      click_with(tab, first, arm_one)
+      wait(gap)
+      click_with(tab, second, arm_one + Point(wobble, 0.0))
+      wait(600ms)
+      is_double = gap <= limit and wobble < 24.0
+      expect (gap, wobble, tab.is_enabled("Zoom out"), tab.texts(css("h2")) == ["Marta Quill"])
+        == (gap, wobble, is_double, is_double)
+      return_to_marta(tab)
+    }
+  }
+}
