@@ -18,9 +18,6 @@ else was in on the Saturday before her first second coffee.
 
 ## Questions for the owner
 
-- **How slow may a double click be?** Its two clicks have to end within 0.35 seconds. A slower pair
-  is two single clicks, which don't zoom, and can lose the trail. Most systems allow 0.5 seconds,
-  but then a single click couldn't pick within half a second.
 - **Should a third quick click pick?** It counts as a single click, so a triple click zooms, and then
   picks or lets go. It could be ignored instead.
 
@@ -114,11 +111,12 @@ a week from one to the next.**
   has the same customer, or the same stool.
 
 **Zooming, by any means, leaves the pick and the filter as they were.** A double click or double tap
-only zooms. So a single click waits 0.38 seconds for a second one, and then picks what was under the
-pointer when it was made, unless something else has been chosen since.
+only zooms. Its halves end no more than 0.5 seconds apart with a mouse, or 0.35 with a finger. So a
+single click waits just over that for a second one, and then picks what was under the pointer when
+it was made, unless something else has been chosen since.
 - Proved, or checked by the compiler, of every handler and task: nothing on the canvas, and no zoom
   button, can change the filter. The canvas can only change the pick on Enter, or by a click that
-  extra/gestures reports as a single one. A zoom button can only finish a click. A double click
+  clicks.stet reports as a single one. A zoom button can only finish a click. A double click
   drops its first half before it zooms. These rest on Stet's experimental model of pages.
 - Tested: that a dropped click picks nothing, that only a waiting click is finished, and that the
   wait outlasts a double click. Each way of zooming is tried on the board, on dabs and on a tag, with

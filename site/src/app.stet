@@ -1,6 +1,7 @@
 import extra/gestures
 import ./address
 import ./choice
+import ./clicks { Clicks }
 import ./panel/story { Story }
 import ./panel/welcome { Welcome }
 import ./selection
@@ -21,11 +22,11 @@ claim never uses choice.set_picked except [
 claim never uses choice.set_filter except [Welcome]
 
 // The end of a pinch or a drag is no click, and nor is the second half of a double click.
-claim before selection.click(_) { is_a_single_click() }
-claim before selection.hold_click() { is_a_single_click() }
+claim before selection.click(_, _) { is_a_single_click() }
+claim before selection.hold_click(_) { is_a_single_click() }
 
 spec fn is_a_single_click() -> Bool {
-  gestures.Pointers.lift returned true and gestures.Taps.is_double returned false
+  gestures.Pointers.lift returned true and Clicks.add returned :pick
 }
 
 // Before they zoom, a double click drops its first half, and a button finishes an earlier click.

@@ -46,10 +46,10 @@ pub fn press_and_lift(tab: BrowserTab, pixel: Point) {
   tab.pointer_up()
 }
 
-// A single click has half a second to take effect.
+// A single click has 0.6 seconds to take effect.
 pub fn click_at(tab: BrowserTab, pixel: Point) {
   press_and_lift(tab, pixel)
-  wait(500ms)
+  wait(600ms)
 }
 
 pub fn double_click_at(tab: BrowserTab, pixel: Point) {

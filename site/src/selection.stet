@@ -9,9 +9,6 @@ import ./sign/wording
 import ./viewpoint
 import ./world
 
-// This is just over the 350ms that extra/gestures allows between the clicks of a double click.
-const wait_for_second_click = 380ms
-
 // What the latest click fell on.
 var clicked: Size? = none
 
@@ -79,17 +76,17 @@ pub fn breakfast_at(pixel: Point) -> Size? {
 
 // A click is held until it can't be half of a double click. Its breakfast is found at once, since
 // the sign may have moved by then.
-pub fn click(pixel: Point) {
+pub fn click(pixel: Point, hold_time: Duration) {
   id = breakfast_at(pixel)
   finish_click()
   @clicked = id
-  hold_click()
+  hold_click(hold_time)
 }
 
-action hold_click() {
+action hold_click(time: Duration) {
   restart if running
 
-  await sleep(wait_for_second_click)
+  await sleep(time)
   choice.set_picked(@clicked)
 }
 

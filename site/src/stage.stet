@@ -5,6 +5,7 @@ import extra/zoomable/buttons { Buttons }
 import ./cafe/calendar
 import ./cafe/history { breakfast_count }
 import ./choice
+import ./clicks { Click, Clicks }
 import ./glance { Glance }
 import ./paint/picture { Picture, Studio }
 import ./selection
@@ -15,7 +16,7 @@ import ./world
 
 var density = 1.0
 var pointers = gestures.Pointers.new()
-var taps = gestures.Taps.new()
+var recent_clicks = Clicks()
 
 // Where the mouse is, unless it's dragging.
 var resting_at: Point? = none
@@ -70,13 +71,23 @@ fn lift_pointer(event: PointerEvent) {
   claim never uses choice.set_picked except [selection.click, selection.hold_click]
 
   if not @pointers.lift(event) { return }
-  pixel = Point(event.x, event.y)
   @resting_at = none
-  if @taps.is_double(event) {
-    selection.drop_click()
-    viewpoint.zoom_by(viewpoint.camera, 3.0, pixel)
-  } else {
-    selection.click(pixel)
+  click = click_of(event)
+  match @recent_clicks.add(click) {
+    :pick => selection.click(click.pixel, click.hold_time())
+    :zoom => {
+      selection.drop_click()
+      viewpoint.zoom_by(viewpoint.camera, 3.0, click.pixel)
+    }
+  }
+}
+
+fn click_of(event: PointerEvent) -> Click {
+  ms = event.time_stamp.round().to_int() else panic("a time stamp is finite")
+  Click {
+    pixel: Point(event.x, event.y),
+    time: Duration.from_ms(ms),
+    is_mouse: not event.touch and not event.pen,
   }
 }
 

@@ -61,7 +61,7 @@ test "the zoom button closes in on the picked breakfast" {
   tab = open_cafe()
   pixel = from_afar(tab, dab_of("Walter Pym", "2015-04-15").center)
   press_and_lift(tab, pixel)
-  wait(each(0ms, 500ms))
+  wait(each(0ms, 600ms))
   for _ in 0..5 { tab.click("Zoom in") }
   expect glance_at(tab, pixel)
     == ["Walter Pym", "a tea and a very small sausage", "15 Apr 2015 · stool 1"]
@@ -91,7 +91,7 @@ test "a double click on her paint picks nobody, with the filter off or on" {
   expect sign_says(tab) == "Kept warm: in case they come. 238 orders that nobody collected."
 }
 
-test "a single click picks, or lets go, within half a second" {
+test "a single click picks, or lets go, within 0.6 seconds" {
   set_time_limit(120s)
   tab = open_cafe(address: "/?breakfast=21")
   his = dab_of("Walter Pym", "2015-04-15")
@@ -109,7 +109,7 @@ fn zoom_in(tab: BrowserTab, means: Means, pixel: Point) {
     :double_click => double_click_at(tab, pixel)
     :slow_double_click => {
       press_and_lift(tab, pixel)
-      wait(slowest_double_click())
+      wait(500ms)
       press_and_lift(tab, pixel)
     }
     :double_tap => for wobble in [0.0, 9.0] {
@@ -131,19 +131,6 @@ fn zoom_in(tab: BrowserTab, means: Means, pixel: Point) {
     :keys => for key in ["+", "+", "-"] { tab.press_in(canvas, key) }
     :buttons => for label in ["Zoom in", "Zoom in", "Zoom out"] { tab.click(label) }
   }
-}
-
-// The longest gap between two clicks that extra/gestures still takes for a double click.
-fn slowest_double_click() -> Duration {
-  for gap in reverse 0..1000 {
-    var clicks = gestures.Taps.new()
-    _ = clicks.is_double(PointerEvent { time_stamp: 5000.0 })
-    if clicks.is_double(PointerEvent { time_stamp: 5000.0 + F64(gap) }) {
-      return Duration.from_ms(gap)
-    }
-  }
-
-  panic("some gap is short enough")
 }
 
 // The filter is the chosen tab, or while a life is open, the way back.
@@ -192,7 +179,7 @@ test "a click picks what was under it, though the sign and the pointer then move
   tab = open_cafe(address: "/?breakfast=21")
   press_and_lift(tab, from_afar(tab, martas_pancake_tag))
   zoom_in(tab, :wheel, from_afar(tab, forehead))
-  wait(500ms)
+  wait(600ms)
   expect tab.is_visible("No. 62,433")
 }
 
