@@ -7,6 +7,7 @@ with test_tabs
 
 // These are pixels of the canvas, while the whole sign shows.
 const bare_board = Point(648.0, 116.0)
+const forehead = Point(448.0, 216.0)
 const arm_one = Point(298.0, 346.0)
 const landmark = Point(436.0, 234.0)
 
@@ -82,6 +83,23 @@ test "two clicks or taps that are too slow let go, and don't zoom" {
   click_often(tab, hand, bare_board, 2, gap)
   wait(2s)
   expect tab.count(css(".ticket")) == 0 and tab.is_disabled("Zoom out")
+}
+
+test "a third click or tap does nothing, and nor does a fifth" {
+  set_time_limit(120s)
+  tab = open_cafe(address: martas_link)
+  (hand, count, gap, times) = each(
+    (Hand.mouse, 3, 120ms, 3.0),
+    (Hand.finger, 3, 120ms, 3.0),
+    (Hand.mouse, 3, 450ms, 3.0),
+    (Hand.mouse, 5, 400ms, 9.0),
+  )
+
+  // A quick third click comes while the second's zoom is under way.
+  tab.set_reduced_motion(false)
+  tab.set_frame_rate(10)
+  keeping_marta(tab, () => click_often(tab, hand, forehead, count, gap))
+  expect is_closer(tab, times, forehead)
 }
 
 test "after a double click, one that comes later or somewhere else starts afresh" {
