@@ -1,4 +1,5 @@
 // What clicks and taps do to the page, by how soon and how near they follow one another.
+import random
 import test_tabs { BrowserTab, css, wait }
 import ./helpers { canvas, double_click_at, glance_at, open_cafe, press_and_lift, sign_says }
 import ./sign/point { Point }
@@ -14,9 +15,12 @@ const landmark = Point(436.0, 234.0)
 const martas_link = "/?breakfast=21"
 
 // The view is measured by where the dab at the landmark has gone.
+fn is_landmark_at(tab: BrowserTab, pixel: Point) -> Bool {
+  glance_at(tab, pixel) == ["Morag Chen", "an orange juice and toast", "10 Aug 2017 · the hatch"]
+}
+
 fn is_closer(tab: BrowserTab, times: F64, about: Point) -> Bool {
-  glance_at(tab, about + (landmark - about) * times)
-    == ["Morag Chen", "an orange juice and toast", "10 Aug 2017 · the hatch"]
+  is_landmark_at(tab, about + (landmark - about) * times)
 }
 
 type Hand = mouse | finger
@@ -141,5 +145,28 @@ test "two clicks zoom if they're soon and near enough, and otherwise pick" {
         == (gap, wobble, is_double, is_double)
       return_to_marta(tab)
     }
+  }
+}
+
+test "a run of any length and pace zooms at every second click, and never picks" {
+  set_time_limit(300s)
+  tab = open_cafe(address: martas_link)
+  hands = [each(Hand.mouse, Hand.finger), each(Hand.mouse, Hand.finger)]
+  var chance = random.new(1)
+  for length in 2..=7 {
+    var landmark_now = landmark
+    keeping_marta(tab, () => {
+      for number in 1..=length {
+        wait(Duration.from_ms(chance.below(longest_gap(hands[0], hands[1]).ms() + 1)))
+
+        // Each is near the one before, though a long run strays from where it began.
+        pixel = forehead - Point(5.0 * F64(number), 0.0)
+        click_with(tab, hands[number % 2], pixel)
+        if number % 2 == 0 { landmark_now = pixel + (landmark_now - pixel) * 3.0 }
+      }
+    })
+
+    expect (length, is_landmark_at(tab, landmark_now)) == (length, true)
+    tab.click("Show all")
   }
 }
