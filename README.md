@@ -16,11 +16,6 @@ head is the takeaway hatch, with the years running from chin to crown.
 The page never tells anyone's story, only what they ordered. Start with Marta Quill, and see who
 else was in on the Saturday before her first second coffee.
 
-## Questions for the owner
-
-- **Should a third quick click pick?** It counts as a single click, so a triple click zooms, and then
-  picks or lets go. It could be ignored instead.
-
 ## Running it
 
 It's written in Stet, whose pages are experimental. It has only been tried in Chromium. It needs

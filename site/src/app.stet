@@ -1,7 +1,7 @@
 import extra/gestures
 import ./address
 import ./choice
-import ./clicks { Clicks }
+import ./clicks { Run }
 import ./panel/story { Story }
 import ./panel/welcome { Welcome }
 import ./selection
@@ -21,12 +21,12 @@ claim never uses choice.set_picked except [
 
 claim never uses choice.set_filter except [Welcome]
 
-// The end of a pinch or a drag is no click, and nor is the second half of a double click.
-claim before selection.click(_, _) { is_a_single_click() }
-claim before selection.hold_click(_) { is_a_single_click() }
+// The end of a pinch or a drag is no click, and only the first click of a run is held.
+claim before selection.click(_, _) { is_a_first_click() }
+claim before selection.hold_click(_) { is_a_first_click() }
 
-spec fn is_a_single_click() -> Bool {
-  gestures.Pointers.lift returned true and Clicks.add returned :pick
+spec fn is_a_first_click() -> Bool {
+  gestures.Pointers.lift returned true and Run.add returned :pick
 }
 
 // Before they zoom, a double click drops its first half, and a button finishes an earlier click.

@@ -5,7 +5,7 @@ import extra/zoomable/buttons { Buttons }
 import ./cafe/calendar
 import ./cafe/history { breakfast_count }
 import ./choice
-import ./clicks { Click, Clicks }
+import ./clicks { Click, Run }
 import ./glance { Glance }
 import ./paint/picture { Picture, Studio }
 import ./selection
@@ -16,7 +16,7 @@ import ./world
 
 var density = 1.0
 var pointers = gestures.Pointers.new()
-var recent_clicks = Clicks()
+var recent_clicks = Run()
 
 // Where the mouse is, unless it's dragging.
 var resting_at: Point? = none
@@ -79,6 +79,7 @@ fn lift_pointer(event: PointerEvent) {
       selection.drop_click()
       viewpoint.zoom_by(viewpoint.camera, 3.0, click.pixel)
     }
+    :nothing => {}
   }
 }
 
