@@ -170,3 +170,14 @@ test "a run of any length and pace zooms at every second click, and never picks"
     tab.click("Show all")
   }
 }
+
+test "a zoom button between the halves of a double click doesn't make the first one pick" {
+  set_time_limit(120s)
+  tab = open_cafe(address: martas_link)
+  keeping_marta(tab, () => {
+    press_and_lift(tab, arm_one)
+    tab.press_in("Zoom in", "enter")
+    wait(450ms)
+    press_and_lift(tab, arm_one)
+  })
+}
