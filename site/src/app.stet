@@ -9,10 +9,9 @@ import ./stage { Stage }
 import ./viewpoint
 
 // Only these can change the pick or the filter, so nothing that moves or follows the camera can.
-// The first two also zoom, and have narrower claims of their own.
+// The first also zooms, and has narrower claims of its own.
 claim never uses choice.set_picked except [
   stage.Sign,
-  stage.press_zoom,
   Story,
   Welcome,
   let_go,

@@ -107,9 +107,6 @@ fn press_key(event: KeyEvent) {
 
 // The buttons zoom about the picked breakfast while it's in view, so that it isn't lost.
 fn press_zoom(factor: F64) {
-  // A click that's still held was made before this press, and takes effect first.
-  claim never uses choice.set_picked except [selection.finish_click]
-
   if factor == 0.0 { return viewpoint.show_all() }
   selection.finish_click()
 
