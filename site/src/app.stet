@@ -6,17 +6,10 @@ import ./panel/story { Story }
 import ./panel/welcome { Welcome }
 import ./selection
 import ./stage { Stage }
-import ./viewpoint
 
 // Only these can change the pick or the filter, so nothing that moves or follows the camera can.
 // The first also zooms, and has narrower claims of its own.
-claim never uses choice.set_picked except [
-  stage.Sign,
-  Story,
-  Welcome,
-  let_go,
-  address.open_link,
-]
+claim never uses choice.set_picked except [stage.Sign, Story, Welcome, let_go, address.open_link]
 
 claim never uses choice.set_filter except [Welcome]
 
@@ -26,11 +19,6 @@ claim before selection.hold_click(_) { is_a_first_click() }
 
 spec fn is_a_first_click() -> Bool {
   gestures.Pointers.lift returned true and Run.add returned :pick
-}
-
-// Before they zoom, a double click drops its first half, and a button finishes an earlier click.
-claim before viewpoint.zoom_by(_, _, _) {
-  selection.drop_click called or selection.finish_click called
 }
 
 fn let_go() { selection.pick(none) }

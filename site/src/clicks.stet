@@ -10,7 +10,9 @@ const grace = 30ms
 // `time` is when it ended, from the opening of the page.
 pub data Click { pixel: Point, time: Duration, is_mouse: Bool }
 
-fn Click.longest_gap(self) -> Duration { if @is_mouse { 500ms } else { 350ms } }
+fn Click.longest_gap(self) -> Duration {
+  if @is_mouse { 500ms } else { 350ms }
+}
 
 fn Click.follows(self, earlier: Click) -> Bool {
   @time - earlier.time <= min(@longest_gap(), earlier.longest_gap())
@@ -22,7 +24,9 @@ pub fn Click.hold_time(self) -> Duration {
   claim result < if @is_mouse { 600ms } else { 500ms }
 
   // It never picks while another click could still make it a double one.
-  claim every next: Click { if is_double_click(self, next) { next.time - @time < result } }
+  claim every next: Click {
+    if is_double_click(self, next) { next.time - @time < result }
+  }
 
   @longest_gap() + grace
 }

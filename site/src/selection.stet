@@ -9,8 +9,12 @@ import ./sign/wording
 import ./viewpoint
 import ./world
 
-// What the latest click fell on.
-var clicked: Size? = none
+// A click that hasn't taken effect yet, and what it fell on.
+type Held = nothing | click(id: Size?)
+var held = Held.nothing
+
+// What's picked, or is about to be.
+pub live latest_pick = if @held is :click(id) { id } else { choice.picked }
 
 live customer = choice.picked.map(id => world.breakfast(id).customer)
 pub live story: Life? = @customer.map(who => life_of(world.cafe.ledger, who))
@@ -75,11 +79,11 @@ pub fn breakfast_at(pixel: Point) -> Size? {
 }
 
 // A click is held until it can't be half of a double click. Its breakfast is found at once, since
-// the sign may have moved by then.
+// the sign may have moved by then. An earlier click that's still held has now stayed alone.
 pub fn click(pixel: Point, hold_time: Duration) {
   id = breakfast_at(pixel)
   finish_click()
-  @clicked = id
+  @held = :click(id)
   hold_click(hold_time)
 }
 
@@ -87,14 +91,14 @@ action hold_click(time: Duration) {
   restart if running
 
   await sleep(time)
-  choice.set_picked(@clicked)
+  finish_click()
 }
 
-pub fn finish_click() {
-  if hold_click.running { pick(@clicked) }
+fn finish_click() {
+  if @held is :click(id) { pick(id) }
 }
 
-pub fn drop_click() { hold_click.stop() }
+pub fn drop_click() { @held = :nothing }
 
 // Picks a breakfast, and goes close enough to see its plate.
 pub fn visit(id: Size, scale: F64 = reading_scale) {

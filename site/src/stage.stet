@@ -70,6 +70,9 @@ fn lift_pointer(event: PointerEvent) {
   // It only picks by way of a click, and app.stet claims when there is one.
   claim never uses choice.set_picked except [selection.click, selection.hold_click]
 
+  // A double click drops its first half before it zooms.
+  claim before viewpoint.zoom_by(_, _, _) { selection.drop_click called }
+
   if not @pointers.lift(event) { return }
   @resting_at = none
   click = click_of(event)
@@ -108,12 +111,11 @@ fn press_key(event: KeyEvent) {
 // The buttons zoom about the picked breakfast while it's in view, so that it isn't lost.
 fn press_zoom(factor: F64) {
   if factor == 0.0 { return viewpoint.show_all() }
-  selection.finish_click()
 
   // This starts from where a flight would end, so that quick presses add up.
   start = viewpoint.landing()
   var about = start.center()
-  if choice.picked is some(id) and start.visible().has(world.center_of(id)) {
+  if selection.latest_pick is some(id) and start.visible().has(world.center_of(id)) {
     about = world.center_of(id)
   }
 
@@ -137,6 +139,7 @@ view Sign() {
   // So the wheel, a pinch, a drag, the zoom keys and a resize can't pick.
   claim never uses choice.set_picked except [lift_pointer, pick_middle]
   claim never uses choice.set_filter
+  claim never uses viewpoint.zoom_by except [lift_pointer]
 
   <canvas
     class="sign"
