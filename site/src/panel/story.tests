@@ -94,6 +94,13 @@ test "the slip leads to whoever else was in that morning" {
   expect tab.value("Their mornings") == "282"
 }
 
+test "following \"Also in\" by keyboard puts the focus on the back button" {
+  set_time_limit(120s)
+  tab = open_cafe(address: "/?breakfast=21")
+  tab.press_in("Cecil Bell", "enter")
+  expect tab.is_visible("No. 22") and tab.is_focused("Every breakfast")
+}
+
 // On 6 March 2014, Cormac came at 6:35, Emeka at 6:48, Basil at 7:01 and Dennis at 7:06.
 test "the slip names all who were in during its twenty minutes, or says that nobody was" {
   set_time_limit(120s)
