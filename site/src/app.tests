@@ -1,4 +1,4 @@
-import test_tabs { css, wait }
+import test_tabs { BrowserTab, css, wait }
 import ./helpers { canvas, dab_of, open_cafe, sign_says }
 
 with test_tabs
@@ -37,6 +37,39 @@ test "on a phone, the sign stays in view above a life" {
     and not tab.overflows_horizontally(css("aside"))
   sign = tab.bounding_box(canvas)
   expect sign.y == 0.0 and sign.height <= tab.bounding_box(css("h2")).y < 500.0
+}
+
+type Panel = regulars | kept_warm | second_morning | last_morning_but_one
+
+fn go_to(tab: BrowserTab, panel: Panel) {
+  tab.press_in(canvas, "escape")
+  tab.click(if panel == :kept_warm { "Never collected" } else { "Every breakfast" })
+  if panel is :second_morning | :last_morning_but_one {
+    tab.click(css(".regulars button", showing: "Marta Quill"))
+    tab.type("Their mornings", if panel == :second_morning { "1" } else { "1532" })
+  }
+}
+
+const tab_stops = css("button:enabled:not([tabindex='-1']), input, [tabindex='0']")
+
+test "Enter or Escape on any control leaves something focused" {
+  set_time_limit(300s)
+  tab = open_cafe()
+  panel = Panel.all[each(0..Panel.all.size)]
+  go_to(tab, panel)
+  var lost = List<Text>()
+  for stop in 0..tab.count(tab_stops) {
+    for key in ["enter", "escape"] {
+      tab.focus(canvas)
+      for _ in 0..stop { tab.press("tab") }
+      control = tab.name_of(css(":focus"))
+      tab.press(key)
+      if tab.count(css(":focus:not(:disabled)")) == 0 { lost.push("{key} on {control}") }
+      go_to(tab, panel)
+    }
+  }
+
+  expect lost == []
 }
 
 test "clicking about at random breaks nothing" {
