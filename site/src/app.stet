@@ -27,7 +27,14 @@ view Page() {
   <main class="light" on.keydown.escape={let_go()}>
     <Stage/>
     if selection.story is some(life) and choice.picked is some(id) {
-      <aside aria-label="A customer" key={life.customer}><Story story={life} picked={id}/></aside>
+      // Escape takes this away, so a focus that's inside it has to be put somewhere.
+      <aside
+        aria-label="A customer"
+        key={life.customer}
+        on.keydown.escape={Window.focus("welcome")}
+      >
+        <Story story={life} picked={id}/>
+      </aside>
     } else {
       <aside aria-label="About the sign"><Welcome/></aside>
     }

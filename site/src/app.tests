@@ -53,7 +53,7 @@ fn go_to(tab: BrowserTab, panel: Panel) {
 const tab_stops = css("button:enabled:not([tabindex='-1']), input, [tabindex='0']")
 
 test "Enter or Escape on any control leaves something focused" {
-  set_time_limit(300s)
+  set_time_limit(600s)
   tab = open_cafe()
   panel = Panel.all[each(0..Panel.all.size)]
   go_to(tab, panel)

@@ -54,6 +54,8 @@ test "Enter picks the breakfast in the middle, and leaves the keys with the sign
   name = glance_at(tab, middle(tab))[0]
   tab.press_in(canvas, "enter")
   expect tab.texts(css("h2")) == [name] and tab.is_focused(canvas)
+  tab.press("escape")
+  expect tab.count(css(".ticket")) == 0 and tab.is_focused(canvas)
 }
 
 test "the zoom button closes in on the picked breakfast" {

@@ -10,10 +10,16 @@ import ../world
 import ./ticket { Ticket }
 import ./tray { Tray }
 
+// The back button goes with the life, so the focus has to be put somewhere.
+fn leave() {
+  selection.pick(none)
+  Window.focus("welcome")
+}
+
 pub view Story(story: Life, picked: Size) {
   live span = telling.dates(world.cafe.ledger, story.mornings)
 
-  <button id="back" class="link back" on.click={selection.pick(none)}>
+  <button id="back" class="link back" on.click={leave()}>
     <Icon name={icons.arrow_left}/>{choice.filter.label}
   </button>
   <hgroup>

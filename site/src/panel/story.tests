@@ -101,6 +101,18 @@ test "following \"Also in\" by keyboard puts the focus on the back button" {
   expect tab.is_visible("No. 22") and tab.is_focused("Every breakfast")
 }
 
+test "the focus goes to the slider at the end of a life, and to the title on leaving it" {
+  set_time_limit(120s)
+  tab = open_cafe(address: "/?breakfast=11154")
+  for button in ["The morning after", "The morning before"] {
+    tab.press_in(button, "enter")
+    expect tab.is_disabled(button) and tab.is_focused("Their mornings")
+  }
+
+  tab.press_in("Every breakfast", each("enter", "escape"))
+  expect tab.is_focused(css("h1"))
+}
+
 // On 6 March 2014, Cormac came at 6:35, Emeka at 6:48, Basil at 7:01 and Dennis at 7:06.
 test "the slip names all who were in during its twenty minutes, or says that nobody was" {
   set_time_limit(120s)

@@ -12,7 +12,12 @@ pub view Ticket(id: Size, mornings: [Size]) {
   live breakfast = world.breakfast(id)
   live place: Int = mornings.find(id) else panic("it's one of their mornings")
 
-  fn leaf_to(wanted: Int) { selection.turn_to(mornings.get(wanted) else return) }
+  fn leaf_to(wanted: Int) {
+    selection.turn_to(mornings.get(wanted) else return)
+
+    // At either end, the button that led there is disabled, and can't keep the focus.
+    if wanted == 0 or wanted == mornings.size - 1 { Window.focus("mornings") }
+  }
 
   <section class="ticket" aria-label="This breakfast">
     <p class="serial">
@@ -37,6 +42,7 @@ pub view Ticket(id: Size, mornings: [Size]) {
         <Icon name={icons.chevron_left}/>
       </button>
       <input
+        id="mornings"
         type="range"
         aria-label="Their mornings"
         aria-valuetext={calendar.long_date(@breakfast.day)}
@@ -66,13 +72,19 @@ pub view Ticket(id: Size, mornings: [Size]) {
   </section>
 }
 
+// The link goes with the life that it's in, so the focus has to be put somewhere.
+fn follow(other: Size) {
+  selection.turn_to(other)
+  Window.focus("back")
+}
+
 view Company(id: Size) {
   live others = life.company(world.cafe.ledger, id)
 
   <p class="company">
     if @others.is_empty() { "Nobody else was in." } else { "Also in:" }
     for other in @others {
-      <button class="link" on.click={selection.turn_to(other)}>
+      <button class="link" on.click={follow(other)}>
         {world.name_of(world.breakfast(other).customer)}
       </button>
     }

@@ -7,7 +7,7 @@ import ./regulars { Regulars }
 import ./vigils { Vigils }
 
 pub view Welcome() {
-  <h1>"The Usual " <span>"for Thirty Years"</span></h1>
+  <h1 id="welcome" tabindex="-1">"The Usual " <span>"for Thirty Years"</span></h1>
   <p class="intro">
     "She has served {breakfast_count.with_commas()} breakfasts alone, and each is one dab of paint. "
     "Her arms are the eight stools, from 1997 at the shoulder to 2026 at the tip. "
