@@ -105,17 +105,37 @@ a week from one to the next.**
 - Proved: it has just those breakfasts, in order of time, and none that wasn't collected. It never
   has the same customer, or the same stool.
 
-**Zooming, by any means, leaves the pick and the filter as they were.** A double click or double tap
-only zooms. Its halves end no more than 0.5 seconds apart with a mouse, or 0.35 with a finger. So a
-single click waits just over that for a second one, and then picks what was under the pointer when
-it was made, unless something else has been chosen since.
-- Proved, or checked by the compiler, of every handler and task: nothing on the canvas, and no zoom
-  button, can change the filter. The canvas can only change the pick on Enter, or by a click that
-  clicks.stet reports as a single one. A zoom button can only finish a click. A double click
-  drops its first half before it zooms. These rest on Stet's experimental model of pages.
-- Tested: that a dropped click picks nothing, that only a waiting click is finished, and that the
-  wait outlasts a double click. Each way of zooming is tried on the board, on dabs and on a tag, with
-  and without a pick and the filter. "See the plate" and "See the sign" are only tested.
+**Zooming, by any means, leaves the pick and the filter as they were.**
+- Proved, or checked by the compiler, of every handler and task: nothing on the canvas can change
+  the filter, and no zoom button can change either. The canvas can only change the pick on Enter, or
+  by a click that starts afresh. A double click drops its first half before it zooms. These rest on
+  Stet's experimental model of pages.
+- Tested: each way of zooming is tried on the board, on dabs and on a tag, with and without a pick
+  and the filter. "See the plate" and "See the sign" are only tested.
+
+**A run of clicks only zooms, and a click that stands alone picks.** Clicks or taps on the sign make
+a run when each ends soon enough after the one before, and under 24 pixels from it. In a run of two
+or more, the second, fourth, sixth and so on each zoom threefold, and the others do nothing. A click
+that comes later, or somewhere else, starts afresh. If it stays alone, it picks what was under it
+when it was made, or lets go, unless something else has been chosen since.
+
+| | Longest gap in a run | A lone click takes effect within |
+|-|-|-|
+| A mouse | 0.5 seconds | 0.6 seconds |
+| A finger or a pen | 0.35 seconds | 0.5 seconds |
+
+Between a click and a tap, the shorter gap applies.
+- Proved: in a run of any length, just the first click asks to pick, and just the even ones ask to
+  zoom, by those gaps and that distance. The time that a click is given to wait is longer than any
+  gap that could carry on its run, and shorter than its limit in the table.
+- Tested: reading a click's time and place, telling a mouse from a finger, that the page waits as
+  long as it's told, that a dropped click picks nothing, and what a lone click picks. Runs of up to
+  seven are watched throughout for a change of pick. No test uses a pen.
+
+**A control that goes away passes on the focus.** Opening a life from a list, the search or "Also
+in" puts it on the back button. Leaving a life from inside it puts it on the page's title. Leafing
+to the first or last morning puts it on the slider.
+- Tested: Enter and Escape leave something focused, on every control of both lists and of one life.
 
 **A zoom keeps its point, even while the sign is moving.** A double click starts from what's
 showing. A button starts from where the sign was going, so that quick presses add up.
@@ -141,5 +161,6 @@ It uses the starter's look, icons, tabs, the combobox, extra/gestures, and the z
 of extra/zoomable. These were left:
 
 - The `Zoomable` view enlarges markup, and this canvas has to be painted afresh at each zoom.
+- `gestures.Taps` has one time for a mouse and a finger, and doesn't count past two clicks.
 - Tooltips hang on an element, and a dab isn't one.
 - Shortcuts would add nothing, since extra/gestures has the keys but for Enter and Escape.
