@@ -8,10 +8,12 @@ head is the takeaway hatch, with the years running from chin to crown.
   become plates and cups, with names and dates.
 - **Pick a dab**, and all dims but that customer's mornings. The sign reletters itself with their
   usual of that time. The slider leafs through their life, and "Also in" leads to other people's.
+- **Choose someone** under "Often in with", and both lives are lit side by side, with their mornings
+  together standing out.
 - **Never collected** lights the orders that nobody came for.
 - **By keyboard**, the arrows, `+`, `-` and `0` move the sign while it has the focus. Enter picks
   the dab in the middle, and Escape lets go.
-- The address holds the picked breakfast, so it can be sent to a friend.
+- The address holds the picked breakfast and any pair, so it can be sent to a friend.
 
 The page never tells anyone's story, only what they ordered. Start with Marta Quill, and see who
 else was in on the Saturday before her first second coffee.
@@ -105,7 +107,29 @@ a week from one to the next.**
 - Proved: it has just those breakfasts, in order of time, and none that wasn't collected. It never
   has the same customer, or the same stool.
 
-**Zooming, by any means, leaves the pick and the filter as they were.**
+**Two customers were in together when they came less than twenty minutes apart, and both orders
+were collected. Every count of those mornings agrees with the slips, whichever of them you start
+from.** "Often in with" comes after a life's rows. It has up to eight customers with three or more
+mornings together. Most mornings come first, and in a tie, it's whose breakfast on their first
+morning together has the lower number. Its search offers anyone else.
+
+**Each morning together is in exactly one "Together" row.** There's a row for each combination of
+the two orders and the two seats, in order of first morning.
+
+**A pair lights all of those two customers' breakfasts, and no others.** Whoever's first breakfast
+has the lower number is named first, and has the first color, whoever's slip is showing. Mornings
+together stand out in both trails, and uncollected orders look as they do alone. The chart puts
+both lives on one scale, with the same chapters and absences as their rows.
+
+**A pair lasts for as long as the pick is one of theirs.** The back button keeps just the one whose
+slip it is, and Escape or the bare board lets go of both. In `/?breakfast=21&with=5201`, `with` is
+the other person's first breakfast. Any of theirs will do, and the address is then put right. A
+`with` that isn't another customer's breakfast, or has no good `breakfast`, is dropped.
+
+**Close up, every name can be read, and a caption says where you are.** It has the seat, month and
+year of the breakfast that's nearest the middle, so long as some of its mat is in view.
+
+**Zooming, by any means, leaves the pick, the pair and the filter as they were.**
 - Proved, or checked by the compiler, of every handler and task: nothing on the canvas can change
   the filter, and no zoom button can change either. The canvas can only change the pick on Enter, or
   by a click that starts afresh. A double click drops its first half before it zooms. These rest on
@@ -133,8 +157,9 @@ Between a click and a tap, the shorter gap applies.
   seven are watched throughout for a change of pick. No test uses a pen.
 
 **A control that goes away passes on the focus.** Opening a life from a list, the search or "Also
-in" puts it on the back button. Leaving a life from inside it puts it on the page's title. Leafing
-to the first or last morning puts it on the slider.
+in" puts it on the back button, and so does making a pair or going back from one. Leaving a life
+from inside it puts it on the page's title. Leafing to the first or last morning puts it on the
+slider.
 - Tested: Enter and Escape leave something focused, on every control of both lists and of one life.
 
 **A zoom keeps its point, even while the sign is moving.** A double click starts from what's
@@ -147,7 +172,8 @@ its chance of a tag, at any of its chapters, before any order gets a second. Wit
 chapters go first. An order can still go without, if there's no room near it. That's settled for the
 whole sign. Zooming in spreads the dabs out, and a tag that would be in the way moves to the nearest
 clear place. If there's none, they're all placed afresh. They all go at 4.5 times the size.
-The list always has every chapter. The tags of "Never collected" follow the same rules.
+The list always has every chapter. The tags of "Never collected" follow the same rules. So do a
+pair's, where each person's orders count separately, and each tag has its owner's color.
 - Proved: at any size and zoom, no tag or its rim overlaps another, or any part of a lit dab. The
   proof takes the sizes that the painter is given. It doesn't cover the strings or a dab's glow, or
   say that any tag is placed.
