@@ -1,5 +1,7 @@
-// What's been picked or filtered for. Only this file can change these vars, so claims about its two
-// functions cover every change. Keep any other code out of it.
+// What's been picked, paired or filtered for. Only this file can change these vars, so claims about
+// its three functions cover every change. Keep any other code out of it.
+import ./cafe/pair { Pair }
+import ./world
 
 pub table Filter | label: Str {
   everything     | "Every breakfast"
@@ -8,7 +10,23 @@ pub table Filter | label: Str {
 
 // A picked breakfast takes over from the filter, which comes back when it's let go.
 pub var picked: Size? = none
+pub var paired: Pair? = none
 pub var filter = Filter.everything
 
-pub fn set_picked(id: Size?) { @picked = id }
+tested claim if @paired is some(both) { both.survives(world.cafe.ledger, @picked) }
+
+pub fn set_picked(id: Size?) {
+  @picked = id
+  if @paired is some(both) and not both.survives(world.cafe.ledger, id) { @paired = none }
+}
+
+// Pairs the picked breakfast's customer with this one, or with nobody.
+pub fn set_partner(partner: Size?) {
+  @paired = if @picked is some(id) and partner is some(other) {
+    Pair.of(world.cafe.ledger, world.breakfast(id).customer, other)
+  } else {
+    none
+  }
+}
+
 pub fn set_filter(wanted: Filter) { @filter = wanted }

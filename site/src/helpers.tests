@@ -62,6 +62,12 @@ pub fn sign_says(tab: BrowserTab) -> Text {
   tab.name_of(canvas).replace("A café sign with an octopus. ", "")
 }
 
+// This waits for the address to catch up.
+pub fn address_of(tab: BrowserTab) -> Text {
+  wait(400ms)
+  tab.address()
+}
+
 pub data Dab { id: Size, center: Point }
 
 // This works the sign out again, apart from the page.

@@ -1,9 +1,10 @@
-// The ways to pick and filter, and what the sign shows because of them.
+// The ways to pick, pair and filter, and what the sign shows because of them.
 import ./cafe/life { Life, life_of }
+import ./cafe/pair { TwoLives }
 import ./choice { Filter }
 import ./sign/camera { Shot, reading_scale }
 import ./sign/point { Point }
-import ./sign/spotlight { Spotlight, on_life, on_uncollected }
+import ./sign/spotlight { Spotlight, on_life, on_pair, on_uncollected }
 import ./sign/tags
 import ./sign/wording
 import ./viewpoint
@@ -19,7 +20,18 @@ pub live latest_pick = if @held is :click(id) { id } else { choice.picked }
 live customer = choice.picked.map(id => world.breakfast(id).customer)
 pub live story: Life? = @customer.map(who => life_of(world.cafe.ledger, who))
 
-pub live lights = if @story is some(story) {
+pub live lives: TwoLives? = choice.paired.map(both => both.lives(world.cafe.ledger))
+
+// In a pair, this is the one whose slip isn't showing.
+pub live partner: Size? = if choice.paired is some(both) and @customer is some(who) {
+  both.other_than(who)
+} else {
+  none
+}
+
+pub live lights = if @lives is some(lives) {
+  on_pair(world.cafe, lives)
+} else if @story is some(story) {
   on_life(world.cafe, story)
 } else if choice.filter == :uncollected {
   on_uncollected(world.cafe)
@@ -31,6 +43,9 @@ pub live lit = Set.of(@lights.lit())
 
 // The page tests check this after every event, since no proof follows the live values above.
 tested claim @lit == match choice.picked {
+  some(_) if choice.paired is some(both) => Set.of(
+    world.cafe.ledger.mornings_of(both.first) + world.cafe.ledger.mornings_of(both.second)
+  )
   some(id) => Set.of(world.cafe.ledger.mornings_of(world.cafe.ledger.breakfasts[id].customer))
   none if choice.filter == :uncollected => Set.of(world.cafe.ledger.uncollected())
   none => Set<Size>()
@@ -43,7 +58,9 @@ live zoomed_tag_scale = viewpoint.camera.scale() / viewpoint.camera.tag_unit()
 
 pub live shown_tags = tags.retie(@tied_tags, @lights, world.octopus.mosaic, @zoomed_tag_scale)
 
-pub live words = if @story is some(story) and choice.picked is some(id) {
+pub live words = if @lives is some(lives) {
+  wording.pairing(world.cafe, lives)
+} else if @story is some(story) and choice.picked is some(id) {
   wording.advertising(world.cafe, story, id)
 } else if choice.filter == :uncollected {
   wording.waiting(@lit.size)
@@ -55,6 +72,12 @@ pub live words = if @story is some(story) and choice.picked is some(id) {
 pub fn pick(id: Size?) {
   drop_click()
   choice.set_picked(id)
+}
+
+// Keeps the slip, and lights this customer too, or with none, drops whoever was.
+pub fn pair_with(who: Size?) {
+  drop_click()
+  choice.set_partner(who)
 }
 
 pub fn filter_by(wanted: Filter) {

@@ -22,7 +22,11 @@ pub fn first_breakfast(ledger: Ledger, customer: Size) -> Size {
   ledger.breakfasts.find_where(it => it.customer == customer) else panic("every customer came")
 }
 
-pub fn Pair.has(self, customer: Size) -> Bool { customer == @first or customer == @second }
+// A pair lasts for as long as the pick is one of theirs.
+pub fn Pair.survives(self, ledger: Ledger, picked: Size?) -> Bool {
+  customer = ledger.breakfasts[picked else return false].customer
+  customer == @first or customer == @second
+}
 
 pub fn Pair.other_than(self, customer: Size) -> Size {
   if customer == @first { @second } else { @first }

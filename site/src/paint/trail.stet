@@ -10,7 +10,7 @@ import ./crockery
 
 // From afar a dab is about a pixel, so the fewer there are, the larger each is drawn.
 pub fn paint_strand(pen: Pen, strand: Strand, camera: Camera) {
-  is_spark = strand.mornings.size < 40 or not strand.is_collected
+  is_spark = strand.shine == :spark
   tag_scale = camera.scale() / camera.tag_unit()
   radius = lit_radius(tag_scale, is_spark) / tag_scale
   visible = camera.visible().grown(1.0)

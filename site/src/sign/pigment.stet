@@ -18,7 +18,7 @@ pub fn hex(code: Int) -> Color {
   Color { red: F64(code >> 16), green: F64((code >> 8) & 255), blue: F64(code & 255) }
 }
 
-fn Color.toward(self, other: Color, amount: F64) -> Color {
+pub fn Color.toward(self, other: Color, amount: F64) -> Color {
   self + (other - self) * amount.clamp(0.0, 1.0)
 }
 

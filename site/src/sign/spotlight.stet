@@ -1,18 +1,31 @@
 // Which dabs stay lit when the rest are dimmed, and the tags that are tied to them.
 import ../cafe/history { History }
 import ../cafe/kept_warm { vigils }
+import ../cafe/ledger { Ledger }
 import ../cafe/life { Chapter, Life }
 import ../cafe/menu { Order }
+import ../cafe/pair { TwoLives }
 import ../cafe/telling
 import ./pigment { Color, hex }
 
-pub data Strand { mornings: List<Size>, color: Color, is_collected: Bool }
+// A spark would be missed from afar, unless it were drawn larger.
+pub type Shine = plain | spark | together
+
+pub data Strand { mornings: List<Size>, color: Color, is_collected: Bool, shine: Shine }
 pub data Tag { id: Size, order: Order, text: Text, color: Color, morning_count: Size }
 pub data Spotlight { strands: List<Strand> = [], tags: List<Tag> = [] }
 
 pub const frost = hex(0xcdeeff)
 
 const tints = [0xffd45e, 0xff8f66, 0xff9fd0, 0xa5e887, 0xbba6ff, 0x62e0cf]
+
+// The colors of a pair. Neither is blue, since that's for uncollected orders.
+pub const first_color = hex(0xe9a825)
+pub const second_color = hex(0xf5629f)
+
+fn shine_of(mornings: [Size], is_collected: Bool) -> Shine {
+  if mornings.size < 40 or not is_collected { :spark } else { :plain }
+}
 
 // An order keeps its color all through a life, so that going back to an old one can be seen.
 pub fn tint(life: Life, chapter: Chapter) -> Color {
@@ -34,6 +47,7 @@ pub fn on_life(cafe: History, life: Life) -> Spotlight {
       mornings: chapter.mornings,
       color: tint(life, chapter),
       is_collected: chapter.is_collected,
+      shine: shine_of(chapter.mornings, chapter.is_collected),
     }
   })
 
@@ -67,6 +81,35 @@ pub proof fn a_pick_lights_one_customer(cafe: History, picked: Size, other: Size
   }
 }
 
+pub fn on_pair(cafe: History, lives: TwoLives) -> Spotlight {
+  first = trail(cafe.ledger, lives.first, lives.meetings.map(it => it.own), first_color)
+  second = trail(cafe.ledger, lives.second, lives.meetings.map(it => it.other), second_color)
+
+  // Where the trails cross, the later strands are on top.
+  Spotlight {
+    strands: [first.apart, second.apart, first.together, second.together, first.left, second.left],
+  }
+}
+
+// One life of a pair.
+data Trail { apart: Strand, together: Strand, left: Strand }
+
+fn trail(ledger: Ledger, life: Life, together: [Size], color: Color) -> Trail {
+  shared = Set.of(together)
+  apart = life.mornings.filter(id => ledger.breakfasts[id].is_collected and not shared.has(id))
+  left = life.mornings.filter(id => not ledger.breakfasts[id].is_collected)
+  Trail {
+    apart: Strand {
+      mornings: apart,
+      color,
+      is_collected: true,
+      shine: shine_of(life.mornings, true),
+    },
+    together: Strand { mornings: together, color, is_collected: true, shine: :together },
+    left: Strand { mornings: left, color: frost, is_collected: false, shine: :spark },
+  }
+}
+
 // Only the longer vigils get tags, or those would hide her.
 pub fn on_uncollected(cafe: History) -> Spotlight {
   claim result.lit() == cafe.ledger.uncollected()
@@ -82,7 +125,13 @@ pub fn on_uncollected(cafe: History) -> Spotlight {
     }
   })
 
-  strand = Strand { mornings: cafe.ledger.uncollected(), color: frost, is_collected: false }
+  strand = Strand {
+    mornings: cafe.ledger.uncollected(),
+    color: frost,
+    is_collected: false,
+    shine: :spark,
+  }
+
   Spotlight { strands: [strand], tags }
 }
 

@@ -1,4 +1,5 @@
 import ../cafe/cast
+import ../cafe/pair { Pair }
 import ./mosaic
 import ./tags
 
@@ -43,5 +44,30 @@ test "the filter's tags name those who were missed ten times or more, at one of 
     breakfast = cafe.ledger.breakfasts[tag.id]
     expect cafe.names[breakfast.customer] == tag.text and breakfast.order == tag.order
     expect not breakfast.is_collected
+  }
+}
+
+test "a pair lights both lives, and just their mornings together stand out" {
+  cafe = history.thirty_years()
+  (names, lit, standing_out, uncollected) = each(
+    (["Marta Quill", "Tomas Reyes"], 1726, 130, 0),
+    (["Col Maddern", "Ewan Maddern"], 3508, 1760, 65),
+    (["Tomas Reyes", "Pia Reyes-Quill"], 270, 0, 0),
+  )
+
+  [one, another] = names.filter_map(name => cafe.names.find(name)) else panic("they're regulars")
+  both = Pair.of(cafe.ledger, one, another) else panic("they differ")
+  lights = on_pair(cafe, both.lives(cafe.ledger))
+  expect lights.lit().size == lit and Set.of(lights.lit()).size == lit
+  expect lights.strands.filter(it => it.shine == :together).sum(it => it.mornings.size)
+    == standing_out
+  expect lights.strands.filter(it => it.color == frost).sum(it => it.mornings.size) == uncollected
+  for strand in lights.strands {
+    for slip in strand.mornings.map(id => cafe.ledger.breakfasts[id]) {
+      theirs = if slip.customer == both.first { first_color } else { second_color }
+      expect slip.customer == one or slip.customer == another
+      expect strand.color == if slip.is_collected { theirs } else { frost }
+      expect slip.is_collected or strand.shine == :spark
+    }
   }
 }

@@ -2,7 +2,9 @@
 import ../cafe/history { History }
 import ../cafe/life { Life }
 import ../cafe/menu
+import ../cafe/pair { TwoLives }
 import ../cafe/telling
+import ../cafe/together { own_mornings }
 
 pub data Wording { headline: Text = "", ribbon: Text = "", footnote: Text = "" }
 
@@ -23,6 +25,17 @@ pub fn advertising(cafe: History, life: Life, id: Size) -> Wording {
   }
 }
 
+pub fn pairing(cafe: History, lives: TwoLives) -> Wording {
+  headline = "{cafe.names[lives.first.customer]} & {cafe.names[lives.second.customer]}"
+  mornings = own_mornings(lives.meetings)
+  if mornings.is_empty() { return Wording { headline, ribbon: "Never in together" } }
+  Wording {
+    headline,
+    ribbon: "{telling.count(mornings)} together",
+    footnote: telling.years(cafe.ledger, mornings),
+  }
+}
+
 pub fn waiting(count: Size) -> Wording {
   Wording {
     headline: "Kept warm",
@@ -31,7 +44,13 @@ pub fn waiting(count: Size) -> Wording {
   }
 }
 
-pub fn Wording.aloud(self) -> Text { "{@headline}: {@ribbon}. {@footnote}." }
+pub fn Wording.aloud(self) -> Text {
+  if @footnote.is_empty() {
+    "{@headline}: {@ribbon}."
+  } else {
+    "{@headline}: {@ribbon}. {@footnote}."
+  }
+}
 
 // As `progress` goes from 0 to 1, each line that differs is wiped off and written anew.
 pub data Relettering { before: Wording, after: Wording, progress: F64 }

@@ -1,4 +1,5 @@
 import ../cafe/calendar { on }
+import ../cafe/pair { Pair }
 import ./alphabet
 
 test "the sign advertises the usual of the time, even on an anniversary" {
@@ -36,6 +37,9 @@ test "the painter has a letter for all that the sign can ever say" {
   for customer in 0..cafe.names.size {
     story = life.life_of(cafe.ledger, customer)
     for chapter in story.chapters { wordings.push(advertising(cafe, story, chapter.first())) }
+    if Pair.of(cafe.ledger, 0, customer) is some(both) {
+      wordings.push(pairing(cafe, both.lives(cafe.ledger)))
+    }
   }
 
   for words in wordings {
@@ -43,4 +47,15 @@ test "the painter has a letter for all that the sign can ever say" {
       expect alphabet.glyph(letter) is not none
     }
   }
+}
+
+test "a pair's sign counts their mornings together, and gives years if there were any" {
+  cafe = history.thirty_years()
+  said = List
+    .filled_by(cafe.names.size, who => Pair.of(cafe.ledger, 0, who))
+    .filter_map(both => both.map(it => pairing(cafe, it.lives(cafe.ledger)).aloud()))
+
+  expect said.has("Marta Quill & Tomas Reyes: 65 mornings together. 2001–2002.")
+  expect said.has("Marta Quill & Ruth Abara: Never in together.")
+  expect said.any(it => it.contains(": 1 morning together. "))
 }

@@ -1,0 +1,26 @@
+import test_tabs { css }
+import ./helpers { address_of, open_cafe, sign_says }
+
+with test_tabs
+
+test "any of the other person's breakfasts opens the same pair" {
+  set_time_limit(120s)
+  tab = open_cafe(address: "/?breakfast=21&with={each(5201, 16936)}")
+  expect sign_says(tab) == "Marta Quill & Tomas Reyes: 65 mornings together. 2001–2002."
+  expect tab.is_visible("No. 21") and address_of(tab) == "/?breakfast=21&with=5201"
+}
+
+test "a `with` that isn't another customer's breakfast is ignored, and so is one by itself" {
+  set_time_limit(120s)
+  tab = open_cafe()
+  for other in ["16935", "0", "100001", "tomas", ""] {
+    tab.visit("/?breakfast=21&with={other}")
+    expect sign_says(tab).starts_with("Marta Quill's usual") and address_of(tab) == "/?breakfast=21"
+  }
+
+  for query in ["with=5201", "breakfast=0&with=5201"] {
+    tab.visit("/?{query}")
+    expect sign_says(tab).starts_with("The Usual") and tab.count(css(".ticket")) == 0
+    expect address_of(tab) == "/"
+  }
+}
