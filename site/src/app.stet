@@ -7,8 +7,8 @@ import ./panel/welcome { Welcome }
 import ./selection
 import ./stage { Stage }
 
-// Only these can change the pick, the pair or the filter, so nothing that moves or follows the camera can.
-// The first also zooms, and has narrower claims of its own.
+// Only these can change the pick, the pair or the filter, so nothing that moves or follows the
+// camera can. The first also zooms, and has narrower claims of its own.
 claim never uses choice.set_picked except [stage.Sign, Story, Welcome, let_go, address.open_link]
 
 claim never uses choice.set_partner except [address.open_link]

@@ -35,6 +35,11 @@ pub fn is_octopus(color: TestColor) -> Bool { color.r > 170 and color.r > color.
 
 pub fn is_dim(color: TestColor) -> Bool { max(color.r, max(color.g, color.b)) < 110 }
 
+// Which trail of a pair a pixel belongs to, going by its hue.
+pub fn hue_of(color: TestColor) -> Str {
+  if color.r < 200 { "neither" } else if color.g > color.b { "gold" } else { "pink" }
+}
+
 pub fn glance_at(tab: BrowserTab, pixel: Point) -> List<Text> {
   tab.point_at(canvas, pixel.x, pixel.y)
   tab.texts(css(".glance > *"))

@@ -43,9 +43,8 @@ pub live lit = Set.of(@lights.lit())
 
 // The page tests check this after every event, since no proof follows the live values above.
 tested claim @lit == match choice.picked {
-  some(_) if choice.paired is some(both) => Set.of(
-    world.cafe.ledger.mornings_of(both.first) + world.cafe.ledger.mornings_of(both.second)
-  )
+  some(_) if choice.paired is some(both) =>
+    Set.of(world.cafe.ledger.mornings_of(both.first) + world.cafe.ledger.mornings_of(both.second))
   some(id) => Set.of(world.cafe.ledger.mornings_of(world.cafe.ledger.breakfasts[id].customer))
   none if choice.filter == :uncollected => Set.of(world.cafe.ledger.uncollected())
   none => Set<Size>()

@@ -5,6 +5,7 @@ import ../noise { noise, wobble }
 import ../sign/anatomy
 import ../sign/milestones { Milestone }
 import ../sign/point { Point }
+import ../sign/spotlight { first_color, second_color }
 import ../sign/wording { Relettering }
 import ./brush { Pen, board_green, cream, disc, faint, gold, ink, line, placed, ring, shape }
 import ./lettering { Line }
@@ -19,6 +20,7 @@ const headline = Line {
   radius: 820.0,
   color: gold,
   shade: "#8f2c26",
+  name_colors: (first_color, second_color),
 }
 
 const on_ribbon = Line {

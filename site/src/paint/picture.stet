@@ -93,6 +93,12 @@ fn paint_expression(pen: Pen, picture: Picture) {
 fn Studio.paint_spotlight(self, pen: Pen, picture: Picture) {
   camera = picture.camera
   visible = camera.visible().grown(1.0)
+  if not camera.shows_plates() {
+    for strand in picture.strands.filter(it => it.shine == :together) {
+      trail.paint_halo(pen, strand, camera)
+    }
+  }
+
   for strand in picture.strands {
     if not camera.shows_plates() {
       trail.paint_strand(pen, strand, camera)
@@ -100,7 +106,8 @@ fn Studio.paint_spotlight(self, pen: Pen, picture: Picture) {
     }
 
     for id in strand.mornings.filter(it => visible.has(world.center_of(it))) {
-      @pantry.paint_mat(pen, id, strand.color, camera.scale())
+      @pantry.paint_mat(pen, id, strand.paint(), camera.scale())
+      if strand.shine == :together { trail.paint_hem(pen, id, strand.color) }
     }
   }
 

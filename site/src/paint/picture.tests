@@ -1,7 +1,7 @@
-import test_tabs { BrowserTab, css }
+import test_tabs { BrowserTab, TestColor, css }
 import ../cafe/history
 import ../cafe/life { life_of }
-import ../helpers { canvas, color_at, dab_of, from_afar, is_dim, middle, open_cafe }
+import ../helpers { canvas, color_at, dab_of, from_afar, hue_of, is_dim, middle, open_cafe }
 import ../sign/mosaic
 import ../sign/point { Rect }
 
@@ -67,4 +67,35 @@ test "an order that nobody collected is under glass, and says so under the point
   expect (knob.r < 100) == is_under_glass
   tab.point_at(canvas, middle(tab).x, middle(tab).y)
   expect tab.texts(css(".glance span")) == [words]
+}
+
+// Each is a breakfast, the hue of its trail, and whether Marta and Tomas were in together.
+const samples: List<(Text, Text, Text, Bool)> = [
+  ("Marta Quill", "2001-10-06", "gold", true),
+  ("Marta Quill", "2015-05-09", "gold", false),
+  ("Tomas Reyes", "2001-10-06", "pink", true),
+  ("Tomas Reyes", "2000-09-05", "pink", false),
+]
+
+fn is_pale(color: TestColor) -> Bool { min(color.r, min(color.g, color.b)) > 170 }
+
+test "from afar, each trail of a pair has its color, whoever's slip it is, and is pale together" {
+  set_time_limit(120s)
+  tab = open_cafe(address: each("/?breakfast=21&with=5201", "/?breakfast=5201&with=21"))
+  for (name, date, hue, is_together) in samples {
+    color = color_at(tab, from_afar(tab, dab_of(name, date).center))
+    expect (name, date, hue_of(color), is_pale(color)) == (name, date, hue, is_together)
+  }
+
+  expect is_dim(color_at(tab, from_afar(tab, dab_of("Walter Pym", "2015-04-15").center)))
+}
+
+test "close up, each mat of a pair has its trail's color, and is pale together" {
+  set_time_limit(120s)
+  (name, date, hue, is_together) = samples[each(0..samples.size)]
+  other = if name == "Marta Quill" { 5201 } else { 21 }
+  tab = open_cafe(address: "/?breakfast={dab_of(name, date).id + 1}&with={other}")
+  tab.click("See the plate")
+  color = color_at(tab, middle(tab) + Point(-56.0, 17.0))
+  expect (hue_of(color), is_pale(color)) == (hue, is_together)
 }

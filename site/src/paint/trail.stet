@@ -1,6 +1,7 @@
 // What stays lit when the sign is dimmed: the dabs, their tags, and a ring round the picked one.
 import browser
 import ../sign/camera { Camera }
+import ../sign/pigment { Color }
 import ../sign/point { Point }
 import ../sign/spotlight { Strand }
 import ../sign/tags { Tied, item_width, lit_radius, rim }
@@ -14,7 +15,7 @@ pub fn paint_strand(pen: Pen, strand: Strand, camera: Camera) {
   tag_scale = camera.scale() / camera.tag_unit()
   radius = lit_radius(tag_scale, is_spark) / tag_scale
   visible = camera.visible().grown(1.0)
-  color = strand.color.css()
+  color = strand.paint().css()
   for id in strand.mornings {
     center = world.center_of(id)
     if not visible.has(center) { continue }
@@ -24,6 +25,27 @@ pub fn paint_strand(pen: Pen, strand: Strand, camera: Camera) {
 
     disc(pen, center, radius, color)
   }
+}
+
+// The glow round mornings together. It goes under all the lit dabs, so that it tints none.
+pub fn paint_halo(pen: Pen, strand: Strand, camera: Camera) {
+  pixel = camera.tag_unit() / camera.scale()
+  visible = camera.visible().grown(8.0 * pixel + 1.0)
+  centers = strand.mornings.map(id => world.center_of(id)).filter(center => visible.has(center))
+  color = strand.color.css()
+
+  // Many faint glows add up, but a few have to be stronger.
+  wide = if strand.mornings.size < 10 { 0.3 } else { 0.07 }
+  for (reach, opacity) in [(5.5, wide), (2.0, 0.6)] {
+    faint(pen, opacity, () => {
+      for center in centers { disc(pen, center, 0.47 + reach * pixel, color) }
+    })
+  }
+}
+
+// Close up, a morning together is hemmed with its trail's color.
+pub fn paint_hem(pen: Pen, id: Size, color: Color) {
+  ring(pen, world.center_of(id), 0.455, 0.055, color.css())
 }
 
 pub fn paint_tags(pen: Pen, all: [Tied], camera: Camera) {

@@ -23,6 +23,11 @@ const tints = [0xffd45e, 0xff8f66, 0xff9fd0, 0xa5e887, 0xbba6ff, 0x62e0cf]
 pub const first_color = hex(0xe9a825)
 pub const second_color = hex(0xf5629f)
 
+// A morning together is a far paler shade of its trail's color.
+pub fn Strand.paint(self) -> Color {
+  if @shine == :together { @color.toward(hex(0xffffff), 0.72) } else { @color }
+}
+
 fn shine_of(mornings: [Size], is_collected: Bool) -> Shine {
   if mornings.size < 40 or not is_collected { :spark } else { :plain }
 }
