@@ -56,7 +56,7 @@ pub fn paint_tags(pen: Pen, all: [Tied], camera: Camera) {
       pen,
       world.center_of(tied.tag.id),
       unit,
-      () => line(pen, string, 1.0, tied.tag.color.css()),
+      () => line(pen, string, 1.0, tied.tag.band.css()),
     )
   }
 
@@ -74,6 +74,13 @@ fn paint_tag(pen: Pen, tied: Tied) {
   pen.line_width = 2.0 * rim
   pen.stroke()
   pen.fill()
+  if tied.tag.band != tied.tag.color {
+    pen.begin_path()
+    pen.round_rect(box.left, box.bottom - 16.0, box.width(), 16, 7)
+    pen.fill_style = tied.tag.band.css()
+    pen.fill()
+  }
+
   for at, item in tied.tag.order {
     x = (F64(at) + 0.5 - F64(tied.tag.order.size) / 2.0) * item_width
     placed(pen, tied.offset + Point(x, -7.0), 0.3, () => crockery.paint_item(pen, item))

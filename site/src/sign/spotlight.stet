@@ -12,7 +12,18 @@ import ./pigment { Color, hex }
 pub type Shine = plain | spark | together
 
 pub data Strand { mornings: List<Size>, color: Color, is_collected: Bool, shine: Shine }
-pub data Tag { id: Size, order: Order, text: Text, color: Color, morning_count: Size }
+
+// `band` is the color of its string, and behind its words. In a pair, that says whose it is.
+pub data Tag {
+  id: Size,
+  customer: Size,
+  order: Order,
+  text: Text,
+  color: Color,
+  band: Color,
+  morning_count: Size,
+}
+
 pub data Spotlight { strands: List<Strand> = [], tags: List<Tag> = [] }
 
 pub const frost = hex(0xcdeeff)
@@ -66,9 +77,11 @@ pub fn on_life(cafe: History, life: Life) -> Spotlight {
   tags = life.chapters.map(chapter => {
     Tag {
       id: chapter.mornings[chapter.mornings.size / 2],
+      customer: life.customer,
       order: chapter.order,
       text: telling.years(cafe.ledger, chapter.mornings),
       color: tint(life, chapter),
+      band: tint(life, chapter),
       morning_count: chapter.mornings.size,
     }
   })
@@ -93,7 +106,18 @@ pub fn on_pair(cafe: History, lives: TwoLives) -> Spotlight {
   // Where the trails cross, the later strands are on top.
   Spotlight {
     strands: [first.apart, second.apart, first.together, second.together, first.left, second.left],
+    tags: tags_in(cafe, lives.first, first_color) + tags_in(cafe, lives.second, second_color),
   }
+}
+
+fn tags_in(cafe: History, life: Life, color: Color) -> List<Tag> {
+  on_life(cafe, life).tags.map(tag => {
+    Tag {
+      ..tag,
+      color: if cafe.ledger.breakfasts[tag.id].is_collected { color } else { frost },
+      band: color,
+    }
+  })
 }
 
 // One life of a pair.
@@ -123,9 +147,11 @@ pub fn on_uncollected(cafe: History) -> Spotlight {
     id = vigil.mornings[vigil.mornings.size / 2]
     Tag {
       id,
+      customer: vigil.customer,
       order: cafe.ledger.breakfasts[id].order,
       text: cafe.names[vigil.customer],
       color: frost,
+      band: frost,
       morning_count: vigil.mornings.size,
     }
   })

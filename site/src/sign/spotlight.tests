@@ -62,6 +62,13 @@ test "a pair lights both lives, and just their mornings together stand out" {
   expect lights.strands.filter(it => it.shine == :together).sum(it => it.mornings.size)
     == standing_out
   expect lights.strands.filter(it => it.color == frost).sum(it => it.mornings.size) == uncollected
+  for tag in lights.tags {
+    slip = cafe.ledger.breakfasts[tag.id]
+    expect tag.customer == slip.customer and tag.order == slip.order
+    expect tag.band == if slip.customer == both.first { first_color } else { second_color }
+    expect tag.color == if slip.is_collected { tag.band } else { frost }
+  }
+
   for strand in lights.strands {
     for slip in strand.mornings.map(id => cafe.ledger.breakfasts[id]) {
       theirs = if slip.customer == both.first { first_color } else { second_color }

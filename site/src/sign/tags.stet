@@ -71,8 +71,8 @@ spec fn are_clear(all: [Tied], lit: [Size], mosaic: Mosaic, scale: F64) -> Bool 
 }
 
 // `scale` is how many of a tag's units there are to one of the sign's.
-// If there isn't room for every tag, each order gets its chance of one before any gets a second,
-// and those that stand for most mornings go first.
+// If there isn't room for every tag, each person gets their chance of one, and then each of their
+// orders, before any order gets a second. Those that stand for most mornings go first.
 pub fn tie(spotlight: Spotlight, mosaic: Mosaic, scale: F64) -> List<Tied> {
   claim are_clear(result, spotlight.lit(), mosaic, scale)
 
@@ -86,9 +86,18 @@ pub fn tie(spotlight: Spotlight, mosaic: Mosaic, scale: F64) -> List<Tied> {
   if room.tied.size == spotlight.tags.size { return room.tied }
 
   room = bare
-  var repeats = List<Tag>()
+  var waiting = List<Tag>()
   for tag in spotlight.tags.sorted_by(it => -it.morning_count) {
-    if room.tied.any(other => other.tag.order == tag.order) {
+    if room.tied.any(other => other.tag.customer == tag.customer) {
+      waiting.push(tag)
+    } else {
+      _ = room.add(tag, mosaic, scale, proof_only(lit))
+    }
+  }
+
+  var repeats = List<Tag>()
+  for tag in waiting {
+    if room.tied.any(other => other.tag.customer == tag.customer and other.tag.order == tag.order) {
       repeats.push(tag)
     } else {
       _ = room.add(tag, mosaic, scale, proof_only(lit))

@@ -1,6 +1,11 @@
+import ../cafe/cast
 import ../cafe/history
 import ../cafe/life { life_of }
 import ../cafe/menu { Order }
+import ../cafe/pair { Pair }
+import ../cafe/together
+
+fn whose_order(tag: Tag) -> (Size, Order) { (tag.customer, tag.order) }
 
 // The orders that have no tag, though there'd be room for one if no order had a second.
 fn crowded_out(lights: Spotlight, dabs: Mosaic, scale: F64) -> List<Text> {
@@ -10,17 +15,17 @@ fn crowded_out(lights: Spotlight, dabs: Mosaic, scale: F64) -> List<Text> {
     marks: lights.lit().map(id => dabs.center(id) * scale),
   }
 
-  var shown = Set<Order>()
+  var shown = Set<(Size, Order)>()
   for tied in tie(lights, dabs, scale) {
-    if shown.has(tied.tag.order) { continue }
-    shown.add(tied.tag.order)
+    if shown.has(whose_order(tied.tag)) { continue }
+    shown.add(whose_order(tied.tag))
     anchor = dabs.center(tied.tag.id) * scale
     room.boxes.push(tied.box(anchor).grown(4.0))
     room.marks.extend(tied.string(anchor))
   }
 
   lights.tags
-    .filter(tag => not shown.has(tag.order))
+    .filter(tag => not shown.has(whose_order(tag)))
     .filter(
       tag => offsets.any(
         offset => room.fits(Tied { tag: copy tag, offset }, dabs.center(tag.id) * scale, scale)
@@ -134,4 +139,52 @@ test "on a phone, Marta's two coffees keep a tag at twice the size" {
   hers = spotlight.on_life(cafe, life_of(cafe.ledger, 0))
   shown = retie(tie(hers, dabs, 0.6448), hers, dabs, 2.0 * 0.6448)
   expect shown.map(it => menu.describe(it.tag.order)).has("two coffees")
+}
+
+// Each of the cast with each of the others, and with all whom they're often in with.
+fn pairs_of_the_cast(cafe: history.History) -> List<Pair> {
+  var found = Set<Pair>()
+  for one in 0..cast.size {
+    companions = together.often_in_with(cafe.ledger, one).map(it => it.customer)
+    for another in List.filled_by(cast.size, who => Size(who)) + companions {
+      if Pair.of(cafe.ledger, one, another) is some(both) { found.add(both) }
+    }
+  }
+
+  found.keys()
+}
+
+test "both of a pair have a tag if there's room, and their tags keep the rules of one life's" {
+  set_time_limit(300s)
+  cafe = history.thirty_years()
+  dabs = mosaic.lay_out(cafe.ledger.breakfasts).mosaic
+  var untagged = List<Text>()
+  for both in pairs_of_the_cast(cafe) {
+    lights = spotlight.on_pair(cafe, both.lives(cafe.ledger))
+    for scale in scales {
+      all = tie(lights, dabs, scale)
+      for who in [both.first, both.second] {
+        if not all.any(it => it.tag.customer == who) {
+          untagged.push("{cafe.names[who]} at {scale}")
+        }
+      }
+
+      expect (both, scale, crowded_out(lights, dabs, scale)) == (both, scale, [])
+      for zoom in [1.0, 2.0, 4.4] {
+        expect in_the_way(retie(all, lights, dabs, scale * zoom), lights, dabs, scale * zoom) == []
+      }
+    }
+  }
+
+  // On the smallest phone, Marta's first tag takes the only room that's near him.
+  expect untagged == ["Samuel Okafor at 0.45"]
+}
+
+test "Marta and Tomas each have a tag for one coffee, on a phone or a desk" {
+  cafe = history.thirty_years()
+  dabs = mosaic.lay_out(cafe.ledger.breakfasts).mosaic
+  both = Pair.of(cafe.ledger, 0, 8) else panic("they differ")
+  all = tie(spotlight.on_pair(cafe, both.lives(cafe.ledger)), dabs, each(0.6448, 1.0))
+  owners = all.filter(it => it.tag.order == [:coffee]).map(it => cafe.names[it.tag.customer])
+  expect owners.has("Marta Quill") and owners.has("Tomas Reyes")
 }
