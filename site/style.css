@@ -86,7 +86,7 @@ aside p { margin: 0; }
 aside h1, aside h2 { margin: 0; color: var(--board); font-size: 1.9rem; line-height: 1.1; }
 aside hgroup p, aside small { color: var(--pencil); }
 
-aside h3 {
+aside h3, aside h4 {
   margin: 1.4rem 0 0.4rem;
   color: var(--red);
   font-size: 0.8rem;
@@ -141,6 +141,34 @@ aside .absence {
   color: var(--pencil);
   font-style: italic;
 }
+
+aside .nothing { color: var(--pencil); font-style: italic; }
+
+/* Two lives side by side */
+
+.name { font-weight: bold; }
+
+.name::before {
+  content: "";
+  display: inline-block;
+  width: 0.7em;
+  height: 0.7em;
+  margin-right: 0.35em;
+  border-radius: 50%;
+  background: var(--spot);
+  box-shadow: inset 0 0 0 1px rgb(42 21 32 / 0.25);
+}
+
+.together li + li { border-top: 1px dashed var(--rule); }
+.together button { display: grid; gap: 0.15rem; }
+.had { display: flex; align-items: center; gap: 0.5rem; font-size: 0.9rem; line-height: 1.2; }
+.had .what { display: block; }
+.had .what, .together .when { margin-left: 0.95rem; }
+.had .tray canvas { width: 1.9rem; height: 1.9rem; }
+
+.life hgroup { margin: 1.4rem 0 0.4rem; font-size: 0.9rem; }
+.life h3 { margin: 0; color: var(--board); font-size: 1.25rem; letter-spacing: 0; text-transform: none; }
+.life h4 { margin-top: 0.7rem; }
 
 /* The slip for one breakfast. Its height is steady, so that the slider stays under the hand. */
 

@@ -5,6 +5,7 @@ import ../cafe/menu
 import ../cafe/telling
 import ../choice
 import ../selection
+import ../sign/pigment { Color }
 import ../sign/spotlight
 import ../world
 import ./ticket { Ticket }
@@ -28,6 +29,15 @@ pub view Story(story: Life, picked: Size) {
   </hgroup>
   <Ticket id={picked} mornings={story.mornings}/>
   <h3>"The usual"</h3>
+  <Chapters story={story} picked={picked}/>
+  if not story.exceptions.is_empty() {
+    <h3>"Except"</h3>
+    <Exceptions story={story} picked={picked}/>
+  }
+}
+
+// `color` is theirs in a pair.
+pub view Chapters(story: Life, picked: Size, color: Color? = none) {
   <ol class="rows chapters">
     for at, chapter in story.chapters key chapter.first() {
       <li>
@@ -35,22 +45,26 @@ pub view Story(story: Life, picked: Size) {
             and telling.absence(world.cafe.ledger, story.chapters[at - 1], chapter) is some(gap) {
           <p class="absence">{gap}</p>
         }
-        <ChapterButton story={story} chapter={chapter} picked={picked}/>
+        <ChapterButton story={story} chapter={chapter} picked={picked} color={color}/>
       </li>
     }
   </ol>
-  if not story.exceptions.is_empty() {
-    <h3>"Except"</h3>
-    <ul class="rows exceptions">
-      for chapter in story.exceptions key chapter.first() {
-        <li><ChapterButton story={story} chapter={chapter} picked={picked}/></li>
-      }
-    </ul>
-  }
 }
 
-view ChapterButton(story: Life, chapter: Chapter, picked: Size) {
-  live tint = spotlight.tint(story, chapter)
+pub view Exceptions(story: Life, picked: Size, color: Color? = none) {
+  <ul class="rows exceptions">
+    for chapter in story.exceptions key chapter.first() {
+      <li><ChapterButton story={story} chapter={chapter} picked={picked} color={color}/></li>
+    }
+  </ul>
+}
+
+view ChapterButton(story: Life, chapter: Chapter, picked: Size, color: Color?) {
+  live tint = match color {
+    some(theirs) => spotlight.shade(story, chapter, theirs)
+    none => spotlight.tint(story, chapter)
+  }
+
   live fate = if chapter.is_collected { "" } else { ", never collected" }
 
   <button

@@ -3,12 +3,15 @@ import ../cafe/calendar
 import ../cafe/life
 import ../cafe/menu
 import ../selection
+import ../sign/pigment { Color }
 import ../viewpoint
 import ../world
+import ./name { Name }
 import ./tray { Tray }
 
 // The slip for one breakfast, with a way to leaf through the rest of that customer's `mornings`.
-pub view Ticket(id: Size, mornings: [Size]) {
+// In a pair, it says whose it is, and `color` is theirs.
+pub view Ticket(id: Size, mornings: [Size], color: Color? = none) {
   live breakfast = world.breakfast(id)
   live place: Int = mornings.find(id) else panic("it's one of their mornings")
 
@@ -26,6 +29,9 @@ pub view Ticket(id: Size, mornings: [Size]) {
     </p>
     <div class="served" role="status">
       <div>
+        if color is some(theirs) {
+          <p class="whose"><Name customer={@breakfast.customer} color={theirs}/></p>
+        }
         <p class="order">{menu.describe(@breakfast.order)}</p>
         <p>{calendar.long_date(@breakfast.day)}</p>
       </div>

@@ -46,9 +46,22 @@ fn shine_of(mornings: [Size], is_collected: Bool) -> Shine {
 // An order keeps its color all through a life, so that going back to an old one can be seen.
 pub fn tint(life: Life, chapter: Chapter) -> Color {
   if not chapter.is_collected { return frost }
+  hex(tints[place_of_order(life, chapter) % tints.size])
+}
+
+// How much white is added to a color, or below zero, how much black.
+const shades = [0.0, 0.55, -0.3, 0.3, -0.5, 0.75]
+
+// Beside a pair's sign, each order is a shade of its owner's color.
+pub fn shade(life: Life, chapter: Chapter, color: Color) -> Color {
+  if not chapter.is_collected { return frost }
+  amount = shades[place_of_order(life, chapter) % shades.size]
+  color.toward(hex(if amount < 0.0 { 0x000000 } else { 0xffffff }), amount.abs())
+}
+
+fn place_of_order(life: Life, chapter: Chapter) -> Size {
   orders = Set.of((life.chapters + life.exceptions).map(other => other.order)).keys()
-  place = orders.find(chapter.order) else panic("the chapter is one of this life's")
-  hex(tints[place % tints.size])
+  orders.find(chapter.order) else panic("the chapter is one of this life's")
 }
 
 pub fn on_life(cafe: History, life: Life) -> Spotlight {
