@@ -146,6 +146,9 @@ aside .nothing { color: var(--pencil); font-style: italic; }
 
 /* Two lives side by side */
 
+.companions svg { color: var(--pencil); }
+.anyone { margin-top: 0.6rem; }
+
 .name { font-weight: bold; }
 
 .name::before {

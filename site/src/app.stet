@@ -12,7 +12,7 @@ import ./stage { Stage }
 // camera can. The first also zooms, and has narrower claims of its own.
 claim never uses choice.set_picked except [stage.Sign, Story, SideBySide, Welcome, let_go, address.open_link]
 
-claim never uses choice.set_partner except [SideBySide, address.open_link]
+claim never uses choice.set_partner except [Story, SideBySide, address.open_link]
 
 claim never uses choice.set_filter except [Welcome]
 

@@ -1,16 +1,17 @@
-import text_search
-import widgets/combobox
 import ../cafe/cast
 import ../cafe/life { life_of }
-import ../cafe/telling
 import ../selection
 import ../world
+import ./search { Search, summary }
 import ./tray { Tray }
 
-const most_suggestions = 8
-
 pub view Regulars() {
-  <Search/>
+  <Search
+    label="Find a customer"
+    hint="Find one of {world.cafe.names.size.with_commas()} customers"
+    no_match="Nobody of that name has been in."
+    on.pick={introduce(value)}
+  />
   <h3>"Some regulars"</h3>
   <ul class="rows regulars">
     for customer in 0..cast.size { <li><Regular customer={customer}/></li> }
@@ -33,39 +34,4 @@ view Regular(customer: Size) {
 fn introduce(customer: Size) {
   selection.introduce(customer)
   Window.focus("back")
-}
-
-fn summary(mornings: [Size]) -> Text {
-  "{telling.count(mornings)} · {telling.years(world.cafe.ledger, mornings)}"
-}
-
-view Search() {
-  var query = ""
-  live matches = customers_named(@query)
-
-  <combobox.Combobox
-    aria-label="Find a customer"
-    placeholder="Find one of {world.cafe.names.size.with_commas()} customers"
-    mode={:auto_highlight}
-    no_options="Nobody of that name has been in."
-    text={@query}
-    options={@matches}
-    on.input={@query = value}
-    on.pick={introduce(value)}
-  >
-    view row(customer) {
-      "{world.name_of(customer)} " <small>{summary(world.cafe.ledger.mornings_of(customer))}</small>
-    }
-  </combobox.Combobox>
-}
-
-fn customers_named(query: Str) -> List<Size> {
-  wanted = query.words().list().join(" ")
-  var found = List<Size>()
-  for customer, name in world.cafe.names {
-    if text_search.contains(name, wanted) { found.push(customer) }
-    if found.size == most_suggestions { break }
-  }
-
-  found
 }

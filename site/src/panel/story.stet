@@ -8,6 +8,7 @@ import ../selection
 import ../sign/pigment { Color }
 import ../sign/spotlight
 import ../world
+import ./companions { Companions }
 import ./ticket { Ticket }
 import ./tray { Tray }
 
@@ -34,6 +35,7 @@ pub view Story(story: Life, picked: Size) {
     <h3>"Except"</h3>
     <Exceptions story={story} picked={picked}/>
   }
+  <Companions customer={story.customer}/>
 }
 
 // `color` is theirs in a pair.

@@ -82,7 +82,7 @@ test "the slip leads to whoever else was in that morning" {
   set_time_limit(120s)
   tab = open_on_marta()
   tab.click(css(".chapters li:nth-child(2) button"))
-  expect not tab.is_visible("Tomas Reyes")
+  expect not tab.has_text(css(".company"), "Tomas Reyes")
   tab.click("The morning before")
   tab.click("Tomas Reyes")
   expect tab.texts(css("h2")) == ["Tomas Reyes"]
@@ -157,7 +157,7 @@ test "the slip has the breakfast's own time and seat" {
   expect tab.texts(css(".serial span:last-child")) == ["8:{past_eight} · the hatch"]
 }
 
-const seat_lines = css(".rows .words > :last-child")
+const seat_lines = css(":is(.chapters, .exceptions) .words > :last-child")
 
 test "a row whose mornings were at several seats gives the count at each" {
   set_time_limit(120s)
