@@ -162,15 +162,72 @@ aside .nothing { color: var(--pencil); font-style: italic; }
   box-shadow: inset 0 0 0 1px rgb(42 21 32 / 0.25);
 }
 
+/* The chart. Everything in it is placed by its share of the thirty years. */
+
+.chart { margin: 1rem 0 0; container-type: inline-size; font-size: 0.88rem; }
+.chart p { display: flex; flex-wrap: wrap; align-items: baseline; justify-content: space-between; }
+.bands { display: grid; gap: 2px; margin-top: 0.2rem; }
+.band, .shared, .years { position: relative; }
+.band { height: 1.6rem; background: var(--slip); box-shadow: inset 0 0 0 1px var(--rule); }
+.shared { height: 0.5rem; }
+.band > *, .shared > * { position: absolute; top: 0; height: 100%; }
+
+.chart .chapter {
+  display: grid;
+  place-content: center;
+  min-width: 3px;
+  box-shadow: inset 0 0 0 0.5px rgb(42 21 32 / 0.6);
+}
+
+.chart .tray canvas { width: 4cqw; height: 4cqw; margin: 0; }
+.chart .spell { min-width: 2px; background: var(--board); }
+
+.chart .away {
+  background: radial-gradient(var(--pencil) 0.9px, transparent 1.2px) left / 4px 4px repeat-x;
+}
+
+.chart .guide {
+  z-index: 1;
+  top: 100%;
+  height: calc(2.1rem + 4px);
+  border-left: 1px dashed var(--ink);
+  pointer-events: none;
+}
+
+.shared + .band .guide { top: auto; bottom: 100%; }
+
+.years { height: 1.3rem; color: var(--pencil); font-size: 0.75rem; }
+.years span { position: absolute; padding-top: 4px; translate: -50%; }
+
+.years span::before {
+  content: "";
+  position: absolute;
+  top: 0;
+  left: 50%;
+  height: 4px;
+  border-left: 1px solid;
+}
+
+.chart .key { font-size: 0.8rem; }
+.key i { display: inline-block; width: 1rem; height: 0.5rem; margin: 0 0.3rem 0 0.7rem; }
+
 .together li + li { border-top: 1px dashed var(--rule); }
-.together button { display: grid; gap: 0.15rem; }
+.together button { display: grid; grid-template-columns: minmax(0, 1fr); gap: 0.15rem; }
 .had { display: flex; align-items: center; gap: 0.5rem; font-size: 0.9rem; line-height: 1.2; }
 .had .what { display: block; }
 .had .what, .together .when { margin-left: 0.95rem; }
 .had .tray canvas { width: 1.9rem; height: 1.9rem; }
 
 .life hgroup { margin: 1.4rem 0 0.4rem; font-size: 0.9rem; }
-.life h3 { margin: 0; color: var(--board); font-size: 1.25rem; letter-spacing: 0; text-transform: none; }
+
+.life h3 {
+  margin: 0;
+  color: var(--board);
+  font-size: 1.25rem;
+  letter-spacing: 0;
+  text-transform: none;
+}
+
 .life h4 { margin-top: 0.7rem; }
 
 /* The slip for one breakfast. Its height is steady, so that the slider stays under the hand. */
@@ -195,6 +252,7 @@ aside .nothing { color: var(--pencil); font-style: italic; }
 }
 
 .served { display: flex; align-items: center; gap: 0.5rem; min-height: 5.6rem; font-size: 0.88rem; }
+.served:has(.whose) { min-height: 6.8rem; }
 .served > div { flex: 1; }
 .served .tray { flex-wrap: wrap; justify-content: center; max-width: 4.4rem; }
 .served .order { font-size: 1.05rem; }

@@ -9,6 +9,7 @@ import ../selection
 import ../sign/pigment { Color }
 import ../sign/spotlight { first_color, second_color }
 import ../world
+import ./chart { Chart }
 import ./name { Name }
 import ./story { Chapters, Exceptions }
 import ./ticket { Ticket }
@@ -36,6 +37,7 @@ pub view SideBySide(lives: TwoLives, picked: Size) {
     mornings={@owner.mornings}
     color={if @is_firsts { first_color } else { second_color }}
   />
+  <Chart lives={lives}/>
   <Together lives={lives} picked={picked}/>
   <OneOfThem story={lives.first} picked={picked} color={first_color}/>
   <OneOfThem story={lives.second} picked={picked} color={second_color}/>

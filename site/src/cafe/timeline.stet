@@ -1,0 +1,48 @@
+// Where a life falls in the thirty years, for a chart.
+import ./ledger { Ledger }
+import ./life { Life }
+import ./telling
+
+// Mornings this many days apart would touch on the chart anyway.
+const longest_gap = 28
+
+// From one day up to, but not including, another.
+pub data Span { from: Int, until: Int }
+
+// There's a span for each of the life's chapters, and for each absence that its rows mention.
+pub data Band { chapters: List<Span> = [], absences: List<Span> = [] }
+
+// A chapter lasts until the next one begins, unless they stayed away in between.
+pub fn band_of(ledger: Ledger, life: Life) -> Band {
+  var band = Band {}
+  for at, chapter in life.chapters {
+    from = ledger.breakfasts[chapter.first()].day
+    var until: Int = ledger.breakfasts[chapter.last()].day + 1
+    if life.chapters.get(at + 1) is some(next) {
+      back = ledger.breakfasts[next.first()].day
+      if telling.absence(ledger, chapter, next) is none {
+        until = back
+      } else {
+        band.absences.push(Span { from: until, until: back })
+      }
+    }
+
+    band.chapters.push(Span { from, until })
+  }
+
+  band
+}
+
+// These mornings, with those that are close joined up. The oldest has to be first.
+pub fn spells(ledger: Ledger, mornings: [Size]) -> List<Span> {
+  var found = List<Span>()
+  for day in mornings.map(id => ledger.breakfasts[id].day) {
+    if found.last() is some(latest) and day - latest.until < longest_gap {
+      found[found.size - 1].until = day + 1
+    } else {
+      found.push(Span { from: day, until: day + 1 })
+    }
+  }
+
+  found
+}
