@@ -3,6 +3,11 @@ import ./calendar { Day, date_of, day_and_month, month_and_year, short_date }
 import ./ledger { Ledger }
 import ./life { Chapter, seat_counts }
 import ./menu
+import ./together { Meeting, own_mornings }
+
+pub fn together(meetings: [Meeting]) -> Text {
+  if meetings.is_empty() { "Never in together" } else { "{count(own_mornings(meetings))} together" }
+}
 
 // In all of these, `mornings` are ids in the ledger. There's at least one, and the oldest is first.
 fn ends(ledger: Ledger, mornings: [Size]) -> (Day, Day) {

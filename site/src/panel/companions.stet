@@ -1,7 +1,7 @@
 // The way from one life to a pair.
 import icons { Icon }
 import ../cafe/telling
-import ../cafe/together { Companion, often_in_with, own_mornings }
+import ../cafe/together { Companion, mornings_together, often_in_with, own_mornings }
 import ../selection
 import ../viewpoint
 import ../world
@@ -34,7 +34,11 @@ pub view Companions(customer: Size) {
       no_match="Nobody else of that name has been in."
       leaving_out={customer}
       on.pick={choose(value)}
-    />
+    >
+      view detail(other) {
+        {telling.together(mornings_together(world.cafe.ledger, customer, other))}
+      }
+    </Search>
   </div>
 }
 

@@ -45,8 +45,10 @@ test "the search offers anyone else, even if they were never in together" {
   tab = open_cafe(address: "/?breakfast=5201")
   tab.type("Find someone else", "tomas")
   expect tab.is_visible("Nobody else of that name has been in.")
+  tab.type("Find someone else", "marta")
+  expect tab.texts(role(:option)) == ["Marta Quill 65 mornings together"]
   tab.type("Find someone else", "reyes")
-  expect tab.texts(role(:option)) == ["Pia Reyes-Quill 78 mornings · 2025–2026"]
+  expect tab.texts(role(:option)) == ["Pia Reyes-Quill Never in together"]
   tab.press("enter")
   expect sign_says(tab) == "Tomas Reyes & Pia Reyes-Quill: Never in together."
   expect tab.is_visible("These two were never in together.") and tab.count(css(".together")) == 0

@@ -1,8 +1,9 @@
 import ../cafe/cast
 import ../cafe/life { life_of }
+import ../cafe/telling
 import ../selection
 import ../world
-import ./search { Search, summary }
+import ./search { Search }
 import ./tray { Tray }
 
 pub view Regulars() {
@@ -11,7 +12,9 @@ pub view Regulars() {
     hint="Find one of {world.cafe.names.size.with_commas()} customers"
     no_match="Nobody of that name has been in."
     on.pick={introduce(value)}
-  />
+  >
+    view detail(customer) { {summary(world.cafe.ledger.mornings_of(customer))} }
+  </Search>
   <h3>"Some regulars"</h3>
   <ul class="rows regulars">
     for customer in 0..cast.size { <li><Regular customer={customer}/></li> }
@@ -34,4 +37,8 @@ view Regular(customer: Size) {
 fn introduce(customer: Size) {
   selection.introduce(customer)
   Window.focus("back")
+}
+
+fn summary(mornings: [Size]) -> Text {
+  "{telling.count(mornings)} · {telling.years(world.cafe.ledger, mornings)}"
 }

@@ -1,15 +1,11 @@
 import text_search
 import widgets/combobox
-import ../cafe/telling
 import ../world
 
 const most_suggestions = 8
 
-pub fn summary(mornings: [Size]) -> Text {
-  "{telling.count(mornings)} · {telling.years(world.cafe.ledger, mornings)}"
-}
-
-pub view Search(label: Str, hint: Str, no_match: Str, leaving_out: Size? = none, on.pick: Size) {
+// `detail` is what a suggestion says after the name.
+pub view Search(label: Str, hint: Str, no_match: Str, leaving_out: Size? = none, on.pick: Size, detail: view(Size)) {
   var query = ""
   live matches = customers_named(@query, leaving_out)
 
@@ -24,7 +20,7 @@ pub view Search(label: Str, hint: Str, no_match: Str, leaving_out: Size? = none,
     on.pick={on.pick(value)}
   >
     view row(customer) {
-      "{world.name_of(customer)} " <small>{summary(world.cafe.ledger.mornings_of(customer))}</small>
+      "{world.name_of(customer)} " <small>detail(customer)</small>
     }
   </combobox.Combobox>
 }

@@ -26,13 +26,11 @@ pub fn advertising(cafe: History, life: Life, id: Size) -> Wording {
 }
 
 pub fn pairing(cafe: History, lives: TwoLives) -> Wording {
-  headline = "{cafe.names[lives.first.customer]} & {cafe.names[lives.second.customer]}"
   mornings = own_mornings(lives.meetings)
-  if mornings.is_empty() { return Wording { headline, ribbon: "Never in together" } }
   Wording {
-    headline,
-    ribbon: "{telling.count(mornings)} together",
-    footnote: telling.years(cafe.ledger, mornings),
+    headline: "{cafe.names[lives.first.customer]} & {cafe.names[lives.second.customer]}",
+    ribbon: telling.together(lives.meetings),
+    footnote: if mornings.is_empty() { "" } else { telling.years(cafe.ledger, mornings) },
   }
 }
 
