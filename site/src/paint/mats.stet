@@ -29,11 +29,17 @@ pub type Pantry { small: Shelf, large: Shelf }
 
 pub fn Pantry.new() -> Pantry { Pantry { small: Shelf(56.0), large: Shelf(280.0) } }
 
-pub fn Pantry.paint_mat(self, pen: Pen, id: Size, color: Color, scale: F64) {
+// Words that can be read on any mat once it's been dimmed.
+const moonlight = "#dcd8e4"
+
+fn labeling(scale: F64) -> F64 { ramp(scale, 62.0, 84.0) }
+
+// As `dusk` falls, the mat's own words give way to those of `paint_dimmed_label`.
+pub fn Pantry.paint_mat(self, pen: Pen, id: Size, color: Color, scale: F64, dusk: F64 = 0.0) {
   breakfast = world.breakfast(id)
   center = world.center_of(id)
   laid = ramp(scale, plate_scale, 36.0)
-  labeled = ramp(scale, 62.0, 84.0)
+  labeled = labeling(scale)
   dabs.paint_dab(pen, id, color, roundness: laid)
 
   // The plates slide up to make room for the words.
@@ -45,9 +51,13 @@ pub fn Pantry.paint_mat(self, pen: Pen, id: Size, color: Color, scale: F64) {
 
   faint(
     pen,
-    labeled,
+    labeled * (1.0 - dusk),
     () => label(pen, breakfast, center, if color.is_dark() { "white" } else { ink }),
   )
+}
+
+pub fn paint_dimmed_label(pen: Pen, id: Size, scale: F64, dusk: F64) {
+  faint(pen, labeling(scale) * dusk, () => label(pen, world.breakfast(id), world.center_of(id), moonlight))
 }
 
 fn Pantry.lay(self, pen: Pen, order: Order, place: Point, scale: F64) {

@@ -60,6 +60,7 @@ pub fn Studio.paint(edit self, pen: Pen, picture: Picture) -> Bool {
     pen.fill_rect(visible.left, visible.top, visible.width(), visible.height())
   })
 
+  paint_dimmed_labels(pen, picture)
   board.paint_words(pen, picture.lettering)
   @paint_spotlight(pen, picture)
   is_sharp
@@ -73,10 +74,18 @@ fn Studio.paint_breakfasts(edit self, pen: Pen, picture: Picture) -> Bool {
   }
 
   for id in world.octopus.mosaic.within(visible.grown(1.0)).sorted() {
-    @pantry.paint_mat(pen, id, world.color_of(id), scale)
+    @pantry.paint_mat(pen, id, world.color_of(id), scale, dusk: picture.dusk)
   }
 
   true
+}
+
+// These go over the dusk, which would turn any color under it to gray.
+fn paint_dimmed_labels(pen: Pen, picture: Picture) {
+  if picture.dusk == 0.0 or not picture.camera.shows_plates() { return }
+  for id in world.octopus.mosaic.within(picture.camera.visible().grown(1.0)) {
+    mats.paint_dimmed_label(pen, id, picture.camera.scale(), picture.dusk)
+  }
 }
 
 // She watches the picked breakfast, and her face falls at the ones that nobody came for.

@@ -1,3 +1,5 @@
+import colors
+import palette
 import test_tabs { BrowserTab, TestColor, css }
 import ../cafe/history
 import ../cafe/life { life_of }
@@ -98,4 +100,23 @@ test "close up, each mat of a pair has its trail's color, and is pale together" 
   tab.click("See the plate")
   color = color_at(tab, middle(tab) + Point(-56.0, 17.0))
   expect (hue_of(color), is_pale(color)) == (hue, is_together)
+}
+
+fn contrast(a: TestColor, b: TestColor) -> F64 {
+  palette.contrast(colors.rgb(u8(a.r), u8(a.g), u8(a.b)), colors.rgb(u8(b.r), u8(b.g), u8(b.b)))
+}
+
+test "the name and date on a dimmed plate are easy to read, and a lit plate still stands out" {
+  set_time_limit(120s)
+  tab = open_cafe(address: each("/?breakfast=21", "/?breakfast=21&with=5201"))
+  tab.click("See the plate")
+  offset = dab_of("Milo Nguyen", "1997-03-18").center - dab_of("Marta Quill", "1997-01-04").center
+  milos = middle(tab) + offset * camera.reading_scale
+  mat = color_at(tab, milos + Point(0.0, 63.0))
+  for below_center in [31.0, 48.0] {
+    line = List.filled_by(30, x => color_at(tab, milos + Point(F64(x) - 15.0, below_center)))
+    expect line.any(color => contrast(color, mat) >= 4.5)
+  }
+
+  expect contrast(color_at(tab, middle(tab) + Point(0.0, 63.0)), mat) >= 3.0
 }
