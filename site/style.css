@@ -58,7 +58,7 @@ canvas.sign.pickable { cursor: pointer; }
 .glance.leftward { --across: calc(-100% - 14px); }
 .glance.upward { --down: calc(-100% - 14px); }
 
-.so-far {
+.so-far, .whereabouts {
   position: absolute;
   bottom: 0.5rem;
   left: 0.5rem;
@@ -70,6 +70,7 @@ canvas.sign.pickable { cursor: pointer; }
   pointer-events: none;
 }
 
+.whereabouts { box-shadow: 0 1px 6px rgb(0 0 0 / 0.5); font-size: 0.9rem; font-weight: bold; }
 .so-far strong { margin-right: 0.3rem; color: var(--red); font-size: 1.3rem; }
 
 /* The panel beside it */

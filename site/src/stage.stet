@@ -23,6 +23,12 @@ var resting_at: Point? = none
 
 live hovered = if @resting_at is some(pixel) { selection.breakfast_at(pixel) } else { none }
 
+live in_the_middle: Size? = if viewpoint.camera.shows_plates() {
+  world.octopus.mosaic.in_the_middle_of(viewpoint.camera.visible())
+} else {
+  none
+}
+
 live wanted = Picture {
   camera: viewpoint.camera,
   density: @density,
@@ -127,6 +133,7 @@ pub view Stage() {
     <Sign/>
     if @hovered is some(id) and @resting_at is some(pixel) { <Glance id={id} pointer={pixel}/> }
     if 0 < transitions.served < breakfast_count { <Tally served={transitions.served}/> }
+    if @in_the_middle is some(id) { <Whereabouts id={id}/> }
     <Buttons
       can_zoom_in={viewpoint.can_zoom_in}
       can_zoom_out={viewpoint.can_zoom_out}
@@ -162,4 +169,11 @@ view Tally(served: Size) {
   live year = calendar.date_of(world.breakfast(served - 1).day).year
 
   <p class="so-far"><strong>{@year}</strong> " {served.with_commas()} served"</p>
+}
+
+view Whereabouts(id: Size) {
+  live breakfast = world.breakfast(id)
+  live seat = if @breakfast.seat == :hatch { "The hatch" } else { "Stool {Int(@breakfast.seat)}" }
+
+  <p class="whereabouts">"{@seat} · {calendar.month_and_year(@breakfast.day)}"</p>
 }

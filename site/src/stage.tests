@@ -1,7 +1,7 @@
 import test_tabs { BrowserTab, css, wait }
 import ./helpers {
-  canvas, click_at, color_at, dab_of, double_click_at, from_afar, glance_at, is_octopus, middle,
-  open_cafe, press_and_lift, sign_says,
+  address_of, canvas, click_at, color_at, dab_of, double_click_at, from_afar, glance_at, is_octopus,
+  middle, open_cafe, press_and_lift, sign_says,
 }
 
 with test_tabs
@@ -209,4 +209,43 @@ test "a click doesn't undo a choice that's made just after it" {
     wait(1s)
     expect sign_says(tab).starts_with(words)
   }
+}
+
+fn caption(tab: BrowserTab) -> List<Text> { tab.texts(css(".whereabouts")) }
+
+test "close up, a caption says where you are, and going there and back keeps the pair" {
+  set_time_limit(120s)
+  link = "/?breakfast=21&with=5201"
+  tab = open_cafe(address: link)
+  tab.click("See the plate")
+  expect caption(tab) == ["Stool 7 · Jan 1997"] and address_of(tab) == link
+  tab.click("See the sign")
+  expect caption(tab) == []
+  double_click_at(tab, from_afar(tab, Point(-110.0, -110.0)))
+  wait(2s)
+  expect tab.is_enabled("Zoom out") and tab.address() == link
+  expect sign_says(tab).starts_with("Marta Quill & Tomas Reyes")
+}
+
+test "the caption follows the view, needs no pick, and goes over the bare board" {
+  set_time_limit(120s)
+  tab = open_cafe(address: "/?breakfast=31131")
+  tab.resize(320, 640)
+  tab.click("See the plate")
+  tab.press("escape")
+  expect caption(tab) == ["The hatch · Jul 2006"]
+  expect not tab.bounding_box(css(".whereabouts")).overlaps(tab.bounding_box("Zoom in"))
+
+  for _ in 0..12 { tab.press_in(canvas, "up") }
+  under = glance_at(tab, middle(tab))[2].words().list()
+  expect under[1..3] != ["Jul", "2006"] and caption(tab) == ["The hatch · {under[1]} {under[2]}"]
+
+  tab.resize(1280, 784)
+  tab.click("Show all")
+  for _ in 0..4 {
+    double_click_at(tab, from_afar(tab, Point(250.0, -200.0)))
+    wait(600ms)
+  }
+
+  expect caption(tab) == []
 }

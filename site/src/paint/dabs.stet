@@ -2,6 +2,7 @@
 // sheet, and again on sharper tiles wherever someone looks closely.
 import ../noise { wobble }
 import ../sign/lattice
+import ../sign/mosaic { mat_radius }
 import ../sign/pigment { Color }
 import ../sign/point { Point, Rect }
 import ../world
@@ -11,8 +12,6 @@ const coarse_detail = 3
 const tile_pixels = 384
 const most_tiles = 160
 const new_tiles_a_frame = 2
-
-pub const mat_radius = 0.465
 
 // `roundness` is from 0 to 1, and turns a brush mark into a place mat.
 pub fn paint_dab(pen: Pen, id: Size, color: Color, roundness: F64 = 0.0) {

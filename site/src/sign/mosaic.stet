@@ -5,6 +5,8 @@ import ./lattice { Cell, cell_count }
 import ./point { Point, Rect }
 import ./survey { Limb, Spot, run_to_the_tip, share_no_cell }
 
+pub const mat_radius = 0.465
+
 // `spots` goes from a breakfast's id to its place, and `occupants` from a cell back to the id.
 pub type Mosaic { pub readonly spots: List<Spot>, occupants: List<Size?> }
   claim @occupants.size == cell_count
@@ -50,6 +52,16 @@ pub fn Mosaic.nearest(self, point: Point, reach: F64, is_wanted: fn(Size) -> Boo
     .filter(id => { is_wanted(id) and (@center(id) - point).length() <= reach })
 
   nearby.min_by(id => (@center(id) - point).length())
+}
+
+// The breakfast that's nearest the middle of this view, unless none of its mat is in it.
+pub fn Mosaic.in_the_middle_of(self, view: Rect) -> Size? {
+  middle = Point(view.left + view.right, view.top + view.bottom) / 2.0
+  farthest = Point(view.width(), view.height()).length() / 2.0 + mat_radius
+
+  // The first search is far quicker, and finds one wherever the middle is on her.
+  id = try (@nearest(middle, 1.0, _ => true) else @nearest(middle, farthest, _ => true))
+  if view.distance_to(@center(id)) < mat_radius { id } else { none }
 }
 
 // `girths` has an entry for each seat.

@@ -98,3 +98,24 @@ test "every breakfast keeps its number, customer, date, time, order, seat and pl
 
   expect codec.hex(all.digest()[..8]) == "b43c598d173a859f"
 }
+
+test "the breakfast in the middle is the nearest of all, so long as some of its mat is in view" {
+  set_time_limit(120s)
+  dabs = lay_out(history.thirty_years().ledger.breakfasts).mosaic
+  all = List.filled_by(dabs.spots.size, id => Size(id))
+  var outcomes = Set<Text>()
+
+  // This slides a tall view off the side of her head.
+  for step in 0..60 {
+    middle = Point(80.0 + F64(step) / 5.0, -110.0)
+    view = Rect { left: middle.x - 2.0, top: -122.0, right: middle.x + 2.0, bottom: -98.0 }
+    id = all.min_by(it => (dabs.center(it) - middle).length()) else panic("there are dabs")
+    beyond = view.left - dabs.center(id).x
+    outcomes.add(
+      if beyond <= 0.0 { "inside" } else if beyond < 0.465 { "partly" } else { "outside" }
+    )
+    expect dabs.in_the_middle_of(view) == if beyond < 0.465 { some(id) } else { none }
+  }
+
+  expect outcomes.size == 3
+}

@@ -24,6 +24,10 @@ pub fn Rect.has(self, point: Point) -> Bool {
   @left <= point.x <= @right and @top <= point.y <= @bottom
 }
 
+pub fn Rect.distance_to(self, point: Point) -> F64 {
+  (point - Point(point.x.clamp(@left, @right), point.y.clamp(@top, @bottom))).length()
+}
+
 pub fn Rect.grown(self, margin: F64) -> Rect {
   Rect {
     left: @left - margin,
