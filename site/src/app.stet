@@ -10,7 +10,14 @@ import ./stage { Stage }
 
 // Only these can change the pick, the pair or the filter, so nothing that moves or follows the
 // camera can. The first also zooms, and has narrower claims of its own.
-claim never uses choice.set_picked except [stage.Sign, Story, SideBySide, Welcome, let_go, address.open_link]
+claim never uses choice.set_picked except [
+  stage.Sign,
+  Story,
+  SideBySide,
+  Welcome,
+  let_go,
+  address.open_link,
+]
 
 claim never uses choice.set_partner except [Story, SideBySide, address.open_link]
 
@@ -32,7 +39,11 @@ view Page() {
 
     // Escape takes a pair or a life away, so a focus that's inside it has to be put somewhere.
     if selection.lives is some(lives) and choice.picked is some(id) {
-      <aside aria-label="Two customers" key={(lives.first.customer, lives.second.customer)} on.keydown.escape={Window.focus("welcome")}>
+      <aside
+        aria-label="Two customers"
+        key={(lives.first.customer, lives.second.customer)}
+        on.keydown.escape={Window.focus("welcome")}
+      >
         <SideBySide lives={lives} picked={id}/>
       </aside>
     } else if selection.story is some(life) and choice.picked is some(id) {

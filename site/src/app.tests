@@ -39,7 +39,7 @@ test "on a phone, the sign stays in view above a life" {
   expect sign.y == 0.0 and sign.height <= tab.bounding_box(css("h2")).y < 500.0
 }
 
-type Panel = regulars | kept_warm | second_morning | last_morning_but_one
+type Panel = regulars | kept_warm | second_morning | last_morning_but_one | pair
 
 fn go_to(tab: BrowserTab, panel: Panel) {
   tab.press_in(canvas, "escape")
@@ -47,6 +47,11 @@ fn go_to(tab: BrowserTab, panel: Panel) {
   if panel is :second_morning | :last_morning_but_one {
     tab.click(css(".regulars button", showing: "Marta Quill"))
     tab.type("Their mornings", if panel == :second_morning { "1" } else { "1532" })
+  }
+
+  if panel == :pair {
+    tab.click(css(".regulars button", showing: "Tomas Reyes"))
+    tab.click(css(".companions button", showing: "Marta Quill"))
   }
 }
 
@@ -75,4 +80,9 @@ test "Enter or Escape on any control leaves something focused" {
 test "clicking about at random breaks nothing" {
   set_time_limit(300s)
   open_cafe().run_random_steps(40)
+}
+
+test "clicking about at random in a pair breaks nothing" {
+  set_time_limit(300s)
+  open_cafe(address: "/?breakfast=31131&with=19865").run_random_steps(40)
 }

@@ -162,6 +162,19 @@ test "zooming by any means, at any kind of place, leaves the pick and the filter
   }
 }
 
+test "zooming by any means leaves a pair alone, even on the board or a stranger's dab" {
+  set_time_limit(300s)
+  tab = open_cafe(address: "/?breakfast=21&with=5201")
+  place = each(Point(-110.0, -110.0), forehead)
+  before = looking_at(tab)
+  for means in Means.all {
+    zoom_in(tab, means, from_afar(tab, place))
+    wait(1s)
+    expect (means, tab.is_enabled("Zoom out"), looking_at(tab)) == (means, true, before)
+    tab.click("Show all")
+  }
+}
+
 test "going to the plate and back leaves the pick and the filter alone" {
   set_time_limit(120s)
   tab = open_cafe()

@@ -45,7 +45,7 @@ pub fn paint_halo(pen: Pen, strand: Strand, camera: Camera) {
 
 // Close up, a morning together is hemmed with its trail's color.
 pub fn paint_hem(pen: Pen, id: Size, color: Color) {
-  ring(pen, world.center_of(id), 0.455, 0.055, color.css())
+  ring(pen, world.center_of(id), 0.447, 0.046, color.css())
 }
 
 pub fn paint_tags(pen: Pen, all: [Tied], camera: Camera) {
