@@ -13,7 +13,9 @@ pub var picked: Size? = none
 pub var paired: Pair? = none
 pub var filter = Filter.everything
 
-tested claim if @paired is some(both) { both.survives(world.cafe.ledger, @picked) }
+tested claim if @paired is some(both) {
+  @picked is some(id) and [both.first, both.second].has(world.cafe.ledger.breakfasts[id].customer)
+}
 
 pub fn set_picked(id: Size?) {
   @picked = id

@@ -145,6 +145,7 @@ pub view Stage() {
 view Sign() {
   // So the wheel, a pinch, a drag, the zoom keys and a resize can't pick.
   claim never uses choice.set_picked except [lift_pointer, pick_middle]
+  claim never uses choice.set_partner
   claim never uses choice.set_filter
   claim never uses viewpoint.zoom_by except [lift_pointer]
 

@@ -57,7 +57,11 @@ pub fn Pantry.paint_mat(self, pen: Pen, id: Size, color: Color, scale: F64, dusk
 }
 
 pub fn paint_dimmed_label(pen: Pen, id: Size, scale: F64, dusk: F64) {
-  faint(pen, labeling(scale) * dusk, () => label(pen, world.breakfast(id), world.center_of(id), moonlight))
+  faint(
+    pen,
+    labeling(scale) * dusk,
+    () => label(pen, world.breakfast(id), world.center_of(id), moonlight),
+  )
 }
 
 fn Pantry.lay(self, pen: Pen, order: Order, place: Point, scale: F64) {

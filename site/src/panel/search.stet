@@ -5,7 +5,14 @@ import ../world
 const most_suggestions = 8
 
 // `detail` is what a suggestion says after the name.
-pub view Search(label: Str, hint: Str, no_match: Str, leaving_out: Size? = none, on.pick: Size, detail: view(Size)) {
+pub view Search(
+  label: Str,
+  hint: Str,
+  no_match: Str,
+  leaving_out: Size? = none,
+  on.pick: Size,
+  detail: view(Size),
+) {
   var query = ""
   live matches = customers_named(@query, leaving_out)
 

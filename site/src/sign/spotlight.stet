@@ -4,7 +4,7 @@ import ../cafe/kept_warm { vigils }
 import ../cafe/ledger { Ledger }
 import ../cafe/life { Chapter, Life }
 import ../cafe/menu { Order }
-import ../cafe/pair { TwoLives }
+import ../cafe/pair { Pair, TwoLives }
 import ../cafe/telling
 import ./pigment { Color, hex }
 
@@ -113,6 +113,17 @@ pub proof fn a_pick_lights_one_customer(cafe: History, picked: Size, other: Size
 }
 
 pub fn on_pair(cafe: History, lives: TwoLives) -> Spotlight {
+  claim every id: Size {
+    result.lit().has(id)
+      == (lives.first.mornings.has(id)
+        or lives.second.mornings.has(id)
+        or any it in lives.meetings { it.own == id or it.other == id })
+  }
+
+  // Just their mornings together stand out.
+  claim result.standing_out()
+    == lives.meetings.map(it => it.own) + lives.meetings.map(it => it.other)
+
   first = trail(cafe.ledger, lives.first, lives.meetings.map(it => it.own), first_color)
   second = trail(cafe.ledger, lives.second, lives.meetings.map(it => it.other), second_color)
 
@@ -120,6 +131,14 @@ pub fn on_pair(cafe: History, lives: TwoLives) -> Spotlight {
   Spotlight {
     strands: [first.apart, second.apart, first.together, second.together, first.left, second.left],
     tags: tags_in(cafe, lives.first, first_color) + tags_in(cafe, lives.second, second_color),
+  }
+}
+
+// Pair any two customers, and a breakfast is lit just when it's one of theirs.
+pub proof fn a_pair_lights_two_customers(cafe: History, both: Pair, id: Size) {
+  spec customer = cafe.ledger.breakfasts.get(id)?.customer
+  claim if both.lives(cafe.ledger) returns lives and on_pair(cafe, lives).lit() returns lit {
+    lit.has(id) == (customer == both.first or customer == both.second)
   }
 }
 
@@ -180,3 +199,7 @@ pub fn on_uncollected(cafe: History) -> Spotlight {
 }
 
 pub fn Spotlight.lit(self) -> List<Size> { @strands.flat_map(strand => strand.mornings) }
+
+spec fn Spotlight.standing_out(self) -> [Size] {
+  @strands.flat_map(strand => if strand.shine == :together { strand.mornings[..] } else { [] })
+}
