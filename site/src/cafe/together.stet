@@ -72,7 +72,6 @@ fn meetings_of(ledger: Ledger, customer: Size) -> List<Meeting> {
   var found = List<Meeting>()
   mornings = ledger.mornings_of(customer)
   for at, own in mornings {
-    invariant are_in_order(found)
     invariant every it in found { at > 0 and it.own <= mornings[at - 1] }
     invariant every it: Meeting {
       found.has(it) == (were_together(ledger, it.own, it.other) and mornings[..at].has(it.own))
@@ -156,7 +155,10 @@ pub fn often_in_with(ledger: Ledger, customer: Size) -> List<Companion> {
   }
 
   claim every later in 0..result.size {
-    every earlier in 0..later { ranks_no_lower(result[earlier], result[later]) }
+    every earlier in 0..later {
+      ranks_no_lower(result[earlier], result[later])
+        and result[earlier].customer != result[later].customer
+    }
   }
 
   // Nobody with three mornings is left off, except by eight who rank no lower.

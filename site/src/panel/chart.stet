@@ -61,9 +61,10 @@ view LifeBand(story: Life, color: Color) {
     for at, span in @band.chapters key at {
       chapter = story.chapters[at]
       tint = shade(story, chapter, color)
+      fate = if chapter.is_collected { "" } else { ", never collected" }
       <span
         class="chapter"
-        title="{menu.describe(chapter.order)}, {telling.dates(world.cafe.ledger, chapter.mornings)}"
+        title="{menu.describe(chapter.order)}{fate} · {telling.dates(world.cafe.ledger, chapter.mornings)}"
         style.left="{percent(span.from)}%"
         style.width="{percent(span.until - span.from)}%"
         style.background-color="rgb({tint.red} {tint.green} {tint.blue})"
