@@ -120,3 +120,11 @@ test "the name and date on a dimmed plate are easy to read, and a lit plate stil
 
   expect contrast(color_at(tab, middle(tab) + Point(0.0, 63.0)), mat) >= 3.0
 }
+
+test "from afar, even one morning together shows in a thick trail" {
+  set_time_limit(120s)
+  tab = open_cafe(address: "/?breakfast=21&with=40757")
+  hers = from_afar(tab, dab_of("Marta Quill", "2009-02-21").center)
+  expect is_pale(color_at(tab, hers))
+  for x in [-3.0, 3.0] { expect color_at(tab, hers + Point(x, 0.0)).b > 110 }
+}

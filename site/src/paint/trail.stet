@@ -11,7 +11,8 @@ import ./crockery
 
 // From afar a dab is about a pixel, so the fewer there are, the larger each is drawn.
 pub fn paint_strand(pen: Pen, strand: Strand, camera: Camera) {
-  is_spark = strand.shine == :spark
+  is_rare_meeting = strand.shine == :together and strand.mornings.size < 40
+  is_spark = strand.shine == :spark or is_rare_meeting
   tag_scale = camera.scale() / camera.tag_unit()
   radius = lit_radius(tag_scale, is_spark) / tag_scale
   visible = camera.visible().grown(1.0)
@@ -19,7 +20,12 @@ pub fn paint_strand(pen: Pen, strand: Strand, camera: Camera) {
   for id in strand.mornings {
     center = world.center_of(id)
     if not visible.has(center) { continue }
-    if is_spark {
+
+    // A few mornings together would be lost in a thick trail, without a glow on top of it.
+    if is_rare_meeting {
+      opacity = 0.55 / F64(strand.mornings.size).sqrt()
+      faint(pen, opacity, () => disc(pen, center, radius + 3.5 / tag_scale, color))
+    } else if is_spark {
       faint(pen, 0.08, () => disc(pen, center, radius * 3.0, color))
     }
 
@@ -33,10 +39,7 @@ pub fn paint_halo(pen: Pen, strand: Strand, camera: Camera) {
   visible = camera.visible().grown(8.0 * pixel + 1.0)
   centers = strand.mornings.map(id => world.center_of(id)).filter(center => visible.has(center))
   color = strand.color.css()
-
-  // Many faint glows add up, but a few have to be stronger.
-  wide = if strand.mornings.size < 10 { 0.3 } else { 0.07 }
-  for (reach, opacity) in [(5.5, wide), (2.0, 0.6)] {
+  for (reach, opacity) in [(5.5, 0.07), (2.0, 0.6)] {
     faint(pen, opacity, () => {
       for center in centers { disc(pen, center, 0.47 + reach * pixel, color) }
     })

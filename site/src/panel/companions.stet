@@ -30,7 +30,7 @@ pub view Companions(customer: Size) {
   <div class="anyone">
     <Search
       label="Find someone else"
-      hint="Or put anyone else beside them"
+      hint="Find anyone to put beside them"
       no_match="Nobody else of that name has been in."
       leaving_out={customer}
       on.pick={choose(value)}
