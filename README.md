@@ -111,31 +111,45 @@ a week from one to the next.**
 were collected. Every count of those mornings agrees with the slips, whichever of them you start
 from.** "Often in with" comes after a life's rows. It has up to eight customers with three or more
 mornings together. Most mornings come first, and in a tie, it's whose breakfast on their first
-morning together has the lower number. Its search offers anyone else.
+morning together has the lower number. Its search offers anyone else, with their count.
+- Proved: two customers' mornings together are just those, once each and in order, and there are as
+  many from either side. Everyone on the list has just those mornings, and is there once, in that
+  order. Nobody with three mornings is left off, unless eight others rank at least as high.
+- Tested: every customer's list against a slow comparison of the slips, the words, and the search.
 
 **Each morning together is in exactly one "Together" row.** There's a row for each combination of
 the two orders and the two seats, in order of first morning.
+- Proved: just that, and that a row's orders and seats are those on all of its slips.
+- Tested: the rows' words, and the breakfast that choosing one picks.
 
 **A pair lights all of those two customers' breakfasts, and no others.** Whoever's first breakfast
-has the lower number is named first, and has the first color, whoever's slip is showing. Mornings
-together stand out in both trails, and uncollected orders look as they do alone. The chart puts
-both lives on one scale, with the same chapters and absences as their rows.
+has the lower number is named first and is gold, whoever's slip is showing, and the other is pink.
+Mornings together are pale in both trails, with a glow from afar and a hem close up. Uncollected
+orders look as they do alone. The chart puts both lives on one scale, with the same chapters and
+absences as their rows, and a dashed line crosses each band where the other person came or went.
+- Proved: who comes first. The pair's spotlight has all of their breakfasts and no others, and marks
+  just their mornings together to stand out.
+- Tested: that the page uses that spotlight, after every event of every page test. Samples of the
+  colors are read back from afar and close up, and two pairs' charts are measured.
 
 **A pair lasts for as long as the pick is one of theirs.** The back button keeps just the one whose
 slip it is, and Escape or the bare board lets go of both. In `/?breakfast=21&with=5201`, `with` is
 the other person's first breakfast. Any of theirs will do, and the address is then put right. A
 `with` that isn't another customer's breakfast, or has no good `breakfast`, is dropped.
+- Tested: links, the ways to stay and leave, and after every event, that the pick is one of theirs.
 
-**Close up, every name can be read, and a caption says where you are.** It has the seat, month and
-year of the breakfast that's nearest the middle, so long as some of its mat is in view.
+**Close up, the names on dimmed plates are easy to read, and a caption says where you are.** It has
+the seat, month and year of the breakfast that's nearest the middle, if any of its mat is in view.
+- Tested: the contrast of one dimmed plate's words, and the caption on an arm, her head and the board.
 
 **Zooming, by any means, leaves the pick, the pair and the filter as they were.**
 - Proved, or checked by the compiler, of every handler and task: nothing on the canvas can change
-  the filter, and no zoom button can change either. The canvas can only change the pick on Enter, or
-  by a click that starts afresh. A double click drops its first half before it zooms. These rest on
-  Stet's experimental model of pages.
+  the filter, and no zoom button can change any of the three. The canvas can only change the pick on
+  Enter, or by a click that starts afresh, and can only change the pair by changing the pick. A
+  double click drops its first half before it zooms. These rest on Stet's experimental model of pages.
 - Tested: each way of zooming is tried on the board, on dabs and on a tag, with and without a pick
-  and the filter. "See the plate" and "See the sign" are only tested.
+  and the filter, and on the board and a dab with a pair. "See the plate" and "See the sign" are
+  only tested.
 
 **A run of clicks only zooms, and a click that stands alone picks.** Clicks or taps on the sign make
 a run when each ends soon enough after the one before, and under 24 pixels from it. In a run of two
@@ -160,7 +174,8 @@ Between a click and a tap, the shorter gap applies.
 in" puts it on the back button, and so does making a pair or going back from one. Leaving a life
 from inside it puts it on the page's title. Leafing to the first or last morning puts it on the
 slider.
-- Tested: Enter and Escape leave something focused, on every control of both lists and of one life.
+- Tested: Enter and Escape leave something focused, on every control of both lists, of one life and
+  of one pair.
 
 **A zoom keeps its point, even while the sign is moving.** A double click starts from what's
 showing. A button starts from where the sign was going, so that quick presses add up.
@@ -173,13 +188,17 @@ chapters go first. An order can still go without, if there's no room near it. Th
 whole sign. Zooming in spreads the dabs out, and a tag that would be in the way moves to the nearest
 clear place. If there's none, they're all placed afresh. They all go at 4.5 times the size.
 The list always has every chapter. The tags of "Never collected" follow the same rules. So do a
-pair's, where each person's orders count separately, and each tag has its owner's color.
+pair's, where each person's orders count separately, and each person gets their chance of one tag
+before either gets a second. A tag has its owner's color, or if it's for uncollected orders, a band
+of it.
 - Proved: at any size and zoom, no tag or its rim overlaps another, or any part of a lit dab. The
   proof takes the sizes that the painter is given. It doesn't cover the strings or a dab's glow, or
   say that any tag is placed.
 - Tested: at seven sizes, every customer has a tag, and none is on her face or the lettering while the
   whole sign shows. In every life and the filter, no second tag takes the room for another order's
-  first, and at five zooms, no order loses its last tag.
+  first, and at five zooms, no order loses its last tag. Pairs of the hand-written regulars, with each
+  other and with those on their lists, are tried at those sizes too. Both have a tag, except that on
+  the smallest phone there's no room for Samuel's beside Marta's.
 
 ## Stet's parts
 
@@ -188,5 +207,7 @@ of extra/zoomable. These were left:
 
 - The `Zoomable` view enlarges markup, and this canvas has to be painted afresh at each zoom.
 - `gestures.Taps` has one time for a mouse and a finger, and doesn't count past two clicks.
+- extra/data_table is for columns to sort and filter. "Often in with" and "Together" are short lists
+  of buttons in a set order, like a life's rows.
 - Tooltips hang on an element, and a dab isn't one.
 - Shortcuts would add nothing, since extra/gestures has the keys but for Enter and Escape.
