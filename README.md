@@ -44,6 +44,19 @@ given, and page tests read back samples of the words and pixels.
 - Checked each time the page opens: the ledger accepts every breakfast that's made up for it.
 - Tested: there are exactly 100,000, no two customers share a name, and no name comes twice in a day.
 
+**She calls each customer by one name, normally their first, and never calls two people the same on
+one day.** That name is in the headline, on their plates, on the tags of "Never collected" and under
+"Also in". Everything else has the full name. The Gull stays "The Gull".
+
+A plate has only a name and a date, so two called "Priya" would be one person on two stools. Where
+namesakes were ever served on the same day, whoever has more mornings keeps the first name, or in a
+tie, whoever came first. The other adds an initial, as in "Priya K", or goes by their full name if
+one of those namesakes has that initial too. Namesakes who never shared a day can be called the same.
+If they're made a pair, its headline gives both an initial, or failing that, their full names.
+
+**Names are written large.** The headline grows to use its room, up to the height of "The Usual". A
+plate's name is as large as fits inside its mat, clear of the dishes and the date.
+
 **Every dab is one particular breakfast, and stays put at any zoom.**
 - Proved: a finished layout has one place for each breakfast, no two share a place, and looking up a
   place gives its breakfast. A layout is only refused if too few places were found on some limb.
