@@ -3,6 +3,7 @@ import random { Rng }
 import ../noise { noise }
 import ./calendar { Day, on }
 import ./cast
+import ./familiar
 import ./habits { Customer }
 import ./ledger { Breakfast, Ledger, Seat }
 import ./menu { Order }
@@ -21,8 +22,9 @@ const closures: [(Day, Day); _] = [
   (on("2020-03-23"), on("2020-07-04")),
 ]
 
-// A breakfast's `customer` is a position in `names`, which begins with the cast.
-pub data History { names: List<Text>, ledger: Ledger }
+// A breakfast's `customer` is a position in `names`, which begins with the cast. Those are full
+// names, and `counter_names` has what she calls the same people.
+pub data History { names: List<Text>, counter_names: List<Text>, ledger: Ledger }
 
 // Everyone who will come, and what's wanted on each day, before anyone has been seated.
 type Bookings {
@@ -51,7 +53,8 @@ pub fn thirty_years() -> History {
     }
   }
 
-  History { names: bookings.names, ledger }
+  counter_names = familiar.counter_names(bookings.names, ledger)
+  History { names: bookings.names, counter_names, ledger }
 }
 
 fn share_of(seat: Seat) -> Int {

@@ -1,0 +1,54 @@
+// What she calls people across the counter.
+import ./ledger { Ledger }
+
+// "The" is nobody's first name.
+fn first_name(name: Str) -> Str {
+  if name.starts_with("The ") { name } else { name.cut(' ').0 }
+}
+
+fn with_initial(name: Str) -> Str { name.first_bytes(first_name(name).size + 2) }
+
+// A name for each of `names`. A plate has only that and a date, so two who were served on the same
+// day can't be called the same, or one person would seem to be on two stools.
+pub fn counter_names(names: [Text], ledger: Ledger) -> List<Text> {
+  standing = standings(names.size, ledger)
+  namesakes = namesakes_on_a_day(names, ledger)
+  List.filled_by(names.size, customer => {
+    name = names[customer]
+    if namesakes[customer].all(other => standing[other] < standing[customer]) {
+      first_name(name)
+    } else if namesakes[customer].all(other => with_initial(names[other]) != with_initial(name)) {
+      with_initial(name)
+    } else {
+      name
+    }
+  })
+}
+
+// A customer stands higher for having more mornings, and then for an earlier first breakfast.
+fn standings(customer_count: Size, ledger: Ledger) -> List<(Int, Int)> {
+  var all = List<(Int, Int)>.filled(customer_count, (0, 0))
+  for id, breakfast in reverse ledger.breakfasts {
+    all[breakfast.customer] = (all[breakfast.customer].0 + 1, -id)
+  }
+
+  all
+}
+
+// For each customer, the others of their first name who were ever served on a day that they were.
+fn namesakes_on_a_day(names: [Text], ledger: Ledger) -> List<List<Size>> {
+  first_names = names.map(name => first_name(name))
+  var found = List.filled(names.size, List<Size>())
+  for id, breakfast in ledger.breakfasts {
+    for earlier in reverse ledger.breakfasts[..id] {
+      if earlier.day != breakfast.day { break }
+      (one, other) = (breakfast.customer, earlier.customer)
+      if first_names[one] == first_names[other] and not found[one].has(other) {
+        found[one].push(other)
+        found[other].push(one)
+      }
+    }
+  }
+
+  found
+}
