@@ -6,7 +6,7 @@ with test_tabs
 test "any of the other person's breakfasts opens the same pair" {
   set_time_limit(120s)
   tab = open_cafe(address: "/?breakfast=21&with={each(5201, 16936)}")
-  expect sign_says(tab) == "Marta Quill & Tomas Reyes: 65 mornings together. 2001–2002."
+  expect sign_says(tab) == "Marta & Tomas: 65 mornings together. 2001–2002."
   expect tab.is_visible("No. 21") and address_of(tab) == "/?breakfast=21&with=5201"
 }
 
@@ -15,7 +15,7 @@ test "a `with` that isn't another customer's breakfast is ignored, and so is one
   tab = open_cafe()
   for other in ["16935", "0", "100001", "tomas", ""] {
     tab.visit("/?breakfast=21&with={other}")
-    expect sign_says(tab).starts_with("Marta Quill's usual") and address_of(tab) == "/?breakfast=21"
+    expect sign_says(tab).starts_with("Marta's usual") and address_of(tab) == "/?breakfast=21"
   }
 
   for query in ["with=5201", "breakfast=0&with=5201"] {

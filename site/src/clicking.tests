@@ -57,7 +57,7 @@ test "an unhurried double click on the bare board zooms, and keeps Marta's trail
   set_time_limit(120s)
   tab = open_cafe(address: martas_link)
   keeping_marta(tab, () => click_often(tab, :mouse, bare_board, 2, 450ms))
-  expect is_closer(tab, 3.0, bare_board) and sign_says(tab).starts_with("Marta Quill's usual")
+  expect is_closer(tab, 3.0, bare_board) and sign_says(tab).starts_with("Marta's usual")
 }
 
 test "an unhurried double click on an arm zooms, and keeps the filter" {

@@ -15,7 +15,7 @@ test "picking a dab dims all but that customer's mornings, and reletters the sig
 
   click_at(tab, from_afar(tab, dab_of("Marta Quill", "2008-05-10").center))
   expect sign_says(tab)
-    == "Marta Quill's usual: two coffees & a very small pancake. 237 mornings · 2006–2011."
+    == "Marta's usual: two coffees & a very small pancake. 237 mornings · 2006–2011."
   expect is_dim(color_at(tab, forehead))
   expect not is_dim(color_at(tab, from_afar(tab, dab_of("Marta Quill", "2015-05-09").center)))
 

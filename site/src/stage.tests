@@ -9,7 +9,7 @@ with test_tabs
 const bare_board = Point(110.0, -110.0)
 const forehead = Point(0.0, -110.0)
 const martas_pancake_tag = Point(220.0, 100.0)
-const martas_first = "Marta Quill's usual: one coffee. 283 mornings · 1997–2002."
+const martas_first = "Marta's usual: one coffee. 283 mornings · 1997–2002."
 
 test "a dab is the same breakfast at every zoom" {
   set_time_limit(120s)
@@ -211,8 +211,8 @@ test "a click doesn't undo a choice that's made just after it" {
   set_time_limit(120s)
   tab = open_cafe()
   for (button, words) in [
-    (css(".regulars li:first-child button"), "Marta Quill's usual: one coffee."),
-    (css(".chapters li:nth-child(2) button"), "Marta Quill's usual: two coffees."),
+    (css(".regulars li:first-child button"), "Marta's usual: one coffee."),
+    (css(".chapters li:nth-child(2) button"), "Marta's usual: two coffees."),
     (css(".back"), "The Usual"),
     (css("[role=tab]", text: "Never collected"), "Kept warm"),
     (css(".vigils li:first-child button"), "Albert Finch"),
@@ -237,7 +237,7 @@ test "close up, a caption says where you are, and going there and back keeps the
   double_click_at(tab, from_afar(tab, Point(-110.0, -110.0)))
   wait(2s)
   expect tab.is_enabled("Zoom out") and tab.address() == link
-  expect sign_says(tab).starts_with("Marta Quill & Tomas Reyes")
+  expect sign_says(tab).starts_with("Marta & Tomas")
 }
 
 test "the caption follows the view, needs no pick, and goes over the bare board" {

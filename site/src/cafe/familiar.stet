@@ -25,6 +25,17 @@ pub fn counter_names(names: [Text], ledger: Ledger) -> List<Text> {
   })
 }
 
+// What she calls two people in one breath, given the full name and the counter name of each. Even
+// namesakes who never shared a day can be made a pair.
+pub fn told_apart(full: (Str, Str), usual: (Str, Str)) -> (Text, Text) {
+  claim if full.0 != full.1 { result.0 != result.1 }
+  claim if usual.0 != usual.1 { result.0 == usual.0 and result.1 == usual.1 }
+
+  if usual.0 != usual.1 { return (usual.0, usual.1) }
+  (one, other) = (with_initial(full.0), with_initial(full.1))
+  if one != other { (one, other) } else { (full.0, full.1) }
+}
+
 // A customer stands higher for having more mornings, and then for an earlier first breakfast.
 fn standings(customer_count: Size, ledger: Ledger) -> List<(Int, Int)> {
   var all = List<(Int, Int)>.filled(customer_count, (0, 0))

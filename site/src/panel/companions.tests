@@ -26,7 +26,7 @@ test "choosing Tomas from Marta's list makes a pair, keeps her slip and shows th
   tab.press_in(row_of("Tomas Reyes"), "enter")
   expect tab.is_visible("No. 21") and address_of(tab) == "/?breakfast=21&with=5201"
   expect tab.is_focused("Marta Quill alone") and tab.is_disabled("Zoom out")
-  expect sign_says(tab) == "Marta Quill & Tomas Reyes: 65 mornings together. 2001–2002."
+  expect sign_says(tab) == "Marta & Tomas: 65 mornings together. 2001–2002."
 }
 
 test "Col's list stops at eight and settles a tie, and orders kept warm aren't mornings together" {
@@ -50,7 +50,7 @@ test "the search offers anyone else, even if they were never in together" {
   tab.type("Find someone else", "reyes")
   expect tab.texts(role(:option)) == ["Pia Reyes-Quill Never in together"]
   tab.press("enter")
-  expect sign_says(tab) == "Tomas Reyes & Pia Reyes-Quill: Never in together."
+  expect sign_says(tab) == "Tomas & Pia: Never in together."
   expect tab.is_visible("These two were never in together.") and tab.count(css(".together")) == 0
   expect tab.is_focused("Tomas Reyes alone")
 }
@@ -82,7 +82,7 @@ test "a held click doesn't undo a pair, and letting go of one brings back the fi
   press_and_lift(tab, from_afar(tab, Point(110.0, -110.0)))
   tab.click(row_of("Ewan Maddern"))
   wait(1s)
-  expect sign_says(tab).starts_with("Ewan Maddern & Col Maddern")
+  expect sign_says(tab).starts_with("Ewan & Col")
   tab.press("escape")
   expect sign_says(tab).starts_with("Kept warm")
 }

@@ -6,7 +6,7 @@ import ../sign/point { Point }
 
 with test_tabs
 
-const marta_and_tomas = "Marta Quill & Tomas Reyes: 65 mornings together. 2001–2002."
+const marta_and_tomas = "Marta & Tomas: 65 mornings together. 2001–2002."
 const bare_board = Point(-110.0, -110.0)
 const tomass_tag = Point(110.0, -110.0)
 
@@ -37,7 +37,7 @@ test "Ruth has a row for each stool on her way to Edith, and a row leads to Edit
   set_time_limit(120s)
   tab = open_cafe(address: "/?breakfast=676&with=16")
   expect tab.texts(css(".whose")) == ["Ruth Abara"]
-  expect sign_says(tab).starts_with("Edith Marsh & Ruth Abara: 1,033 mornings together.")
+  expect sign_says(tab).starts_with("Edith & Ruth: 1,033 mornings together.")
   expect tab.texts(css(".had:first-child .what"))
     == List<Text>.filled(7, "a tea and a bun at stool 1")
   expect tab.texts(css(".had + .had .what")) == List.filled_by(7, at => "one tea at stool {8 - at}")
@@ -54,7 +54,7 @@ test "Ruth has a row for each stool on her way to Edith, and a row leads to Edit
 test "a combination that recurs years later is still one row" {
   set_time_limit(120s)
   tab = open_cafe(address: "/?breakfast=25127&with=1949")
-  expect sign_says(tab).starts_with("Noor Haddad & Iris Penhale: 664 mornings together.")
+  expect sign_says(tab).starts_with("Noor & Iris: 664 mornings together.")
   rows = counts_and_dates(tab)
   expect rows.filter_map(it => it.cut(' ').0.to_int()) == [347, 16, 23, 278]
   expect rows[..2]
@@ -83,7 +83,7 @@ test "following one of the pair keeps it, and following anyone else opens their 
     "back" => {
       tab.press("enter")
       expect address_of(tab) == "/?breakfast=16936" and tab.is_focused("Every breakfast")
-      expect sign_says(tab).starts_with("Tomas Reyes's usual")
+      expect sign_says(tab).starts_with("Tomas's usual")
     }
     else => {
       tab.press("escape")

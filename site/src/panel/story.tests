@@ -52,10 +52,10 @@ test "leafing through the mornings changes the slip and the sign, and stops at e
   tab = open_on_marta()
   tab.click(css(".chapters li:nth-child(2) button"))
   expect slip(tab) == ["Two coffees", "Saturday 8 June 2002"]
-  expect sign_says(tab).starts_with("Marta Quill's usual: two coffees.")
+  expect sign_says(tab).starts_with("Marta's usual: two coffees.")
   tab.click("The morning before")
   expect slip(tab) == ["One coffee", "Saturday 1 June 2002"]
-  expect sign_says(tab).starts_with("Marta Quill's usual: one coffee.")
+  expect sign_says(tab).starts_with("Marta's usual: one coffee.")
 
   tab.type("Their mornings", "0")
   expect slip(tab) == ["One coffee", "Saturday 4 January 1997"]

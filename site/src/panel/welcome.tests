@@ -11,7 +11,7 @@ test "a regular can be chosen from the list, or found by part of their name" {
   expect tab.texts(css(".regulars li:nth-child(13) .words > *"))
     == ["Samuel Okafor", "30 mornings · 1997–2026"]
   tab.click(css(".regulars li:nth-child(13) button"))
-  expect sign_says(tab) == "Samuel Okafor's usual: two teas & two kippers. 24 mornings · 1997–2020."
+  expect sign_says(tab) == "Samuel's usual: two teas & two kippers. 24 mornings · 1997–2020."
   tab.click("Every breakfast")
 
   tab.type("Find a customer", "zzz")
@@ -21,7 +21,7 @@ test "a regular can be chosen from the list, or found by part of their name" {
   tab.type("Find a customer", " MADDERN")
   expect tab.count(role(:option)) == 2
   tab.press("enter")
-  expect sign_says(tab).starts_with("Ewan Maddern's usual: a tea & a kipper.")
+  expect sign_says(tab).starts_with("Ewan's usual: a tea & a kipper.")
 }
 
 test "spare spaces don't hide a customer from the search" {
@@ -53,7 +53,7 @@ test "the filter lights what nobody collected, and leads to the weeks of Albert'
 
   tab.click(css(".vigils li:first-child button"))
   expect tab.texts(css(".served p")) == ["Toast", "Thursday 6 March 2014", "Never collected"]
-  expect sign_says(tab) == "Albert Finch's usual: toast. Kept warm for 49 mornings · 2014."
+  expect sign_says(tab) == "Albert's usual: toast. Kept warm for 49 mornings · 2014."
   tab.press("escape")
   expect sign_says(tab).starts_with("Kept warm")
   tab.click("Every breakfast")
@@ -88,4 +88,14 @@ test "every stretch that was kept warm is listed, the longest first" {
     "Felix Singh",
     "4 mornings · a tea and toast",
   ]
+}
+
+test "the search and the heading keep the full name, and the sign has the first" {
+  set_time_limit(120s)
+  tab = open_cafe()
+  tab.type("Find a customer", "Quill")
+  expect tab.texts(role(:option))
+    == ["Marta Quill 1,534 mornings · 1997–2026", "Pia Reyes-Quill 78 mornings · 2025–2026"]
+  tab.click(css("[role=option]", showing: "Pia Reyes-Quill"))
+  expect sign_says(tab).starts_with("Pia's usual: ") and tab.texts(css("h2")) == ["Pia Reyes-Quill"]
 }

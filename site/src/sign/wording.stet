@@ -1,4 +1,5 @@
 // What the sign says.
+import ../cafe/familiar
 import ../cafe/history { History }
 import ../cafe/life { Life }
 import ../cafe/menu
@@ -19,7 +20,7 @@ pub fn advertising(cafe: History, life: Life, id: Size) -> Wording {
   chapter = life.chapters[life.chapter_at(id)]
   kept = if chapter.is_collected { "" } else { "Kept warm for " }
   Wording {
-    headline: "{cafe.names[life.customer]}'s usual",
+    headline: "{cafe.counter_names[life.customer]}'s usual",
     ribbon: menu.describe(chapter.order).replace(" and ", " & "),
     footnote: "{kept}{telling.count(chapter.mornings)} · {telling.years(cafe.ledger, chapter.mornings)}",
   }
@@ -27,8 +28,14 @@ pub fn advertising(cafe: History, life: Life, id: Size) -> Wording {
 
 pub fn pairing(cafe: History, lives: TwoLives) -> Wording {
   mornings = own_mornings(lives.meetings)
+  (one, other) = (lives.first.customer, lives.second.customer)
+  (first, second) = familiar.told_apart(
+    (cafe.names[one], cafe.names[other]),
+    (cafe.counter_names[one], cafe.counter_names[other]),
+  )
+
   Wording {
-    headline: "{cafe.names[lives.first.customer]} & {cafe.names[lives.second.customer]}",
+    headline: "{first} & {second}",
     ribbon: telling.together(lives.meetings),
     footnote: if mornings.is_empty() { "" } else { telling.years(cafe.ledger, mornings) },
   }

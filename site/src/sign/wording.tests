@@ -16,7 +16,7 @@ test "the sign advertises the usual of the time, even on an anniversary" {
 test "in every life, the sign has their name, and the order of each morning but the exceptions" {
   set_time_limit(120s)
   cafe = history.thirty_years()
-  for customer, name in cafe.names {
+  for customer, name in cafe.counter_names {
     story = life.life_of(cafe.ledger, customer)
     var usual = ""
     for id in story.mornings {
@@ -50,12 +50,29 @@ test "the painter has a letter for all that the sign can ever say" {
 }
 
 test "a pair's sign counts their mornings together, and gives years if there were any" {
+  set_time_limit(120s)
   cafe = history.thirty_years()
   said = List
     .filled_by(cafe.names.size, who => Pair.of(cafe.ledger, 0, who))
     .filter_map(both => both.map(it => pairing(cafe, it.lives(cafe.ledger)).aloud()))
 
-  expect said.has("Marta Quill & Tomas Reyes: 65 mornings together. 2001–2002.")
-  expect said.has("Marta Quill & Ruth Abara: Never in together.")
+  expect said.has("Marta & Tomas: 65 mornings together. 2001–2002.")
+  expect said.has("Marta & Ruth: Never in together.")
   expect said.any(it => it.contains(": 1 morning together. "))
+}
+
+test "a pair of namesakes can be told apart, whether or not they ever shared a day" {
+  set_time_limit(120s)
+  cafe = history.thirty_years()
+  (names, headline) = each(
+    (["Priya Ellery", "Priya Kaur"], "Priya & Priya E"),
+    (["Ivo Roche", "Ivo Rossi"], "Ivo & Ivo Roche"),
+    (["Priya Costa", "Priya Kaur"], "Priya C & Priya K"),
+    (["Cecil Bell", "Cecil Birch"], "Cecil Bell & Cecil Birch"),
+    (["Priya Sato", "Priya Salt"], "Priya Sato & Priya Salt"),
+  )
+
+  [one, another] = names.filter_map(name => cafe.names.find(name)) else panic("they're customers")
+  both = Pair.of(cafe.ledger, one, another) else panic("they differ")
+  expect pairing(cafe, both.lives(cafe.ledger)).headline == headline
 }
