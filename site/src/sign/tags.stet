@@ -12,9 +12,19 @@ pub const rim = 1.5
 
 const height = 50.0
 
-// The part of the board that has no lettering, and the part of that which is her face.
+// The part of the board between the headline and the ribbon, and the part of that which is her face.
 const open_board = Rect { left: -380.0, top: -196.0, right: 380.0, bottom: 214.0 }
 const face = Rect { left: -48.0, top: -78.0, right: 48.0, bottom: -30.0 }
+
+// The headline is an arch, so its ends hang down into the open board. This is how far a tag's box
+// has to drop, for its rim to clear the feet of the tallest letters that can be written there.
+fn drop_from_headline(box: Rect, scale: F64) -> F64 {
+  (reach, radius, foot) = (295.0 * scale, 820.0 * scale, -218.0 * scale)
+  edge = box.grown(rim)
+  if edge.left > reach or edge.right < -reach { return 0.0 }
+  outermost = min(max(-edge.left, edge.right), reach)
+  max(foot + outermost * outermost / (2.0 * radius) - edge.top, 0.0).ceil()
+}
 
 // `offset` goes from the tag's dab to its middle.
 pub data Tied { tag: Tag, offset: Point }
@@ -205,7 +215,12 @@ fn Room.add(edit self, tag: Tag, mosaic: Mosaic, scale: F64, lit: ProofOnly<List
 
   // Close up on a large screen, a string has to be longer to reach past her face.
   stretch = max(1.0, scale / 5.0)
-  places = offsets.map(it => it * stretch)
+
+  // On a small phone there's too little room to give up a place that's only just on the headline.
+  over_dab = Tied { tag: copy tag, offset: Point {} }.box(anchor)
+  places = offsets
+    .map(it => it * stretch)
+    .map(it => it + Point(0.0, drop_from_headline(over_dab.moved(it), scale)))
   offset = places.first_where(it => @fits(Tied { tag: copy tag, offset: it }, anchor, scale))
     else return false
   tied = Tied { tag, offset }
@@ -236,6 +251,7 @@ fn Room.fits(self, tied: Tied, anchor: Point, scale: F64) -> Bool {
   box = tied.box(anchor)
   if not @bounds.has(Point(box.left, box.top)) { return false }
   if not @bounds.has(Point(box.right, box.bottom)) { return false }
+  if drop_from_headline(box, scale) > 0.0 { return false }
   (margin, string) = (box.grown(max(12.0, clearance(scale))), tied.string(anchor))
   is_blocked = @boxes.any(other => {
     other.overlaps(box) or (not other.has(anchor) and string.any(knot => other.has(knot)))
