@@ -11,6 +11,7 @@ pub var octopus = mosaic.lay_out(@cafe.ledger.breakfasts)
 
 pub fn breakfast(id: Size) -> Breakfast { @cafe.ledger.breakfasts[id] }
 pub fn name_of(customer: Size) -> Text { @cafe.names[customer] }
+pub fn counter_name_of(customer: Size) -> Text { @cafe.counter_names[customer] }
 pub fn center_of(id: Size) -> Point { @octopus.mosaic.center(id) }
 
 pub fn color_of(id: Size) -> Color {

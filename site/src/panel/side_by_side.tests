@@ -65,19 +65,19 @@ test "following one of the pair keeps it, and following anyone else opens their 
   set_time_limit(120s)
   tab = open_cafe(address: "/?breakfast=16935&with=5201")
   hers = from_afar(tab, dab_of("Marta Quill", "2015-05-09").center)
-  tab.click(css(".company button", text: "Tomas Reyes"))
+  tab.click(css(".company button", text: "Tomas"))
   expect tab.is_visible("No. 16,936") and sign_says(tab) == marta_and_tomas
   expect address_of(tab) == "/?breakfast=16936&with=21" and tab.is_focused("Tomas Reyes alone")
   expect hue_of(color_at(tab, hers)) == "gold"
 
   match each("follow", "back", "escape") {
     "follow" => {
-      tab.click("Eamon Kemp")
+      tab.click("Eamon")
       expect address_of(tab) == "/?breakfast=16937" and tab.texts(css("h2")) == ["Eamon Kemp"]
       expect tab.is_focused("Every breakfast")
 
       // The pair is forgotten, and doesn't come back with one of them.
-      tab.click(css(".company button", text: "Tomas Reyes"))
+      tab.click(css(".company button", text: "Tomas"))
       expect address_of(tab) == "/?breakfast=16936"
     }
     "back" => {
@@ -90,6 +90,16 @@ test "following one of the pair keeps it, and following anyone else opens their 
       expect address_of(tab) == "/" and tab.is_focused(css("h1"))
     }
   }
+}
+
+test "a pair's slip is headed by a full name, and ends with a first name that leads to the other" {
+  set_time_limit(120s)
+  tab = open_cafe(address: "/?breakfast=12890&with=5201")
+  expect tab.texts(css(".whose, .company button")) == ["Marta Quill", "Tomas"]
+  tab.click("Tomas")
+  expect tab.is_visible("No. 12,889")
+  expect tab.texts(css(".whose, .company button")) == ["Tomas Reyes", "Marta"]
+  expect address_of(tab) == "/?breakfast=12889&with=21" and tab.is_focused("Tomas Reyes alone")
 }
 
 test "a dab, a row or a tag of either keeps the pair, and the bare board lets go of both" {

@@ -82,22 +82,22 @@ test "the slip leads to whoever else was in that morning" {
   set_time_limit(120s)
   tab = open_on_marta()
   tab.click(css(".chapters li:nth-child(2) button"))
-  expect not tab.has_text(css(".company"), "Tomas Reyes")
+  expect not tab.has_text(css(".company"), "Tomas")
   tab.click("The morning before")
-  tab.click("Tomas Reyes")
+  tab.click("Tomas")
   expect tab.texts(css("h2")) == ["Tomas Reyes"]
   expect slip(tab) == ["One coffee", "Saturday 1 June 2002"]
     and tab.is_disabled("The morning after")
 
   // His slider is shorter than the place that hers has to go back to.
-  tab.click("Marta Quill")
+  tab.click("Marta")
   expect tab.value("Their mornings") == "282"
 }
 
 test "following \"Also in\" by keyboard puts the focus on the back button" {
   set_time_limit(120s)
   tab = open_cafe(address: "/?breakfast=21")
-  tab.press_in("Cecil Bell", "enter")
+  tab.press_in("Cecil", "enter")
   expect tab.is_visible("No. 22") and tab.is_focused("Every breakfast")
 }
 
@@ -118,12 +118,24 @@ test "the slip names all who were in during its twenty minutes, or says that nob
   set_time_limit(120s)
   tab = open_cafe(address: "/?breakfast={dab_of("Basil Snow", "2014-03-06").id + 1}")
   names = css(".company button")
-  expect tab.texts(names) == ["Emeka Webb", "Dennis Bulmer"]
-  tab.click("Emeka Webb")
-  expect tab.texts(names) == ["Cormac Ford", "Basil Snow", "Dennis Bulmer"]
+  expect tab.texts(names) == ["Emeka", "Dennis"]
+  tab.click("Emeka")
+  expect tab.texts(names) == ["Cormac", "Basil", "Dennis"]
   expect tab.has_text(css(".company"), "Also in:")
   tab.visit("/?breakfast=1")
   expect tab.texts(css(".company")) == ["Nobody else was in."]
+}
+
+test "namesakes under \"Also in\" are told apart, and each leads to their own breakfast" {
+  set_time_limit(120s)
+  tab = open_cafe(address: "/?breakfast=42089")
+  expect tab.texts(css("h2")) == ["Priya Moon"] and sign_says(tab).starts_with("Priya M's usual")
+  (called, name, number) =
+    each(("Priya E", "Priya Ellery", "No. 42,086"), ("Priya", "Priya Kaur", "No. 42,087"))
+
+  tab.click(called)
+  expect tab.texts(css("h2")) == [name] and tab.is_visible(number)
+  expect sign_says(tab).starts_with("{called}'s usual")
 }
 
 // Which pixels are inked, along a line across the mat that's in the middle of the frame.

@@ -91,7 +91,7 @@ view Company(id: Size) {
     if @others.is_empty() { "Nobody else was in." } else { "Also in:" }
     for other in @others {
       <button class="link" on.click={follow(other)}>
-        {world.name_of(world.breakfast(other).customer)}
+        {world.counter_name_of(world.breakfast(other).customer)}
       </button>
     }
   </p>

@@ -1,7 +1,10 @@
 import test_tabs { css, role }
 import ../cafe/history
 import ../helpers { color_at, dab_of, from_afar, is_dim, open_cafe, settle, sign_says }
+import ../sign/mosaic
 import ../sign/point { Point }
+import ../sign/spotlight
+import ../sign/tags
 
 with test_tabs
 
@@ -98,4 +101,21 @@ test "the search and the heading keep the full name, and the sign has the first"
     == ["Marta Quill 1,534 mornings · 1997–2026", "Pia Reyes-Quill 78 mornings · 2025–2026"]
   tab.click(css("[role=option]", showing: "Pia Reyes-Quill"))
   expect sign_says(tab).starts_with("Pia's usual: ") and tab.texts(css("h2")) == ["Pia Reyes-Quill"]
+}
+
+test "the filter has four tags with first names, beside a list of full names" {
+  set_time_limit(120s)
+  tab = open_cafe()
+  tab.click("Never collected")
+  expect tab.texts(css(".vigils strong"))[..4]
+    == ["Albert Finch", "Col Maddern", "Iris Penhale", "Ewan Maddern"]
+
+  // The tags are only paint, so their places are worked out here, and then found on the page.
+  cafe = history.thirty_years()
+  dabs = mosaic.lay_out(cafe.ledger.breakfasts).mosaic
+  all = tags.tie(spotlight.on_uncollected(cafe), dabs, 1.0)
+  expect all.map(it => it.tag.text).sorted() == ["Albert", "Col", "Ewan", "Iris"]
+  for box in all.map(it => it.box(dabs.center(it.tag.id))) {
+    expect color_at(tab, from_afar(tab, Point(box.left + 3.0, box.bottom - 12.0))).b > 230
+  }
 }

@@ -181,7 +181,7 @@ pub fn on_uncollected(cafe: History) -> Spotlight {
       id,
       customer: vigil.customer,
       order: cafe.ledger.breakfasts[id].order,
-      text: cafe.names[vigil.customer],
+      text: cafe.counter_names[vigil.customer],
       color: frost,
       band: frost,
       morning_count: vigil.mornings.size,

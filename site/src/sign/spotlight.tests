@@ -38,11 +38,10 @@ test "no tag of the cast's covers another, or a lit dab, on a phone or a desk" {
 test "the filter's tags name those who were missed ten times or more, at one of their own dabs" {
   cafe = history.thirty_years()
   all = on_uncollected(cafe).tags
-  expect all.map(tag => tag.text).sorted()
-    == ["Albert Finch", "Col Maddern", "Ewan Maddern", "Iris Penhale"]
+  expect all.map(tag => tag.text).sorted() == ["Albert", "Col", "Ewan", "Iris"]
   for tag in all {
     breakfast = cafe.ledger.breakfasts[tag.id]
-    expect cafe.names[breakfast.customer] == tag.text and breakfast.order == tag.order
+    expect cafe.counter_names[breakfast.customer] == tag.text and breakfast.order == tag.order
     expect not breakfast.is_collected
   }
 }
