@@ -38,7 +38,12 @@ pub fn Rect.grown(self, margin: F64) -> Rect {
 }
 
 pub fn Rect.moved(self, step: Point) -> Rect {
-  Rect { left: @left + step.x, top: @top + step.y, right: @right + step.x, bottom: @bottom + step.y }
+  Rect {
+    left: @left + step.x,
+    top: @top + step.y,
+    right: @right + step.x,
+    bottom: @bottom + step.y,
+  }
 }
 
 pub fn Rect.overlaps(self, other: Rect) -> Bool {

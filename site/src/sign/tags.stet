@@ -12,7 +12,8 @@ pub const rim = 1.5
 
 const height = 50.0
 
-// The part of the board between the headline and the ribbon, and the part of that which is her face.
+// The part of the board between the headline and the ribbon, and the part of that which is her
+// face.
 const open_board = Rect { left: -380.0, top: -196.0, right: 380.0, bottom: 214.0 }
 const face = Rect { left: -48.0, top: -78.0, right: 48.0, bottom: -30.0 }
 
