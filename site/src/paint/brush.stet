@@ -53,6 +53,11 @@ pub fn print(pen: Pen, text: Str, center: Point, size: F64, width: F64, color: S
   })
 }
 
+// The size at which `print` makes this text just this wide, in whichever font the device has.
+pub fn size_to_fill(pen: Pen, text: Str, width: F64) -> F64 {
+  20.0 * width / pen.measure_text(text).width
+}
+
 // Sets what the functions here rely on. A canvas forgets it all whenever it's resized.
 pub fn prepare(pen: Pen) {
   pen.image_smoothing_quality = :medium

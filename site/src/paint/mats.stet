@@ -32,7 +32,9 @@ pub fn Pantry.new() -> Pantry { Pantry { small: Shelf(56.0), large: Shelf(280.0)
 // Words that can be read on any mat once it's been dimmed.
 const moonlight = "#dcd8e4"
 
-fn labeling(scale: F64) -> F64 { ramp(scale, 62.0, 84.0) }
+const first_label_scale = 62.0
+
+fn labeling(scale: F64) -> F64 { ramp(scale, first_label_scale, 84.0) }
 
 // As `dusk` falls, the mat's own words give way to those of `paint_dimmed_label`.
 pub fn Pantry.paint_mat(self, pen: Pen, id: Size, color: Color, scale: F64, dusk: F64 = 0.0) {
@@ -42,8 +44,8 @@ pub fn Pantry.paint_mat(self, pen: Pen, id: Size, color: Color, scale: F64, dusk
   labeled = labeling(scale)
   dabs.paint_dab(pen, id, color, roundness: laid)
 
-  // The plates slide up to make room for the words.
-  place = center - Point(0.0, 0.14 * labeled)
+  // The plates slide up to make room, before the words appear.
+  place = center - Point(0.0, 0.14 * ramp(scale, 44.0, first_label_scale))
   faint(pen, laid, () => {
     @lay(pen, breakfast.order, place, scale)
     if not breakfast.is_collected { placed(pen, place, 0.01, () => paint_cloche(pen)) }
@@ -80,7 +82,15 @@ fn paint_cloche(pen: Pen) {
   line(pen, "M-33 4 Q-28 -13 -12 -17", 1.8, "white")
 }
 
+// The room for a name is bounded by the dishes, the date and a pair's hem. One that's too long even
+// at its smallest is written narrower.
+const name_width = 0.66
+const largest_name = 0.15
+const smallest_name = 0.112
+
 fn label(pen: Pen, breakfast: Breakfast, center: Point, color: Str) {
-  print(pen, world.name_of(breakfast.customer), center + Point(0.0, 0.205), 0.112, 0.76, color)
+  name = world.counter_name_of(breakfast.customer)
+  size = brush.size_to_fill(pen, name, name_width).clamp(smallest_name, largest_name)
+  print(pen, name, center + Point(0.0, 0.205), size, name_width, color)
   print(pen, calendar.short_date(breakfast.day), center + Point(0.0, 0.325), 0.088, 0.54, color)
 }
