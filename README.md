@@ -51,8 +51,8 @@ one day.** That name is in the headline, on their plates, on the tags of "Never 
 A plate has only a name and a date, so two called "Priya" would be one person on two stools. Where
 namesakes were ever served on the same day, whoever has more mornings keeps the first name, or in a
 tie, whoever came first. The other adds an initial, as in "Priya E", or goes by their full name if
-one of those namesakes has that initial too. Namesakes who never shared a day can be called the same.
-If they're made a pair, its headline gives both an initial, or failing that, their full names.
+someone that they give way to has that initial too. Namesakes who never shared a day can be called
+the same. If they're made a pair, its headline gives both an initial, or failing that, full names.
 
 **Names are written large.** The headline grows to use its room, up to the height of "The Usual". A
 plate's name is as large as fits inside its mat, clear of the dishes and the date.

@@ -15,9 +15,10 @@ pub fn counter_names(names: [Text], ledger: Ledger) -> List<Text> {
   namesakes = namesakes_on_a_day(names, ledger)
   List.filled_by(names.size, customer => {
     name = names[customer]
-    if namesakes[customer].all(other => standing[other] < standing[customer]) {
+    ahead = namesakes[customer].filter(other => standing[other] > standing[customer])
+    if ahead.is_empty() {
       first_name(name)
-    } else if namesakes[customer].all(other => with_initial(names[other]) != with_initial(name)) {
+    } else if ahead.all(other => with_initial(names[other]) != with_initial(name)) {
       with_initial(name)
     } else {
       name

@@ -25,6 +25,12 @@ test "of namesakes who shared a day, the one with fewer mornings has a longer na
     == ["Priya E", "Priya", "Ivo Roche", "Ivo"]
 }
 
+test "a regular doesn't go by her full name for the sake of a visitor with her initial" {
+  cafe = history.thirty_years()
+  expect ["Pearl Amato", "Pearl Nance", "Pearl Nash"].map(name => called(cafe, name))
+    == ["Pearl", "Pearl N", "Pearl Nash"]
+}
+
 test "every name agrees with a slow comparison of each two customers' days" {
   set_time_limit(120s)
   cafe = history.thirty_years()
@@ -38,7 +44,8 @@ test "every name agrees with a slow comparison of each two customers' days" {
       if other == who or words[other][0] != words[who][0] { continue }
       if not days[who].keys().any(day => days[other].has(day)) { continue }
       lead = mornings[other].size - mornings[who].size
-      if lead > 0 or (lead == 0 and mornings[other][0] < mornings[who][0]) { gives_way = true }
+      if lead < 0 or (lead == 0 and mornings[other][0] > mornings[who][0]) { continue }
+      gives_way = true
       if words[other][1][0] == words[who][1][0] { shares_initial = true }
     }
 
