@@ -53,9 +53,21 @@ namesakes were ever served on the same day, whoever has more mornings keeps the 
 tie, whoever came first. The other adds an initial, as in "Priya E", or goes by their full name if
 someone that they give way to has that initial too. Namesakes who never shared a day can be called
 the same. If they're made a pair, its headline gives both an initial, or failing that, full names.
+The ticket didn't say what to do about namesakes, so this is the owner's to change. As it stands, 461
+of the 2,532 customers have an initial, 23 visitors go by their full names, and 91% of the plates
+have just a first name.
+- Proved: two people with different full names are given different names for a pair's headline, and
+  keep their usual ones if those differ. Putting those names on the sign is only tested.
+- Tested: no name comes twice in a day on the 100,000 plates. The cast's names are checked against
+  a list, and everyone else's against a slow comparison of their days. Samples are read back from the
+  headline and "Also in". A plate's name is only measured, and the tags' words are read before
+  they're painted.
 
 **Names are written large.** The headline grows to use its room, up to the height of "The Usual". A
-plate's name is as large as fits inside its mat, clear of the dishes and the date.
+plate's name is as large as fits inside its mat, clear of the dishes and the date. The dishes
+slide up out of its way before it appears.
+- Tested: one pair's headline against "The Usual", and the ink on a few lit plates, in the font that
+  the test machine has.
 
 **Every dab is one particular breakfast, and stays put at any zoom.**
 - Proved: a finished layout has one place for each breakfast, no two share a place, and looking up a
@@ -211,7 +223,8 @@ of it.
   whole sign shows. In every life and the filter, no second tag takes the room for another order's
   first, and at five zooms, no order loses its last tag. Pairs of the hand-written regulars, with each
   other and with those on their lists, are tried at those sizes too. Both have a tag, except that on
-  the smallest phone there's no room for Samuel's beside Marta's.
+  the smallest phone there's no room for Samuel's beside Marta's. The headline's ends hang lowest, so
+  its letters are measured against the tags of every life, the filter and each pair of those regulars.
 
 ## Stet's parts
 
