@@ -252,13 +252,14 @@ fn Room.fits(self, tied: Tied, anchor: Point, scale: F64) -> Bool {
   box = tied.box(anchor)
   if not @bounds.has(Point(box.left, box.top)) { return false }
   if not @bounds.has(Point(box.right, box.bottom)) { return false }
-  if drop_from_headline(box, scale) > 0.0 { return false }
   (margin, string) = (box.grown(max(12.0, clearance(scale))), tied.string(anchor))
   is_blocked = @boxes.any(other => {
     other.overlaps(box) or (not other.has(anchor) and string.any(knot => other.has(knot)))
   })
 
-  not is_blocked and not @marks.any(mark => margin.has(mark))
+  if is_blocked or @marks.any(mark => margin.has(mark)) { return false }
+  prove every mark in @marks { not covers(box.grown(clearance(scale)), mark) }
+  drop_from_headline(box, scale) == 0.0
 }
 
 // Some points along the string from the dab to its tag.
