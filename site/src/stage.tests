@@ -215,7 +215,7 @@ test "a click doesn't undo a choice that's made just after it" {
     (css(".chapters li:nth-child(2) button"), "Marta's usual: two coffees."),
     (css(".back"), "The Usual"),
     (css("[role=tab]", text: "Never collected"), "Kept warm"),
-    (css(".vigils li:first-child button"), "Albert Finch"),
+    (css(".vigils li:first-child button"), "Albert's usual"),
   ] {
     press_and_lift(tab, from_afar(tab, forehead))
     tab.click(button)
