@@ -36,7 +36,8 @@ renumbers the breakfasts, so that old links lead to different ones.
 ## The rules that it keeps
 
 No proof says what's drawn or listed. They stop at the values that the canvas and the panel are
-given, and page tests read back samples of the words and pixels.
+given, and page tests read back samples of the words and pixels. Below, the ledger is the list of all
+the breakfasts, a slip shows one of them, and a spotlight is the list of dabs to light.
 
 **Nobody sits on two stools at once.** A breakfast takes twenty minutes.
 - Proved: at any minute, the ledger has nobody in two places, and no two people on one stool. It
@@ -57,7 +58,7 @@ The ticket didn't say what to do about namesakes, so this is the owner's to chan
 of the 2,532 customers have an initial, 23 visitors go by their full names, and 91% of the plates
 have just a first name.
 - Proved: two people with different full names are given different names for a pair's headline, and
-  keep their usual ones if those differ. Putting those names on the sign is only tested.
+  keep their usual ones if those differ. The rest of this rule is only tested.
 - Tested: no name comes twice in a day on the 100,000 plates. The cast's names are checked against
   a list, and everyone else's against a slow comparison of their days. Samples are read back from the
   headline and "Also in". A plate's name is only measured, and the tags' words are read before
@@ -70,9 +71,9 @@ slide up out of its way before it appears.
   the test machine has.
 
 **Every dab is one particular breakfast, and stays put at any zoom.**
-- Proved: a finished layout has one place for each breakfast, no two share a place, and looking up a
-  place gives its breakfast. A layout is only refused if too few places were found on some limb.
-- Checked each time the page opens: enough are found.
+- Proved: each breakfast has one place on her, no two share a place, and looking up a place gives its
+  breakfast, so long as every limb has room for its breakfasts.
+- Checked each time the page opens: every limb has room.
 - Tested: pointing at each of the 100,000 finds it, no plate covers another, and her face and the
   ribbon cover none. The layout never sees the camera, and a page test follows one dab from the
   whole sign to the closest zoom. A digest of every breakfast and its place fails a test if a change
@@ -80,34 +81,32 @@ slide up out of its way before it appears.
 
 **Each arm is a stool, and the years run from shoulder to tip.** Within a month, dabs run across a
 limb by time of day, which is what makes a regular's trail thin.
-- Proved: each breakfast gets one of the places that were found for its own seat. By the distances
-  that are noted for those places, a later month is never nearer the shoulder, and within a month, a
-  later hour is never further left.
-- Tested: finding the places. Each of the 100,000 is measured against its limb's curve, and is on
-  that limb, about as far along as was noted, and in order of months to within two dabs.
+- Proved: given a list of each limb's places and their distances, each breakfast gets a place on its
+  own seat's limb. A later month is never nearer the shoulder, and within a month, a later hour is
+  never further left.
+- Tested: that those lists are right. Each of the 100,000 is measured against its limb's curve, and
+  is on that limb, about as far along as listed, and in order of months to within two dabs.
 
 **The oldest paint has faded most.**
-- Proved: the same order in the same place has a paler color for every day of its age, after all the
-  shading. Paler means more green, more blue, and more light in all. Rounding to the screen's levels
-  can hide a small difference, but never gives the older dab less green or blue. This covers places
-  that are no further out than 1.2 half widths of their limb. An old kipper may still be darker than
-  new porridge.
-- Tested: every dab's place is covered, and each limb has plainly faded more for each five years.
-  Close up, an old dab and a new one have just those colors on the canvas.
+- Proved: a dab on a limb would be paler if the same breakfast had been served earlier, though a
+  screen may not show a small difference. That doesn't compare two different dabs, so an old kipper
+  may still be darker than new porridge.
+- Tested: every dab is near enough to its limb's middle for that proof to apply, and each limb has
+  plainly faded more for each five years. Close up, an old dab and a new one have just those colors
+  on the canvas.
 
 **Regulars have consistent histories, told only through what they ordered and when.**
-- Proved: a turn of fortune makes the change that it names, to the days, the order, the seat or
-  whether it's collected, and no other, except that coming back ends being missed. Nobody asks for
-  two breakfasts in a day. Seating a morning serves each of its bookings once, with what was ordered.
-  The ledger's list of a customer's mornings has all of theirs and no others, in order, and so does
-  its list of the uncollected orders.
-- Tested: that each turn takes effect on its day, against a slow model, and that the fourteen
-  hand-written regulars are served just what was written for them.
+- Proved: a turn of fortune changes just what it names in someone's habit: the days, the order, the
+  seat, or whether they collect. Coming back also means that they collect again. Nobody asks for two
+  breakfasts in a day, and seating a morning drops nobody and changes no order. The lists of a
+  customer's mornings, and of the uncollected orders, are exact and in order.
+- Tested: that someone's breakfasts follow their habit, and each turn takes effect on its day,
+  against a slow model. The fourteen hand-written regulars are served just what was written for them.
 
 **A life's rows hold each of its mornings once, under what was ordered.**
 - Proved: just that, and that they hold nobody else's, and never mix collected orders with
-  uncollected ones. The chapters follow one another, and the one that's found for any of their
-  mornings is its own.
+  uncollected ones. The chapters, which are the rows under "The usual", follow one another. A morning
+  in a chapter leads to that chapter, and one under "Except" to the chapter that it interrupted.
 - Tested: where a chapter ends, and that the sign has the right name and usual for all 100,000.
 
 **Every count of mornings at a seat agrees with the slips.** A row of a life that was at several
@@ -124,8 +123,8 @@ it's the lower stool, and the hatch is last.
 
 **"Kept warm" lists each stretch of three or more orders that one customer left, with no more than
 a week from one to the next.**
-- Proved: each stretch is that, none is cut short or left out, and no order is in two. What a row
-  is given to name is every order on its slips, and no other.
+- Proved: each stretch is that, none is cut short or left out, and no order is in two. A stretch's
+  list of what she made has every order on its slips, and no other.
 - Tested: the list's words and order.
 
 **"Also in" is everyone who came less than twenty minutes before or after.**
@@ -152,10 +151,11 @@ has the lower number is named first and is gold, whoever's slip is showing, and 
 Mornings together are pale in both trails, with a glow from afar and a hem close up. Uncollected
 orders look as they do alone. The chart puts both lives on one scale, with the same chapters and
 absences as their rows, and a dashed line crosses each band where the other person came or went.
-- Proved: who comes first. The pair's spotlight has all of their breakfasts and no others, and marks
-  just their mornings together to stand out.
-- Tested: that the page uses that spotlight, after every event of every page test. Samples of the
-  colors are read back from afar and close up, and two pairs' charts are measured.
+- Proved: which of the two counts as first. The pair's spotlight has all of their breakfasts and no
+  others, and marks just their mornings together to stand out.
+- Tested: that the page uses that spotlight, after every event of every page test, and that the first
+  is named first and is gold. Samples of the colors are read back from afar and close up, and two
+  pairs' charts are measured.
 
 **A pair lasts for as long as the pick is one of theirs.** The back button keeps just the one whose
 slip it is, and Escape or the bare board lets go of both. In `/?breakfast=21&with=5201`, `with` is
@@ -168,13 +168,13 @@ the seat, month and year of the breakfast that's nearest the middle, if any of i
 - Tested: the contrast of one dimmed plate's words, and the caption on an arm, her head and the board.
 
 **Zooming, by any means, leaves the pick, the pair and the filter as they were.**
-- Proved, or checked by the compiler, of every handler and task: nothing on the canvas can change
-  the filter, and no zoom button can change any of the three. The canvas can only change the pick on
-  Enter, or by a click that starts afresh, and can only change the pair by changing the pick. A
-  double click drops its first half before it zooms. These rest on Stet's experimental model of pages.
-- Tested: each way of zooming is tried on the board, on dabs and on a tag, with and without a pick
-  and the filter, and on the board and a dab with a pair. "See the plate" and "See the sign" are
-  only tested.
+- Proved, in Stet's experimental model of pages: the wheel, the zoom keys and the zoom buttons can't
+  change any of the three. Nothing done on the canvas changes the filter. Apart from Escape, only
+  Enter or the first click of a run can change the pick there, and the pair only changes with the pick.
+- Tested: that a pinch isn't taken for a click, and that a double click, "See the plate" and "See the
+  sign" leave all three alone. A double click is proved to call off its first click, but not to do so
+  in time. Each way of zooming is tried on the board, on dabs and on a tag, with and without a pick
+  and the filter, and on the board and a dab with a pair.
 
 **A run of clicks only zooms, and a click that stands alone picks.** Clicks or taps on the sign make
 a run when each ends soon enough after the one before, and under 24 pixels from it. In a run of two
@@ -189,8 +189,8 @@ when it was made, or lets go, unless something else has been chosen since.
 
 Between a click and a tap, the shorter gap applies.
 - Proved: in a run of any length, just the first click asks to pick, and just the even ones ask to
-  zoom, by those gaps and that distance. The time that a click is given to wait is longer than any
-  gap that could carry on its run, and shorter than its limit in the table.
+  zoom, by those gaps and that distance. A first click is told to wait for longer than a second could
+  take to come, and for less than its limit in the table.
 - Tested: reading a click's time and place, telling a mouse from a finger, that the page waits as
   long as it's told, that a dropped click picks nothing, and what a lone click picks. Runs of up to
   seven are watched throughout for a change of pick. No test uses a pen.
@@ -216,15 +216,15 @@ The list always has every chapter. The tags of "Never collected" follow the same
 pair's, where each person's orders count separately, and each person gets their chance of one tag
 before either gets a second. A tag has its owner's color, or if it's for uncollected orders, a band
 of it.
-- Proved: at any size and zoom, no tag or its rim overlaps another, or any part of a lit dab. The
-  proof takes the sizes that the painter is given. It doesn't cover the strings or a dab's glow, or
-  say that any tag is placed.
+- Proved: at any size and zoom, the place that's chosen for a tag and its rim is clear of other tags
+  and of every lit dab. That doesn't cover the strings or a dab's glow, or say that any tag is placed.
 - Tested: at seven sizes, every customer has a tag, and none is on her face or the lettering while the
   whole sign shows. In every life and the filter, no second tag takes the room for another order's
-  first, and at five zooms, no order loses its last tag. Pairs of the hand-written regulars, with each
-  other and with those on their lists, are tried at those sizes too. Both have a tag, except that on
-  the smallest phone there's no room for Samuel's beside Marta's. The headline's ends hang lowest, so
-  its letters are measured against the tags of every life, the filter and each pair of those regulars.
+  first. At those sizes and five zooms, no order loses its last tag, though at others one can. Pairs
+  of the hand-written regulars, with each other and with those on their lists, are tried at the seven
+  sizes too. Both have a tag, except that on the smallest phone there's no room for Samuel's beside
+  Marta's. The headline's ends hang lowest, so its letters are measured against the tags of every
+  life, the filter and each pair of those regulars.
 
 ## Stet's parts
 
