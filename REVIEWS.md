@@ -47,3 +47,68 @@ README.md allows the first two, and is silent on the third.
   ends on the panel, a right click, a pinch, a two-finger tap, turning the phone close up, and double
   clicks on the panel's buttons.
 - 700 random clicks, keys and turns of the wheel, with no panic.
+
+## 8 January 2027, again, at ea2dbd8
+
+Two more bugs were found, by looking where the review above didn't. This too was in Chromium, without
+Georgia. Phones, the pen and high contrast were emulated.
+
+### Bugs
+
+**1. Once the browser resets its graphics, the dabs and the dishes are gone until a reload.**
+- Input: open `/` at 1280 by 784, and let the painting finish. Restart the browser's graphics process,
+  as a driver's reset would. I sent the DevTools command `Browser.crashGpuProcess`, to a Chromium run
+  with `--use-angle=swiftshader --enable-unsafe-swiftshader --ignore-gpu-blocklist
+  --enable-gpu-rasterization --enable-gpu`. The canvas got `contextlost`, and then `contextrestored`.
+  Press "Zoom in" and "Show all". Then choose Marta Quill, and press "See the plate".
+- Right answer: the sign as it was, since the browser has given the canvas back. SPEC.md has her "made
+  of a hundred thousand dabs", which close up "become plates and cups".
+- What it did: the whole sign went blank, and stayed so until the zoom. The pictures in the list of
+  regulars went too. After "Show all", she was a flat brown shape without one dab. Close up, every mat
+  had its name and date, but no plate or cup. Nothing said that anything was wrong.
+
+**2. In high contrast, the picked row's order can't be read, and a pair's chart has no bands.**
+- Input: turn on forced colors, as a contrast theme in Windows does, and open
+  `/?breakfast=21&with=5201`. I emulated `forced-colors: active`, both light and dark.
+- Right answer: a row that reads "One coffee", and the chart that "Two lives side by side" asked for,
+  with "a band for each life", "showing chapters, absences and the mornings together".
+- What it did: in the light theme, "One coffee" is white on a nearly white row, and it's the same on
+  `/?breakfast=21`. In both themes, the chart has no bands, chapters, absences or mornings together,
+  only the small dishes, the dashed lines and the years. Its key has words but no marks, and the names
+  have lost their gold and pink spots.
+
+The slider of the review above also has no width on an upright phone, at 390 by 800, if the browser's
+text size is set to 24 pixels.
+
+### For the owner to decide
+
+README.md is silent on all three.
+
+- **Should the name on a plate find its regular?** The sign on `/?breakfast=43573` says "Basil's
+  usual", for Basil Kim's 1,420 mornings. Searching for "Basil" offers eight others, seven of them with
+  six mornings or fewer, and doesn't say that there are more. Of the 164 customers with over 50
+  mornings, 91 aren't offered for the name that she calls them. A full name always works.
+- **Is one forgotten order "kept warm"?** On `/?breakfast=48672`, the sign says "Kept warm for 1
+  morning", and the order has a row under "The usual". But "Never collected" counts it among the 54
+  that "were just forgotten", and the "Kept warm" list hasn't got it. Nos. 20,681, 46,670 and 58,059 are
+  the same. Other forgotten orders, such as No. 1,079, go under "Except".
+- **Should the café's closing in 2020 read as a customer's absence?** On `/?breakfast=79008`, Nadia
+  Brook's rows say "Nothing for 4 months", when nobody at all was served. Cormac Hayes and Idris Dale
+  have such a line too. The other regulars of that spring have none, so it looks like these three's own
+  story.
+
+### What else was tried, with nothing wrong
+
+- A pen's tap, double tap and two slow taps, which no test has. A cancelled touch, three fingers, and
+  scrolling the panel with a finger that starts on the slider.
+- That the slider holds still while it leafs, in four lives and three pairs, at four to six sizes.
+  Those include the two longest orders.
+- Escape straight after opening a link, and after a click on plain text. The focus when "Zoom out" runs
+  out. Dark mode, and a search with the screen as short as a phone's keyboard leaves it.
+- That each of the 2,532 full names is the first suggestion for itself. Every "Nothing for" line against
+  its dates, and the three year marks on arm 2 against the dabs beside them.
+- Zooming a pair to the plates at 3840 by 2160, and at 2560 by 1440 with doubled pixels. Nothing broke.
+  A step took up to 1.4 seconds, but this machine draws without a graphics card.
+
+The first `stet release` on this machine failed two tests, one of them in site/src/address.tests, and I
+didn't keep the reason. That file then passed alone, and a second release passed all 197 tests.
