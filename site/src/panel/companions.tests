@@ -86,3 +86,20 @@ test "a held click doesn't undo a pair, and letting go of one brings back the fi
   tab.press("escape")
   expect sign_says(tab).starts_with("Kept warm")
 }
+
+test "the search goes by their own mornings, gives those together, and doesn't count oneself" {
+  set_time_limit(120s)
+  tab = open_cafe(address: "/?breakfast=21")
+  tab.type("Find someone else", "Gil")
+  expect tab.texts(role(:option))[..4] == [
+    "Gil Cruz Never in together", "Gil Fenn Never in together", "Gil Singh Never in together",
+    "Gil Kaur 219 mornings together",
+  ]
+
+  tab.visit("/?breakfast=43573")
+  tab.type("Find someone else", "Basil")
+  offered = tab.texts(role(:option))
+  expect offered[0].starts_with("Basil Moss ") and offered[7].starts_with("Basil Rahman ")
+  expect offered[8..] == ["17 more. Type more of the name."]
+  expect not offered.any(it => it.starts_with("Basil Kim "))
+}

@@ -119,3 +119,32 @@ test "the filter has four tags with first names, beside a list of full names" {
     expect color_at(tab, from_afar(tab, Point(box.left + 3.0, box.bottom - 12.0))).b > 230
   }
 }
+
+test "\"Basil\" offers the eight with most mornings, and says how many more there are" {
+  set_time_limit(120s)
+  tab = open_cafe()
+  tab.type("Find a customer", "Basil")
+  offered = tab.texts(role(:option))
+  expect offered[..8].map(it => it.words().list()[..2].join(" ")) == [
+    "Basil Kim", "Basil Moss", "Basil Snow", "Basil Webb", "Basil Ford", "Basil Singh",
+    "Basil Flint", "Basil Stone",
+  ]
+  expect offered[8..] == ["18 more. Type more of the name."]
+  tab.press("enter")
+  expect tab.texts(css("h2")) == ["Basil Kim"]
+}
+
+test "the line that says how many more there are can't be chosen" {
+  set_time_limit(120s)
+  tab = open_cafe()
+  tab.type("Find a customer", "Basil")
+  tab.point_at(css("[role=option]", showing: "18 more"), 20.0, 10.0)
+  tab.pointer_down()
+  tab.pointer_up()
+  expect tab.count(css("h2")) == 0 and tab.is_focused("Find a customer")
+
+  // Going up from the first name leads round to the eighth.
+  tab.press("up")
+  tab.press("enter")
+  expect tab.texts(css("h2")) == ["Basil Stone"]
+}
