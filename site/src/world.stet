@@ -1,5 +1,6 @@
 // The thirty years and their painting. These are worked out as the page opens, and nothing in this
 // file changes them, so nothing can.
+import ./cafe/familiar
 import ./cafe/history
 import ./cafe/ledger { Breakfast }
 import ./sign/mosaic
@@ -7,6 +8,7 @@ import ./sign/pigment { Color }
 import ./sign/point { Point }
 
 pub var cafe = history.thirty_years()
+pub var standings = familiar.standings(@cafe.names.size, @cafe.ledger)
 pub var octopus = mosaic.lay_out(@cafe.ledger.breakfasts)
 
 pub fn breakfast(id: Size) -> Breakfast { @cafe.ledger.breakfasts[id] }

@@ -11,11 +11,11 @@ fn with_initial(name: Str) -> Str { name.first_bytes(first_name(name).size + 2) 
 // A name for each of `names`. A plate has only that and a date, so two who were served on the same
 // day can't be called the same, or one person would seem to be on two stools.
 pub fn counter_names(names: [Text], ledger: Ledger) -> List<Text> {
-  standing = standings(names.size, ledger)
+  ranks = standings(names.size, ledger).map(it => it.rank())
   namesakes = namesakes_on_a_day(names, ledger)
   List.filled_by(names.size, customer => {
     name = names[customer]
-    ahead = namesakes[customer].filter(other => standing[other] > standing[customer])
+    ahead = namesakes[customer].filter(other => ranks[other] < ranks[customer])
     if ahead.is_empty() {
       first_name(name)
     } else if ahead.all(other => with_initial(names[other]) != with_initial(name)) {
@@ -37,11 +37,24 @@ pub fn told_apart(full: (Str, Str), usual: (Str, Str)) -> (Text, Text) {
   if one != other { (one, other) } else { (full.0, full.1) }
 }
 
-// A customer stands higher for having more mornings, and then for an earlier first breakfast.
-fn standings(customer_count: Size, ledger: Ledger) -> List<(Int, Int)> {
-  var all = List<(Int, Int)>.filled(customer_count, (0, 0))
-  for id, breakfast in reverse ledger.breakfasts {
-    all[breakfast.customer] = (all[breakfast.customer].0 + 1, -id)
+// How many mornings a customer has, and the id of their first.
+pub data Standing { mornings: Size = 0, first: Size = 0 }
+
+// A customer comes sooner for having more mornings, and then for an earlier first breakfast.
+pub fn Standing.rank(self) -> (Int, Int) { (-@mornings, @first) }
+
+pub fn standings(customer_count: Size, ledger: Ledger) -> List<Standing> {
+  claim result.size == customer_count
+  claim every who, standing in result {
+    standing.mornings == ledger.breakfasts.count(it => it.customer == who)
+      and standing.first == (ledger.breakfasts.find_where(it => it.customer == who) else 0)
+  }
+
+  var all = List.filled(customer_count, Standing {})
+  for id, breakfast in ledger.breakfasts {
+    edit standing = all[breakfast.customer]
+    if standing.mornings == 0 { standing.first = id }
+    standing.mornings += 1
   }
 
   all

@@ -92,7 +92,9 @@ test "the search goes by their own mornings, gives those together, and doesn't c
   tab = open_cafe(address: "/?breakfast=21")
   tab.type("Find someone else", "Gil")
   expect tab.texts(role(:option))[..4] == [
-    "Gil Cruz Never in together", "Gil Fenn Never in together", "Gil Singh Never in together",
+    "Gil Cruz Never in together",
+    "Gil Fenn Never in together",
+    "Gil Singh Never in together",
     "Gil Kaur 219 mornings together",
   ]
 

@@ -1,8 +1,6 @@
-import text_search
 import widgets/combobox
+import ../cafe/finding
 import ../world
-
-const most_suggestions = 8
 
 // `detail` is what a suggestion says after the name.
 pub view Search(
@@ -14,7 +12,8 @@ pub view Search(
   detail: view(Size),
 ) {
   var query = ""
-  live matches = customers_named(@query, leaving_out)
+  live wanted = @query.words().list().join(" ")
+  live found = finding.find(world.cafe.names, world.standings, @wanted, leaving_out)
 
   <combobox.Combobox
     aria-label={label}
@@ -22,7 +21,7 @@ pub view Search(
     mode={:auto_highlight}
     no_options={no_match}
     text={@query}
-    options={@matches}
+    options={@found.offered}
     on.input={@query = value}
     on.pick={on.pick(value)}
   >
@@ -30,15 +29,4 @@ pub view Search(
       "{world.name_of(customer)} " <small>detail(customer)</small>
     }
   </combobox.Combobox>
-}
-
-fn customers_named(query: Str, leaving_out: Size?) -> List<Size> {
-  wanted = query.words().list().join(" ")
-  var found = List<Size>()
-  for customer, name in world.cafe.names {
-    if customer != leaving_out and text_search.contains(name, wanted) { found.push(customer) }
-    if found.size == most_suggestions { break }
-  }
-
-  found
 }
