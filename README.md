@@ -141,6 +141,17 @@ morning together has the lower number. Its search offers anyone else, with their
   order. Nobody with three mornings is left off, unless eight others rank at least as high.
 - Tested: every customer's list against a slow comparison of the slips, the words, and the search.
 
+**A search offers the eight matches with most mornings of their own, and says how many more there
+are.** Both searches look for what's typed anywhere in a full name, ignoring case, accents and spare
+spaces. Most mornings come first, and in a tie, it's whose first breakfast has the lower number. The
+line after the eight, as in "18 more. Type more of the name.", can't be chosen. Everyone with over 50
+mornings is offered for the name that she calls them, and anyone comes first for their full name.
+- Proved: those offered all match, are there once each, and come in that order. There are eight if
+  that many match, nobody who's left off ranks higher, and the count of the rest is exact. So are each
+  customer's count of mornings and first breakfast. What counts as a match is left to Stet's library.
+- Tested: the name that she calls each of those 164 regulars, and all 2,532 full names. Samples of
+  both searches are read back from the page, with the last line.
+
 **Each morning together is in exactly one "Together" row.** There's a row for each combination of
 the two orders and the two seats, in order of first morning.
 - Proved: just that, and that a row's orders and seats are those on all of its slips.

@@ -100,6 +100,7 @@ aside .intro { margin-top: 0.65rem; }
 aside [role="tablist"] { margin: 0.9rem 0; }
 aside [role="tabpanel"] { padding: 0; }
 aside [role="combobox"] { width: 100%; }
+aside [role="option"][aria-disabled="true"] { color: var(--pencil); font-style: italic; opacity: 1; }
 
 .back { margin-bottom: 0.75rem; }
 .order { display: block; font-weight: bold; line-height: 1.2; }

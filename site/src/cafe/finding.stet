@@ -38,11 +38,11 @@ pub fn find(names: [Text], standings: [Standing], query: Str, leaving_out: Size?
   spec total = range_list(0, names.size).count(who => matches(names, query, leaving_out, who))
   claim result.offered.size == min(total, 8) and result.more == total - result.offered.size
 
-  var found = List<Size>()
-  for customer, name in names {
-    if customer != leaving_out and text_search.contains(name, query) { found.push(customer) }
-    if found.size == most_offered { break }
-  }
+  ranked = List
+    .filled_by(names.size, who => Size(who))
+    .filter(who => who != leaving_out and text_search.contains(names[who], query))
+    .sorted_by(who => standings[who].rank())
 
-  Found { offered: found, more: 0 }
+  offered = ranked[..min(ranked.size, most_offered)]
+  Found { offered, more: ranked.size - offered.size }
 }
