@@ -206,6 +206,15 @@ Between a click and a tap, the shorter gap applies.
   long as it's told, that a dropped click picks nothing, and what a lone click picks. Runs of up to
   seven are watched throughout for a change of pick. No test uses a pen.
 
+**The slider is at least 100 pixels wide, and every control is inside the slip.** That's so in any
+window from 320 pixels each way, with a finger or a mouse, and with the browser's text at up to 24
+pixels. "See the plate" takes a line of its own when it has to, and "Also in" wraps. The slip keeps
+room for that customer's longest order and "Also in", so the slider holds still while it leafs. A
+window under 480 pixels wide has the panel below the sign, as an upright phone does.
+- Tested: three lives and two pairs in eleven windows, with a finger and a mouse, at 16 and 24 pixels.
+  A finger drags the slider on five phones. The phones are emulated, and the font is the test
+  machine's. The longest "Also in" goes by its letters, so in some lives another may take a line more.
+
 **A control that goes away passes on the focus.** Opening a life from a list, the search or "Also
 in" puts it on the back button, and so does making a pair or going back from one. Leaving a life
 from inside it puts it on the page's title. Leafing to the first or last morning puts it on the

@@ -15,9 +15,10 @@
   --red: #a83a28;
 }
 
+/* At its narrowest, the panel just has room for the slip's slider between a finger's arrows. */
 main {
   display: grid;
-  grid-template: minmax(0, 1fr) / minmax(0, 1fr) min(24rem, 45%);
+  grid-template: minmax(0, 1fr) / minmax(0, 1fr) clamp(276px, 45%, 24rem);
   height: 100dvh;
   color: var(--ink);
 }
@@ -76,7 +77,7 @@ canvas.sign.pickable { cursor: pointer; }
 /* The panel beside it */
 
 aside {
-  padding: 1.25rem 1.5rem 2rem;
+  padding: 1.25rem clamp(12px, 2.4vw, 1.5rem) 2rem;
   border-left: 5px solid #3a2019;
   overflow-y: auto;
   background: var(--paper);
@@ -237,11 +238,16 @@ aside .nothing { color: var(--pencil); font-style: italic; }
 .ticket {
   position: relative;
   margin-top: 1rem;
-  padding: 0.7rem 0.9rem 0.9rem;
+  padding: 0.7rem 14px 0.9rem;
+  container-type: inline-size;
   border-top: 4px solid var(--red);
   background: var(--slip);
   box-shadow: 0 2px 6px rgb(70 40 20 / 0.2);
 }
+
+.steady { display: grid; grid-template-columns: minmax(0, 1fr); }
+.steady > * { grid-area: 1 / 1; }
+.spare { visibility: hidden; }
 
 .serial {
   display: flex;
@@ -251,12 +257,14 @@ aside .nothing { color: var(--pencil); font-style: italic; }
   color: var(--pencil);
   font: 0.78rem ui-monospace, monospace;
   text-transform: uppercase;
+  white-space: nowrap;
 }
 
 .served { display: flex; align-items: center; gap: 0.5rem; min-height: 5.6rem; font-size: 0.88rem; }
 .served:has(.whose) { min-height: 6.8rem; }
 .served > div { flex: 1; }
-.served .tray { flex-wrap: wrap; justify-content: center; max-width: 4.4rem; }
+.served .tray { flex-wrap: wrap; justify-content: center; max-width: min(4.4rem, 30cqw); }
+.served .tray canvas { width: min(2.3rem, 15cqw); height: auto; }
 .served .order { font-size: 1.05rem; }
 
 .stamp {
@@ -273,25 +281,38 @@ aside .nothing { color: var(--pencil); font-style: italic; }
   rotate: -4deg;
 }
 
-.leaf { display: flex; align-items: center; gap: 0.4rem; }
-.leaf input { flex: 1; min-width: 0; }
-.leaf .primary { flex: none; width: 6.8rem; padding-inline: 0; }
+/* The last button takes a line of its own before the slider gets too short. */
+.leaf { display: flex; flex-wrap: wrap; align-items: center; gap: 0.4rem 4px; }
+.leaf input { flex: 999 0 100px; width: 100px; }
+.leaf .icon { min-width: 0; max-width: 44px; }
+.leaf .primary { flex: 1 0 6.8rem; padding-inline: 0; }
 
 aside .company {
   display: flex;
+  flex-wrap: wrap;
+  align-content: start;
   align-items: baseline;
-  gap: 0.6rem;
+  gap: 0 0.6rem;
   margin-top: 0.6rem;
-  overflow-x: auto;
   color: var(--pencil);
   font-size: 0.88rem;
-  white-space: nowrap;
-  scrollbar-width: thin;
 }
 
 .company button { flex: none; font-size: inherit; }
 
-@media (max-width: 900px) and (orientation: portrait) {
+@container (width < 13.5rem) {
+  .serial { flex-direction: column; }
+  .stamp { right: 0; left: auto; white-space: nowrap; }
+}
+
+/* On a phone held sideways, this brings the slider into view. */
+@media (max-height: 400px) {
+  aside { padding-top: 0.5rem; }
+  aside h1, aside h2 { font-size: 1.5rem; }
+  .back { margin-bottom: 0.25rem; }
+}
+
+@media (max-width: 900px) and (orientation: portrait), (max-width: 479px) {
   main { grid-template: min(94vw, 58dvh) minmax(0, 1fr) / minmax(0, 1fr); }
   aside { padding: 1rem; border-top: 5px solid #3a2019; border-left: 0; }
   aside h1, aside h2 { font-size: 1.5rem; }

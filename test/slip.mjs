@@ -2,7 +2,7 @@
 // In any window, with a finger or a mouse and with larger text, the slider is wide enough and holds
 // still, and every control is inside the slip.
 import assert from "node:assert/strict";
-import { withTab } from "./chromium.mjs";
+import { eventually, withTab } from "./chromium.mjs";
 
 // Marta alone and in a pair, the two longest orders, and the longest "Also in".
 const links = ["21", "21&with=5201", "87823", "89940&with=21", "41188"];
@@ -10,7 +10,7 @@ const links = ["21", "21&with=5201", "87823", "89940&with=21", "41188"];
 // The layout changes with the window's width, and with whether it's wider than it's high.
 const windows = [
   [320, 320], [360, 740], [390, 800], [600, 900],
-  [321, 320], [440, 320], [568, 320], [640, 360], [667, 375], [740, 360], [1280, 784],
+  [321, 320], [480, 320], [568, 320], [640, 360], [667, 375], [740, 360], [1280, 784],
 ];
 
 // This goes through the linked morning, the first of each of its owner's rows, and their last.
@@ -27,13 +27,16 @@ async function findFaults() {
   const rows = [...owner.querySelectorAll(":is(.chapters, .exceptions) button")];
   const steps = [leafTo(slider.max), ...rows.map(row => () => row.click()), leafTo(linked)];
 
+  // A hand on the slider gives it the focus.
+  slider.focus();
+
   // At the bottom of the panel, even a change below the slider would move it.
   one("aside").scrollTop = one("aside").scrollHeight;
   const start = JSON.stringify(slider.getBoundingClientRect());
   const height = one(".ticket").offsetHeight;
   for (const step of steps) {
     step();
-    await new Promise(resolve => setTimeout(resolve));
+    await scheduler.yield();
     const slip = one(".ticket").getBoundingClientRect();
     if (slip.left < 0 || slip.right > innerWidth) faults.add("the slip is off the screen");
     if (slider.offsetWidth < 100) faults.add(`the slider is ${slider.offsetWidth} pixels wide`);
@@ -76,4 +79,21 @@ await withTab([], async tab => {
   }
 
   assert.ok(faults.length === 0, `${faults.length} faults:\n${faults.join("\n")}`);
+
+  // The text is still large, and the screen still takes a finger.
+  await tab.resize(390, 800);
+  await tab.visit("/?breakfast=21");
+  const { left, right, top, bottom } = await tab.run(() => {
+    one("#mornings").scrollIntoView({ block: "center" });
+    return one("#mornings").getBoundingClientRect().toJSON();
+  });
+
+  const drag = [["touchStart", left + 8], ["touchMove", left + 50], ["touchMove", right]];
+  for (const [type, x] of drag) {
+    await tab.send("Input.dispatchTouchEvent", { type, touchPoints: [{ x, y: (top + bottom) / 2 }] });
+  }
+
+  await eventually(async () => {
+    assert.match(await tab.run(() => one(".served").innerText), /26 December 2026/);
+  });
 });

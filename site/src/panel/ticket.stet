@@ -1,7 +1,7 @@
 import icons { Icon }
 import ../cafe/calendar
 import ../cafe/life
-import ../cafe/menu
+import ../cafe/menu { Order }
 import ../selection
 import ../sign/pigment { Color }
 import ../viewpoint
@@ -9,11 +9,17 @@ import ../world
 import ./name { Name }
 import ./tray { Tray }
 
+const widest_date = "Wednesday 30 September 2000"
+
 // The slip for one breakfast, with a way to leaf through the rest of that customer's `mornings`.
 // In a pair, it says whose it is, and `color` is theirs.
 pub view Ticket(id: Size, mornings: [Size], color: Color? = none) {
   live breakfast = world.breakfast(id)
   live place: Int = mornings.find(id) else panic("it's one of their mornings")
+
+  // Unseen spares keep room for whatever leafing may bring, so that the slider holds still.
+  live orders = Set.of(mornings.map(it => world.breakfast(it).order)).keys()
+  live busiest = mornings.max_by(it => length_of_company(it)) else panic("they came at least once")
 
   fn leaf_to(wanted: Int) {
     selection.turn_to(mornings.get(wanted) else return)
@@ -27,16 +33,21 @@ pub view Ticket(id: Size, mornings: [Size], color: Color? = none) {
       <span>"No. {(id + 1).with_commas()}"</span>
       <span>"{calendar.clock_time(@breakfast.minute)} · {@breakfast.seat.label}"</span>
     </p>
-    <div class="served" role="status">
-      <div>
-        if color is some(theirs) {
-          <p class="whose"><Name customer={@breakfast.customer} color={theirs}/></p>
-        }
-        <p class="order">{menu.describe(@breakfast.order)}</p>
-        <p>{calendar.long_date(@breakfast.day)}</p>
+    <div class="steady">
+      <div class="served" role="status">
+        <Served
+          customer={@breakfast.customer}
+          color={color}
+          order={@breakfast.order}
+          date={calendar.long_date(@breakfast.day)}
+        />
+        if not @breakfast.is_collected { <p class="stamp">"Never collected"</p> }
       </div>
-      <Tray order={@breakfast.order}/>
-      if not @breakfast.is_collected { <p class="stamp">"Never collected"</p> }
+      for at, order in @orders key at {
+        <div class="served spare">
+          <Served customer={@breakfast.customer} color={color} order={order} date={widest_date}/>
+        </div>
+      }
     </div>
     <div class="leaf">
       <button
@@ -74,8 +85,28 @@ pub view Ticket(id: Size, mornings: [Size], color: Color? = none) {
         if viewpoint.camera.shows_plates() { "See the sign" } else { "See the plate" }
       </button>
     </div>
-    <Company id={id}/>
+    <div class="steady">
+      <Company id={id}/>
+      <div class="spare"><Company id={@busiest}/></div>
+    </div>
   </section>
+}
+
+view Served(customer: Size, color: Color?, order: Order, date: Str) {
+  <div>
+    if color is some(theirs) {
+      <p class="whose"><Name customer={customer} color={theirs}/></p>
+    }
+    <p class="order">{menu.describe(order)}</p>
+    <p>{date}</p>
+  </div>
+  <Tray order={order}/>
+}
+
+// About how long "Also in" is, in letters. The gap before a name is as wide as two.
+fn length_of_company(id: Size) -> Int {
+  others = life.company(world.cafe.ledger, id)
+  others.sum(other => 2 + world.counter_name_of(world.breakfast(other).customer).size)
 }
 
 // The link goes with the life that it's in, so the focus has to be put somewhere.
