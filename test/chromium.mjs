@@ -44,7 +44,7 @@ function connect(chromium) {
 
 // Tries until `attempt` stops throwing, since the page gets there in its own time.
 export async function eventually(attempt) {
-  const deadline = Date.now() + 90_000;
+  const deadline = Date.now() + 60_000;
   while (true) {
     try {
       return await attempt();
@@ -98,8 +98,27 @@ class Tab {
     return this.send("Emulation.setEmulatedMedia", { features: list });
   }
 
+  // The whole window, as a PNG in base 64.
+  async picture() {
+    await this.settle();
+    return (await this.send("Page.captureScreenshot")).data;
+  }
+
+  // The same, once the page has stopped changing.
+  stillPicture() {
+    return eventually(async () => {
+      const first = await this.picture();
+      await sleep(300);
+      if (await this.picture() !== first) throw new Error("the page never holds still");
+      return first;
+    });
+  }
+
   async click(words) {
-    await this.run(it => all("button").find(button => button.innerText.includes(it)).click(), words);
+    await this.run(it => {
+      all("button").find(button => (button.ariaLabel ?? button.innerText).includes(it)).click();
+    }, words);
+
     await this.settle();
   }
 }
