@@ -215,6 +215,12 @@ window under 480 pixels wide has the panel below the sign, as an upright phone d
   A finger drags the slider on five phones. The phones are emulated, and the font is the test
   machine's. The longest "Also in" goes by its letters, so in some lives another may take a line more.
 
+**When the browser gives its graphics back after a reset, every picture returns by itself.** The pick,
+the pair, the filter and the zoom stay as they were.
+- Tested: the whole window comes back pixel for pixel, after each of two real restarts of Chromium's
+  graphics process. It does so too after imitated resets, in five scenes, with the canvases coming
+  back in different orders. The graphics card is one in software, so no real driver's reset was tried.
+
 **A control that goes away passes on the focus.** Opening a life from a list, the search or "Also
 in" puts it on the back button, and so does making a pair or going back from one. Leaving a life
 from inside it puts it on the page's title. Leafing to the first or last morning puts it on the

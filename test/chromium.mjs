@@ -8,6 +8,9 @@ import { tmpdir } from "node:os";
 import { extname, join } from "node:path";
 import { setTimeout as sleep } from "node:timers/promises";
 
+// Without the last, a curve's edge can come out a shade different when it's drawn again.
+const usualFlags = ["--headless", "--remote-debugging-pipe", "--disable-partial-raster"];
+
 const types = { ".html": "text/html", ".js": "text/javascript", ".css": "text/css" };
 
 async function serveSite() {
@@ -44,7 +47,7 @@ function connect(chromium) {
 
 // Tries until `attempt` stops throwing, since the page gets there in its own time.
 export async function eventually(attempt) {
-  const deadline = Date.now() + 60_000;
+  const deadline = Date.now() + 120_000;
   while (true) {
     try {
       return await attempt();
@@ -133,7 +136,7 @@ export async function withTab(flags, check) {
   const sandbox = process.getuid?.() === 0 ? ["--no-sandbox"] : [];
   const chromium = spawn(
     program,
-    ["--headless", "--remote-debugging-pipe", `--user-data-dir=${profile}`, ...sandbox, ...flags],
+    [...usualFlags, `--user-data-dir=${profile}`, ...sandbox, ...flags],
     { stdio: ["ignore", "ignore", "ignore", "pipe", "pipe"], timeout: 600_000 },
   );
 

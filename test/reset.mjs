@@ -4,8 +4,10 @@
 import assert from "node:assert/strict";
 import { eventually, withTab } from "./chromium.mjs";
 
-// Only a canvas that's drawn by a graphics card is lost, so this has one in software.
+// Only a canvas that's drawn by a graphics card is lost, so this has one in software. That's slow,
+// and mustn't be taken to have hung.
 const graphicsCard = [
+  "--disable-gpu-watchdog",
   "--enable-gpu",
   "--enable-gpu-rasterization",
   "--enable-unsafe-swiftshader",

@@ -7,7 +7,9 @@ import ./cafe/history { breakfast_count }
 import ./choice
 import ./clicks { Click, Run }
 import ./glance { Glance }
+import ./paint/brush { Pen }
 import ./paint/picture { Picture, Studio }
+import ./paint/resets
 import ./selection
 import ./sign/point { Point }
 import ./transitions
@@ -50,12 +52,20 @@ fn keep_painted(canvas: HTMLCanvasElement) {
   pen = canvas.get_context("2d") else return
   measure(canvas)
   ResizeObserver(_ => measure(canvas)).observe(canvas)
+  resets.watch(canvas)
+  loop { await paint_until_reset(canvas, pen) }
+}
+
+// A reset wipes the studio's sheets too, so each call starts with new ones.
+fn paint_until_reset(canvas: HTMLCanvasElement, pen: Pen) {
+  so_far = copy resets.count
   var studio = Studio()
   loop {
     _ = await Window.next_frame()
+    if resets.count != so_far { return }
     shown = copy @wanted
     fit(canvas, shown)
-    if studio.paint(pen, shown) { await until @wanted != shown }
+    if studio.paint(pen, shown) { await until @wanted != shown or resets.count != so_far }
   }
 }
 

@@ -2,6 +2,7 @@
 import browser
 import math { tau }
 import ../sign/point { Point, Rect }
+import ./resets
 
 pub type Pen = CanvasRenderingContext2D
 
@@ -88,6 +89,7 @@ pub data Sheet { pen: Pen, area: Rect }
 
 pub fn Sheet.new(area: Rect, pixels_per_unit: F64) -> Sheet {
   canvas = document.create_element("canvas")
+  resets.watch(canvas)
   canvas.width = (area.width() * pixels_per_unit).round()
   canvas.height = (area.height() * pixels_per_unit).round()
   pen = canvas.get_context("2d") else panic("a new canvas has a 2D context")

@@ -8,12 +8,16 @@ import ../sign/point { Point }
 pub view Tray(order: Order) {
   <span class="tray" aria-hidden="true">
     for at, item in order key (at, item) {
-      <canvas width="74" height="74" on.mount={paint(element, item)}></canvas>
+      <canvas width="74" height="74" on.mount={await keep_painted(element, item)}></canvas>
     }
   </span>
 }
 
-fn paint(canvas: HTMLCanvasElement, item: Item) {
+// The browser gives a canvas back blank after it has reset its graphics.
+fn keep_painted(canvas: HTMLCanvasElement, item: Item) {
   pen = canvas.get_context("2d") else return
-  brush.placed(pen, Point(37.0, 37.0), 0.71, () => crockery.paint_item(pen, item))
+  loop {
+    brush.placed(pen, Point(37.0, 37.0), 0.71, () => crockery.paint_item(pen, item))
+    _ = await canvas.next_contextrestored()
+  }
 }
