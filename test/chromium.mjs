@@ -89,8 +89,8 @@ class Tab {
     await this.settle();
   }
 
-  resize(width, height) {
-    const metrics = { width, height, deviceScaleFactor: 1, mobile: false };
+  resize(width, height, deviceScaleFactor = 1) {
+    const metrics = { width, height, deviceScaleFactor, mobile: false };
     return this.send("Emulation.setDeviceMetricsOverride", metrics);
   }
 
