@@ -221,6 +221,12 @@ the pair, the filter and the zoom stay as they were.
   graphics process. It does so too after imitated resets, in five scenes, with the canvases coming
   back in different orders. The graphics card is one in software, so no real driver's reset was tried.
 
+**In high contrast, all words can be read, and whatever a color or a mark tells still shows.** The
+picked row has the theme's highlight. The sign, the dishes, the chart's chapters, the rows' swatches
+and the names' spots keep their own colors.
+- Tested: from pixels, the panel's words and marks in six scenes, with Chromium's imitation of a light
+  and a dark theme. No real system's theme was tried.
+
 **A control that goes away passes on the focus.** Opening a life from a list, the search or "Also
 in" puts it on the back button, and so does making a pair or going back from one. Leaving a life
 from inside it puts it on the page's title. Leafing to the first or last morning puts it on the

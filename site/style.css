@@ -319,3 +319,28 @@ aside .company {
   .back { margin-bottom: 0.25rem; }
   .ticket + h3 { margin-top: 0.8rem; }
 }
+
+/* High contrast. The browser removes backgrounds and shadows, except from what's chosen and what's
+   let off here. Those still use the page's colors, so these become the theme's. */
+
+@media (forced-colors: active) {
+  :root {
+    --slip: Canvas;
+    --ink: CanvasText;
+    --pencil: CanvasText;
+    --rule: CanvasText;
+    --board: CanvasText;
+  }
+
+  .rows button[aria-current], aside [aria-selected="true"] {
+    --ink: HighlightText;
+    --pencil: HighlightText;
+    outline-color: CanvasText;
+    background: Highlight;
+    color: HighlightText;
+  }
+
+  .bands, .key i, .swatch, .name::before { forced-color-adjust: none; }
+  .chart .chapter, .swatch, .name::before { box-shadow: inset 0 0 0 1px var(--ink); }
+  .ticket { outline: 1px solid; }
+}
