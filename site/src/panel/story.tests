@@ -199,3 +199,40 @@ test "on a phone, a long line of seats wraps, and stays inside its row" {
   expect line.x + line.width <= tab.bounding_box(css(".chapters .tray")).x
   expect line.height > 30.0 and line.y + line.height <= min(row.y + row.height, 800.0)
 }
+
+test "an order that was forgotten on someone's last morning is under \"Except\"" {
+  set_time_limit(120s)
+  tab = open_cafe(address: "/?breakfast=48672")
+  expect sign_says(tab) == "Viggo's usual: a tea & toast. 5 mornings · 2011."
+  expect tab.texts(css(".chapters .words > *"))
+    == ["A tea and toast", "23 Jun 2011 to 27 Jun 2011", "5 mornings at the hatch"]
+  expect tab.texts(css(".exceptions .words > *"))
+    == ["A tea and toast, never collected", "28 Jun 2011", "1 morning at the hatch"]
+  expect tab.texts(css("hgroup p")) == ["6 mornings · 23 Jun 2011 to 28 Jun 2011"]
+  expect slip(tab) == ["A tea and toast", "Tuesday 28 June 2011", "Never collected"]
+}
+
+test "the sign has the chapter beside a forgotten order, even on a first morning or in a life of two" {
+  set_time_limit(120s)
+  (number, words) = each(
+    (46_670, "Pearl B's usual: a coffee & a fry-up. 4 mornings · 2010."),
+    (20_681, "usual: a coffee & a bun. 3 mornings · 2003."),
+    (58_059, "usual: a cocoa & a fry-up. 1 morning · 2014."),
+  )
+
+  tab = open_cafe(address: "/?breakfast={number}")
+  expect sign_says(tab).ends_with(words)
+  expect tab.count(css(".chapters li")) == 1 and tab.count(css(".exceptions [aria-current]")) == 1
+}
+
+test "a short stretch at the end of a life is still kept warm, and the tally agrees" {
+  set_time_limit(120s)
+  tab = open_cafe(address: "/?breakfast=24106")
+  expect sign_says(tab).ends_with(" Kept warm for 4 mornings · 2004.")
+  tab.press("escape")
+  tab.click("Never collected")
+  expect tab.has_text(
+    css(".tally"),
+    "Of the 238 orders that nobody came for, 54 were just forgotten.",
+  )
+}
