@@ -94,6 +94,17 @@ pub fn vigils(ledger: Ledger) -> List<Vigil> {
   stretches(ledger).filter(vigil => vigil.mornings.size >= 3)
 }
 
+// The uncollected orders that are in no vigil.
+pub fn forgotten(ledger: Ledger) -> List<Size> {
+  claim every id, breakfast in ledger.breakfasts {
+    result.has(id)
+      == (not breakfast.is_collected and every vigil in vigils(ledger) { not vigil.mornings.has(id) })
+  }
+
+  all = vigils(ledger)
+  ledger.uncollected().filter(id => not all.any(vigil => vigil.mornings.has(id)))
+}
+
 // Groups all the uncollected orders, even those that stand alone.
 fn stretches(ledger: Ledger) -> List<Vigil> {
   claim every vigil in result { is_unbroken(ledger, vigil) }

@@ -1,4 +1,5 @@
 // Reading a life back out of the ledger. Nothing here knows the stories, only the orders.
+import ./kept_warm { forgotten }
 import ./ledger { Breakfast, Ledger, Seat, sitting }
 import ./menu { Order }
 
@@ -55,6 +56,11 @@ pub fn life_of(ledger: Ledger, customer: Size) -> Life {
   claim is_permutation(result.told(), result.mornings)
   claim every row in result.chapters { agrees_with_slips(ledger, row) }
   claim every row in result.exceptions { agrees_with_slips(ledger, row) }
+
+  // An order that was just forgotten is nobody's usual.
+  claim every row in result.chapters {
+    every id in row.mornings { not forgotten(ledger).has(id) }
+  }
 
   // The chapters begin with the first morning, and each ends before the next begins.
   claim result.chapters.first()?.first() == result.mornings.first()

@@ -1,3 +1,5 @@
+import codec
+import sha256 { Sha256 }
 import ./calendar
 import ./history
 import ./kept_warm { vigils }
@@ -103,4 +105,33 @@ test "company is whoever overlapped, and really came" {
   }
 
   expect company(ledger, 2) == [1, 4]
+}
+
+test "a forgotten order is an exception wherever it falls" (choices: List<(Bool, Bool)>) {
+  // A week of collected orders comes between the choices, so none of them is in a vigil.
+  var mornings = List<(Item, Seat, Bool)>()
+  for at, (is_tea, is_collected) in choices {
+    item = if is_tea { Item.tea } else { Item.bun }
+    if at > 0 { mornings.extend(List.filled(7, (item, Seat.one, true))) }
+    mornings.push((item, Seat.one, is_collected))
+  }
+
+  expect life_of(daily(mornings), 0).chapters.all(it => it.is_collected)
+}
+
+// The digest was taken before the four forgotten orders moved, so it leaves out their lives.
+test "the rows of all but four lives stay as they are" {
+  set_time_limit(120s)
+  cafe = history.thirty_years()
+  moved = [20_681, 46_670, 48_672, 58_059].map(it => cafe.ledger.breakfasts[it - 1].customer)
+  var all = Sha256()
+  for customer in 0..cafe.names.size {
+    if moved.has(customer) { continue }
+    life = life_of(cafe.ledger, customer)
+    for rows in [life.chapters, life.exceptions] {
+      all.add("{rows.map(row => row.mornings.map(id => "{id}").join(" ")).join(",")}\n")
+    }
+  }
+
+  expect codec.hex(all.digest()[..8]) == "7474b884ce288ca8"
 }

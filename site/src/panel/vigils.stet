@@ -1,4 +1,4 @@
-import ../cafe/kept_warm { vigils }
+import ../cafe/kept_warm { forgotten, vigils }
 import ../cafe/menu
 import ../cafe/telling
 import ../selection
@@ -16,10 +16,10 @@ fn visit(id: Size) {
 pub view Vigils() {
   live total = world.cafe.ledger.uncollected().size
   live all = vigils(world.cafe.ledger)
-  live forgotten = @total - @all.sum(vigil => vigil.mornings.size)
+  live strays = forgotten(world.cafe.ledger).size
 
   <p class="tally">
-    "Of the {@total} orders that nobody came for, {@forgotten} were just forgotten. "
+    "Of the {@total} orders that nobody came for, {@strays} were just forgotten. "
     "The rest she kept making anyway."
   </p>
   <h3>"Kept warm"</h3>

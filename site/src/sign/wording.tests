@@ -1,4 +1,5 @@
 import ../cafe/calendar { on }
+import ../cafe/kept_warm { vigils }
 import ../cafe/pair { Pair }
 import ./alphabet
 
@@ -75,4 +76,17 @@ test "a pair of namesakes can be told apart, whether or not they ever shared a d
   [one, another] = names.filter_map(name => cafe.names.find(name)) else panic("they're customers")
   both = Pair.of(cafe.ledger, one, another) else panic("they differ")
   expect pairing(cafe, both.lives(cafe.ledger)).headline == headline
+}
+
+test "on all 100,000, the sign says \"Kept warm for\" just when that order is on the list" {
+  set_time_limit(120s)
+  cafe = history.thirty_years()
+  listed = Set.of(vigils(cafe.ledger).flat_map(it => it.mornings))
+  for customer in 0..cafe.names.size {
+    story = life.life_of(cafe.ledger, customer)
+    for id in story.mornings {
+      is_said = advertising(cafe, story, id).footnote.starts_with("Kept warm for")
+      expect (id + 1, is_said) == (id + 1, listed.has(id))
+    }
+  }
 }
