@@ -106,8 +106,18 @@ limb by time of day, which is what makes a regular's trail thin.
 **A life's rows hold each of its mornings once, under what was ordered.**
 - Proved: just that, and that they hold nobody else's, and never mix collected orders with
   uncollected ones. The chapters, which are the rows under "The usual", follow one another. A morning
-  in a chapter leads to that chapter, and one under "Except" to the chapter that it interrupted.
+  in a chapter leads to that chapter, and one under "Except" to the last chapter that began before it,
+  or else to the first.
 - Tested: where a chapter ends, and that the sign has the right name and usual for all 100,000.
+
+**An uncollected order that isn't in a "Kept warm" stretch was just forgotten, and goes under
+"Except".** That's so even on a first or last morning. There the sign has the usual of the chapter
+next to it, and on a pair's chart that chapter reaches over it. So the sign says "Kept warm for" only
+of orders on the "Kept warm" list.
+- Proved: the forgotten orders are just those, and none is in a chapter.
+- Tested: on all 100,000, the sign says "Kept warm for" just when that order is on the list. That also
+  shows that everyone has a chapter, which the page relies on. Someone whose only orders were all
+  forgotten would have none.
 
 **Every count of mornings at a seat agrees with the slips.** A row of a life that was at several
 seats gives its total, and then each seat's count. The seat with most mornings comes first. In a tie

@@ -98,7 +98,8 @@ pub fn vigils(ledger: Ledger) -> List<Vigil> {
 pub fn forgotten(ledger: Ledger) -> List<Size> {
   claim every id, breakfast in ledger.breakfasts {
     result.has(id)
-      == (not breakfast.is_collected and every vigil in vigils(ledger) { not vigil.mornings.has(id) })
+      == (not breakfast.is_collected
+        and every vigil in vigils(ledger) { not vigil.mornings.has(id) })
   }
 
   all = vigils(ledger)

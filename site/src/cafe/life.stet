@@ -22,7 +22,7 @@ fn Chapter.is_like(self, breakfast: Breakfast) -> Bool {
 }
 
 // The chapters follow one another. The exceptions are single mornings that interrupted one, such as
-// birthdays, and those that are alike are kept together.
+// birthdays, and any orders that were just forgotten. Those that are alike are kept together.
 pub data Life {
   customer: Size,
   mornings: List<Size>,
@@ -50,6 +50,7 @@ spec fn follow_in_turn(chapters: [Chapter]) -> Bool {
 }
 
 pub fn life_of(ledger: Ledger, customer: Size) -> Life {
+  claim never panics
   claim result.customer == customer and result.mornings == ledger.mornings_of(customer)
 
   // The rows hold each of the customer's mornings once, and no others.
@@ -62,22 +63,35 @@ pub fn life_of(ledger: Ledger, customer: Size) -> Life {
     every id in row.mornings { not forgotten(ledger).has(id) }
   }
 
-  // The chapters begin with the first morning, and each ends before the next begins.
-  claim result.chapters.first()?.first() == result.mornings.first()
+  // The chapters begin with the first morning that wasn't, and each ends before the next begins.
+  claim result.chapters.first()?.first()
+    == result.mornings.first_where(id => not forgotten(ledger).has(id))
   claim follow_in_turn(result.chapters)
 
   mornings = ledger.mornings_of(customer)
   breakfasts = mornings.map(id => ledger.breakfasts[id])
-  var life = Life { customer, mornings }
+
+  // Looking for these goes through the whole ledger, and few customers have any.
+  strays: List<Size> = if breakfasts.all(it => it.is_collected) { [] } else { forgotten(ledger) }
+  var life = Life { customer, mornings }, last_day = 0
   for at, id in mornings {
     invariant is_permutation(life.told(), mornings[..at])
     invariant are_true_up_to(ledger, life.chapters, if at == 0 { -1 } else { mornings[at - 1] })
     invariant are_true_up_to(ledger, life.exceptions, if at == 0 { -1 } else { mornings[at - 1] })
-    invariant life.chapters.first()?.first() == mornings[..at].first()
+    invariant life.chapters.first()?.first() == mornings[..at].first_where(it => not strays.has(it))
+    invariant every row in life.chapters {
+      every it in row.mornings { not strays.has(it) }
+    }
+
     invariant follow_in_turn(life.chapters)
 
-    pause = if at == 0 { 0 } else { breakfasts[at].day - breakfasts[at - 1].day }
-    life.add(id, breakfasts[at..min(at + settling_in, breakfasts.size)], pause, proof_only(ledger))
+    ahead = breakfasts[at..min(at + settling_in, breakfasts.size)]
+    if strays.has(id) {
+      life.add(id, ahead, :exception, proof_only(ledger))
+    } else {
+      life.add(id, ahead, life.place_for(ahead, ahead[0].day - last_day), proof_only(ledger))
+      last_day = ahead[0].day
+    }
   }
 
   life
@@ -103,16 +117,37 @@ spec fn are_true_up_to(ledger: Ledger, rows: [Chapter], latest: Int) -> Bool {
   every row in rows { agrees_with_slips(ledger, row) and row.last() <= latest }
 }
 
-// `ahead` is the breakfast that has this id, and then the customer's next few. The ledger is only
-// there for the claims.
-fn Life.add(edit self, id: Size, ahead: [Breakfast], pause: Int, ledger: ProofOnly<Ledger>) {
+type Place = new_chapter | latest_chapter | exception
+
+// `ahead` is a breakfast, and then the customer's next few. `pause` is how many days they were
+// away.
+fn Life.place_for(self, ahead: [Breakfast], pause: Int) -> Place {
+  latest = @chapters.last() else return :new_chapter
+  if pause > longest_pause or has_moved(latest, ahead) { return :new_chapter }
+  if latest.is_like(ahead[0]) { return :latest_chapter }
+  if ahead.size >= 2 and latest.is_like(ahead[1]) { :exception } else { :new_chapter }
+}
+
+// `ahead` begins with the breakfast that has this id. The ledger is only there for the claims.
+fn Life.add(edit self, id: Size, ahead: [Breakfast], place: Place, ledger: ProofOnly<Ledger>) {
   proved require ahead.size > 0 and ledger.breakfasts.get(id) == ahead[0]
+  proved require place != :latest_chapter or @chapters.last()?.is_like(ahead[0]) == true
   proved require are_true_up_to(ledger, @chapters, id - 1) and follow_in_turn(@chapters)
   proved require are_true_up_to(ledger, @exceptions, id - 1)
   claim is_permutation(@told(), (old self).told() + [id])
   claim are_true_up_to(ledger, @chapters, id) and follow_in_turn(@chapters)
   claim are_true_up_to(ledger, @exceptions, id)
-  claim @chapters.first()?.first() == (old @chapters.first()?.first() else id)
+  claim if place == :exception {
+    identical(@chapters, old @chapters)
+  } else {
+    @chapters.first()?.first() == (old @chapters.first()?.first() else id)
+  }
+
+  claim every row in @chapters {
+    every it in row.mornings {
+      it == id or any before in old @chapters { before.mornings.has(it) }
+    }
+  }
 
   breakfast = ahead[0]
   fresh = Chapter {
@@ -123,13 +158,11 @@ fn Life.add(edit self, id: Size, ahead: [Breakfast], pause: Int, ledger: ProofOn
   }
 
   latest = @chapters.size - 1
-  if latest < 0 or pause > longest_pause or has_moved(@chapters[latest], ahead) {
+  if place == :new_chapter {
     @chapters.push(fresh)
-  } else if @chapters[latest].is_like(breakfast) {
+  } else if place == :latest_chapter {
     @chapters[latest].mornings.push(id)
     proof one_row_grew(old @chapters, @chapters, latest, id)
-  } else if ahead.size < 2 or not @chapters[latest].is_like(ahead[1]) {
-    @chapters.push(fresh)
   } else if @exceptions.find_where(other => other.is_like(breakfast)) is some(found) {
     @exceptions[found].mornings.push(id)
     proof one_row_grew(old @exceptions, @exceptions, found, id)
@@ -167,14 +200,15 @@ fn has_moved(chapter: Chapter, ahead: [Breakfast]) -> Bool {
 // What they ordered most often.
 pub fn Life.usual(self) -> Order {
   orders = @chapters.map(chapter => chapter.order)
-  orders.max_by(order => @times_ordered(order)) else panic("every customer came at least once")
+  orders.max_by(order => @times_ordered(order)) else panic("every customer has a chapter")
 }
 
 fn Life.times_ordered(self, order: Order) -> Int {
   @chapters.sum(chapter => if chapter.order == order { chapter.mornings.size } else { 0 })
 }
 
-// The position of the chapter that they were living through at the time of this breakfast.
+// The position of the chapter that they were living through at the time of this breakfast. For a
+// forgotten order that comes before them all, it's the first.
 pub fn Life.chapter_at(self, id: Size) -> Size {
   claim every at, chapter in @chapters {
     if chapter.first() <= id { at <= result }

@@ -67,6 +67,23 @@ test "an absence ends a chapter once it's over four hundred days" {
   expect life_of(ledger, 0).chapters.map(it => it.mornings) == [[0, 1], [2]]
 }
 
+test "a forgotten order doesn't hide a long absence" {
+  var ledger = Ledger()
+  for day in [0, 401, 402] {
+    is_collected = day != 401
+    _ = ledger.record(Breakfast {
+      customer: 0,
+      day,
+      minute: 420,
+      seat: :one,
+      order: [:tea],
+      is_collected,
+    })
+  }
+
+  expect life_of(ledger, 0).chapters.map(it => it.mornings) == [[0], [2]]
+}
+
 test "the usual counts every chapter that had it" {
   items: List<Item> = [:tea, :tea, :bun, :bun, :bun, :tea, :tea]
   expect life_of(daily(items.map(item => (item, Seat.one, true))), 0).usual() == [:tea]

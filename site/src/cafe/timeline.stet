@@ -12,12 +12,16 @@ pub data Span { from: Int, until: Int }
 // There's a span for each of the life's chapters, and for each absence that its rows mention.
 pub data Band { chapters: List<Span> = [], absences: List<Span> = [] }
 
-// A chapter lasts until the next one begins, unless they stayed away in between.
+// A chapter lasts until the next one begins, unless they stayed away in between. The first and the
+// last reach to the ends of the life, where there may be a forgotten order.
 pub fn band_of(ledger: Ledger, life: Life) -> Band {
   var band = Band {}
   for at, chapter in life.chapters {
-    from = ledger.breakfasts[chapter.first()].day
-    var until: Int = ledger.breakfasts[chapter.last()].day + 1
+    first = if at == 0 { life.mornings[0] } else { chapter.first() }
+    is_last = at == life.chapters.size - 1
+    last = if is_last { life.mornings[life.mornings.size - 1] } else { chapter.last() }
+    from = ledger.breakfasts[first].day
+    var until: Int = ledger.breakfasts[last].day + 1
     if life.chapters.get(at + 1) is some(next) {
       back = ledger.breakfasts[next.first()].day
       if telling.absence(ledger, chapter, next) is none {

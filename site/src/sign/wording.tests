@@ -19,7 +19,9 @@ test "in every life, the sign has their name, and the order of each morning but 
   cafe = history.thirty_years()
   for customer, name in cafe.counter_names {
     story = life.life_of(cafe.ledger, customer)
-    var usual = ""
+
+    // An exception on a first morning has the usual of the chapter that follows.
+    var usual = menu.describe(story.chapters[0].order)
     for id in story.mornings {
       if not story.exceptions.any(it => it.mornings.has(id)) {
         usual = menu.describe(cafe.ledger.breakfasts[id].order)
