@@ -12,7 +12,7 @@ head is the takeaway hatch, with the years running from chin to crown.
   together standing out.
 - **Never collected** lights the orders that nobody came for.
 - **By keyboard**, the arrows, `+`, `-` and `0` move the sign while it has the focus. Enter picks
-  the dab in the middle, and Escape lets go.
+  the dab nearest the middle, which close up can be out of view, and Escape lets go.
 - The address holds the picked breakfast and any pair, so it can be sent to a friend.
 
 The page never tells anyone's story, only what they ordered. Start with Marta Quill, and see who
@@ -23,10 +23,14 @@ else was in on the Saturday before her first second coffee.
 It's written in Stet, whose pages are experimental. It has only been tried in Chromium. It needs
 Node 22.15 or later, and its page tests need Chromium.
 
-    stet run --watch    # serves it on port 8080
-    stet prove          # proves the claims
-    stet test           # runs the tests
-    stet release        # writes the site to site/dist
+    stet run --watch       # serves it on port 8080
+    stet prove             # proves the claims
+    stet test --scripts    # runs the tests
+    stet release           # writes the site to site/dist
+
+The scripts in test/ drive Chromium themselves, since a page test can't reset the graphics, force
+colors or enlarge the text. To run just one, build the site with `stet build --dev`, and then run,
+say, `SITE=site/tmp/site test/slip.mjs`.
 
 In site/src, cafe/ makes the thirty years from one seed, and sign/ works out where each breakfast
 goes and how it looks. Those two have no vars or views. paint/ draws on the canvas, panel/ is what's
@@ -53,10 +57,9 @@ A plate has only a name and a date, so two called "Priya" would be one person on
 namesakes were ever served on the same day, whoever has more mornings keeps the first name, or in a
 tie, whoever came first. The other adds an initial, as in "Priya E", or goes by their full name if
 someone that they give way to has that initial too. Namesakes who never shared a day can be called
-the same. If they're made a pair, its headline gives both an initial, or failing that, full names.
-The ticket didn't say what to do about namesakes, so this is the owner's to change. As it stands, 461
-of the 2,532 customers have an initial, 23 visitors go by their full names, and 91% of the plates
-have just a first name.
+the same, even if they came in the same weeks, as Gil Cruz and Gil Fenn did. If they're made a pair,
+its headline gives both an initial, or failing that, full names. So 461 of the 2,532 customers have
+an initial, 23 visitors go by their full names, and 91% of the plates have just a first name.
 - Proved: two people with different full names are given different names for a pair's headline, and
   keep their usual ones if those differ. The rest of this rule is only tested.
 - Tested: no name comes twice in a day on the 100,000 plates. The cast's names are checked against
@@ -109,6 +112,9 @@ limb by time of day, which is what makes a regular's trail thin.
   in a chapter leads to that chapter, and one under "Except" to the last chapter that began before it,
   or else to the first.
 - Tested: where a chapter ends, and that the sign has the right name and usual for all 100,000.
+
+A line between two chapters, such as "Nothing for 4 months", only says that they had no breakfast. It
+may span a time when the café was shut.
 
 **An uncollected order that isn't in a "Kept warm" stretch was just forgotten, and goes under
 "Except".** That's so even on a first or last morning. There the sign has the usual of the chapter
@@ -253,7 +259,8 @@ chapter of a life has a tag if there's room for them all. If there isn't, each d
 its chance of a tag, at any of its chapters, before any order gets a second. Within that rule, longer
 chapters go first. An order can still go without, if there's no room near it. That's settled for the
 whole sign. Zooming in spreads the dabs out, and a tag that would be in the way moves to the nearest
-clear place. If there's none, they're all placed afresh. They all go at 4.5 times the size.
+clear place. If there's none, they're all placed afresh, so zooming may take away an order's only
+tag for a while. They all go at 4.5 times the size.
 The list always has every chapter. The tags of "Never collected" follow the same rules. So do a
 pair's, where each person's orders count separately, and each person gets their chance of one tag
 before either gets a second. A tag has its owner's color, or if it's for uncollected orders, a band
