@@ -87,7 +87,7 @@ pub view Ticket(id: Size, mornings: [Size], color: Color? = none) {
     </div>
     <div class="steady">
       <Company id={id}/>
-      <div class="spare"><Company id={@busiest}/></div>
+      <Company id={@busiest} is_spare={true}/>
     </div>
   </section>
 }
@@ -115,13 +115,13 @@ fn follow(other: Size) {
   Window.focus("back")
 }
 
-view Company(id: Size) {
+view Company(id: Size, is_spare: Bool = false) {
   live others = life.company(world.cafe.ledger, id)
 
-  <p class="company">
+  <p class="company" class.spare={is_spare}>
     if @others.is_empty() { "Nobody else was in." } else { "Also in:" }
     for other in @others {
-      <button class="link" on.click={follow(other)}>
+      <button class="link" disabled={is_spare} on.click={follow(other)}>
         {world.counter_name_of(world.breakfast(other).customer)}
       </button>
     }
