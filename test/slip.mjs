@@ -14,7 +14,7 @@ const windows = [
 ];
 
 // This goes through the linked morning, the first of each of its owner's rows, and their last.
-async function findFaults() {
+async function findFaults(scroll) {
   const faults = new Set();
   const slider = one("#mornings");
   const linked = slider.value;
@@ -30,8 +30,11 @@ async function findFaults() {
   // A hand on the slider gives it the focus.
   slider.focus();
 
-  // At the bottom of the panel, even a change below the slider would move it.
-  one("aside").scrollTop = one("aside").scrollHeight;
+  // At the bottom of the panel, even a change below the slider would move it. And the browser
+  // scrolls to follow whichever words are at the top.
+  if (scroll === "bottom") one("aside").scrollTop = one("aside").scrollHeight;
+  else one(".served p").scrollIntoView();
+
   const start = JSON.stringify(slider.getBoundingClientRect());
   const height = one(".ticket").offsetHeight;
   for (const step of steps) {
@@ -73,7 +76,9 @@ await withTab([], async tab => {
       for (const [width, height] of windows) {
         await tab.resize(width, height);
         const setup = `${link}, ${width} by ${height}, ${text}px, ${isTouch ? "finger" : "mouse"}`;
-        for (const fault of await tab.run(findFaults)) faults.push(`${setup}: ${fault}`);
+        for (const scroll of ["bottom", "order"]) {
+          for (const fault of await tab.run(findFaults, scroll)) faults.push(`${setup}: ${fault}`);
+        }
       }
     }
   }
