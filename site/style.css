@@ -245,7 +245,8 @@ aside .nothing { color: var(--pencil); font-style: italic; }
   box-shadow: 0 2px 6px rgb(70 40 20 / 0.2);
 }
 
-.steady { display: grid; grid-template-columns: minmax(0, 1fr); }
+/* The words in these shift about, and the browser mustn't scroll to follow them. */
+.steady { display: grid; grid-template-columns: minmax(0, 1fr); overflow-anchor: none; }
 .steady > * { grid-area: 1 / 1; }
 .spare { visibility: hidden; }
 
