@@ -86,3 +86,15 @@ test "clicking about at random in a pair breaks nothing" {
   set_time_limit(300s)
   open_cafe(address: "/?breakfast=31131&with=19865").run_random_steps(40)
 }
+
+test "the panel is below the sign in a window under 480 pixels wide, and beside it from there" {
+  set_time_limit(120s)
+  tab = open_cafe(address: "/?breakfast=21")
+  tab.resize(479, 320)
+  (sign, below) = (tab.bounding_box(canvas), tab.bounding_box(css("aside")))
+  expect below.y >= sign.y + sign.height and below.width == 479.0
+
+  tab.resize(480, 320)
+  (narrower, beside) = (tab.bounding_box(canvas), tab.bounding_box(css("aside")))
+  expect beside.x >= narrower.x + narrower.width and beside.y == 0.0 and beside.width == 276.0
+}

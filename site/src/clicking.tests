@@ -181,3 +181,13 @@ test "a zoom button between the halves of a double click doesn't make the first 
     press_and_lift(tab, arm_one)
   })
 }
+
+test "a right click neither picks nor zooms, where a left click picks" {
+  set_time_limit(120s)
+  tab = open_cafe(address: martas_link)
+  keeping_marta(tab, () => tab.right_click(canvas))
+  expect tab.is_disabled("Zoom out")
+  tab.click(canvas)
+  wait(600ms)
+  expect tab.is_visible("No. 4,322")
+}

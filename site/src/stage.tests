@@ -262,3 +262,16 @@ test "the caption follows the view, needs no pick, and goes over the bare board"
 
   expect caption(tab) == []
 }
+
+test "Enter lets go when no dab is near the middle" {
+  set_time_limit(120s)
+  tab = open_cafe(address: "/?breakfast=21")
+  for _ in 0..3 {
+    double_click_at(tab, Point(778.0, 166.0))
+    wait(1s)
+  }
+
+  expect tab.is_visible("No. 21") and sign_says(tab) == martas_first
+  tab.press_in(canvas, "enter")
+  expect address_of(tab) == "/" and tab.count(css(".ticket")) == 0
+}

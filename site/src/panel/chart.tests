@@ -51,3 +51,18 @@ test "on a phone, a pair's parts come in order, and none is too wide" {
   tops = [".ticket", ".chart", ".together", ".life"].map(part => tab.bounding_boxes(css(part))[0].y)
   expect tops == tops.sorted()
 }
+
+test "a screen reader is told the chart's dates and the slider's, and a chapter has a tooltip" {
+  set_time_limit(120s)
+  tab = open_cafe(address: "/?breakfast=21&with=5201")
+  expect tab.name_of(css(".chart"))
+    == "A chart of the thirty years. Marta Quill: Jan 1997 to Dec 2026. "
+      + "Tomas Reyes: Oct 1998 to Jun 2002."
+  expect tab.attribute("Their mornings", "aria-valuetext") == "Saturday 4 January 1997"
+  expect tab.attribute(css(".band:first-child :nth-child(3 of .chapter)"), "title")
+    == "two coffees and a very small pancake · Sep 2006 to Mar 2011"
+
+  tab.visit("/?breakfast=31131&with=19865")
+  expect tab.attribute(css(".band:last-child :nth-child(2 of .chapter)"), "title")
+    == "a cocoa and toast, never collected · 16 Nov 2009 to 22 Jan 2010"
+}

@@ -148,3 +148,18 @@ test "the line that says how many more there are can't be chosen" {
   tab.press("enter")
   expect tab.texts(css("h2")) == ["Basil Stone"]
 }
+
+test "choosing a regular opens the first morning of their commonest order" {
+  set_time_limit(120s)
+  tab = open_cafe()
+  tab.click(css(".regulars button", showing: "Dennis Bulmer"))
+  expect tab.is_visible("No. 66,758")
+  expect tab.texts(css(".served p"))
+    == ["Half a grapefruit and a bacon roll", "Thursday 6 October 2016"]
+  tab.type("Their mornings", "0")
+  expect tab.is_visible("No. 5")
+
+  tab.click("Every breakfast")
+  tab.click(css(".regulars button", showing: "Noor Haddad"))
+  expect tab.is_visible("No. 25,126") and tab.texts(css(".served .order")) == ["One coffee"]
+}
