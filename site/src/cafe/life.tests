@@ -136,19 +136,16 @@ test "a forgotten order is an exception wherever it falls" (choices: List<(Bool,
   expect life_of(daily(mornings), 0).chapters.all(it => it.is_collected)
 }
 
-// The digest was taken before the four forgotten orders moved, so it leaves out their lives.
-test "the rows of all but four lives stay as they are" {
+test "the rows of every life stay as they are" {
   set_time_limit(120s)
   cafe = history.thirty_years()
-  moved = [20_681, 46_670, 48_672, 58_059].map(it => cafe.ledger.breakfasts[it - 1].customer)
   var all = Sha256()
   for customer in 0..cafe.names.size {
-    if moved.has(customer) { continue }
     life = life_of(cafe.ledger, customer)
     for rows in [life.chapters, life.exceptions] {
       all.add("{rows.map(row => row.mornings.map(id => "{id}").join(" ")).join(",")}\n")
     }
   }
 
-  expect codec.hex(all.digest()[..8]) == "7474b884ce288ca8"
+  expect codec.hex(all.digest()[..8]) == "06de8c1af58c1279"
 }
