@@ -1,6 +1,6 @@
 // Reading a life back out of the ledger. Nothing here knows the stories, only the orders.
 import ./kept_warm { forgotten }
-import ./ledger { Breakfast, Ledger, Seat, sitting }
+import ./ledger { Breakfast, Ledger, Seat }
 import ./menu { Order }
 
 // An absence of more days than this ends a chapter. It's over a year, for those who come yearly.
@@ -10,7 +10,7 @@ const longest_pause = 400
 const settling_in = 8
 
 // Some mornings that were alike, as ids in the ledger. `settled_at` is where they mostly sat as it
-// began, and only serves to notice a move. For where they really sat, see `seat_counts`.
+// began, and only serves to notice a move. For where they really sat, see seating.stet.
 pub data Chapter { order: Order, settled_at: Seat, is_collected: Bool, mornings: List<Size> }
   where mornings.size > 0
 
@@ -233,87 +233,4 @@ pub proof fn a_morning_finds_its_own_chapter(ledger: Ledger, customer: Size, at:
   prove every later in 0..life.chapters.size {
     every earlier in 0..later { life.chapters[earlier].last() < life.chapters[later].first() }
   }
-}
-
-pub data SeatCount { seat: Seat, count: Size }
-
-// How many of these mornings were at each seat.
-pub fn seat_counts(ledger: Ledger, mornings: [Size]) -> List<SeatCount> {
-  require mornings.all(id => id < ledger.breakfasts.size)
-
-  // Every count agrees with the slips, and no morning's seat is left out.
-  claim every it in result {
-    it.count == mornings.count(id => ledger.breakfasts[id].seat == it.seat)
-  }
-
-  claim every id in mornings {
-    any it in result { it.seat == ledger.breakfasts[id].seat }
-  }
-
-  claim result.sum(it => it.count) == mornings.size
-
-  // Nobody is put at a seat where they never were.
-  claim every it in result {
-    any id in mornings { ledger.breakfasts[id].seat == it.seat }
-  }
-
-  claim every later in 0..result.size {
-    every earlier in 0..later { is_told_before(result[earlier], result[later]) }
-  }
-
-  var counts = List<SeatCount>()
-  for at, seat in Seat.all {
-    invariant counts.sum(it => it.count)
-      == mornings.count(id => Int(ledger.breakfasts[id].seat) < at)
-    invariant every id in mornings {
-      Int(ledger.breakfasts[id].seat) >= at
-        or any it in counts { it.seat == ledger.breakfasts[id].seat }
-    }
-
-    invariant every later in 0..counts.size {
-      Int(counts[later].seat) < at
-        and every earlier in 0..later { counts[earlier].seat != counts[later].seat }
-    }
-
-    count = mornings.count(id => ledger.breakfasts[id].seat == seat)
-    if count > 0 { counts.push(SeatCount { seat, count }) }
-  }
-
-  counts.sorted_by(it => (-it.count, it.seat == :hatch, Int(it.seat)))
-}
-
-// The seat with most mornings comes first. In a tie it's the lower stool, and the hatch is last.
-spec fn is_told_before(a: SeatCount, b: SeatCount) -> Bool {
-  if a.count != b.count { return a.count > b.count }
-  a.seat != :hatch and (b.seat == :hatch or Int(a.seat) < Int(b.seat))
-}
-
-// The other breakfasts that were being eaten at some time during this one.
-pub fn company(ledger: Ledger, id: Size) -> List<Size> {
-  require id < ledger.breakfasts.size
-  claim every other in result { other < ledger.breakfasts.size }
-  claim every other, breakfast in ledger.breakfasts {
-    result.has(other)
-      == (other != id
-        and breakfast.is_collected
-        and (breakfast.start() - ledger.breakfasts[id].start()).abs() < 20)
-  }
-
-  claim every at in 1..result.size { result[at - 1] < result[at] }
-
-  // Nobody is their own company, or shares their stool with it.
-  claim every other in result {
-    (theirs, own) = (ledger.breakfasts[other], ledger.breakfasts[id])
-    theirs.customer != own.customer and (theirs.seat != own.seat or own.seat == :hatch)
-  }
-
-  start = ledger.breakfasts[id].start()
-  first = ledger.breakfasts.partition_point(other => other.start() + sitting <= start)
-  end = ledger.breakfasts.partition_point(other => other.start() < start + sitting)
-  var others = List<Size>()
-  for other in first..end {
-    if other != id and ledger.breakfasts[other].is_collected { others.push(other) }
-  }
-
-  others
 }

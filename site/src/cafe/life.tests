@@ -107,23 +107,6 @@ test "two forgotten orders aren't a vigil, and a fortnight's gap parts two" {
   expect vigils(daily(days)).map(it => it.mornings) == [[20, 21, 22], [37, 38, 39, 40]]
 }
 
-test "company is whoever overlapped, and really came" {
-  var ledger = Ledger()
-  for customer, minute in [400, 401, 420, 425, 439, 440] {
-    is_collected = minute != 425
-    _ = ledger.record(Breakfast {
-      customer,
-      day: 0,
-      minute,
-      seat: :hatch,
-      order: [:tea],
-      is_collected,
-    })
-  }
-
-  expect company(ledger, 2) == [1, 4]
-}
-
 test "a forgotten order is an exception wherever it falls" (choices: List<(Bool, Bool)>) {
   // A week of collected orders comes between the choices, so none of them is in a vigil.
   var mornings = List<(Item, Seat, Bool)>()

@@ -1,8 +1,9 @@
 // Putting a life into words. These give only what was ordered and when, and never say why.
 import ./calendar { Day, date_of, day_and_month, month_and_year, short_date }
 import ./ledger { Ledger }
-import ./life { Chapter, seat_counts }
+import ./life { Chapter }
 import ./menu
+import ./seating { seat_counts }
 import ./together { Meeting, own_mornings }
 
 pub fn together(meetings: [Meeting]) -> Text {

@@ -1,9 +1,38 @@
 // Who was in with whom, and on which mornings.
-import ./ledger { Ledger }
-import ./life { company }
+import ./ledger { Ledger, sitting }
 
 const fewest_mornings = 3
 const most_companions = 8
+
+// The other breakfasts that were being eaten at some time during this one.
+pub fn company(ledger: Ledger, id: Size) -> List<Size> {
+  require id < ledger.breakfasts.size
+  claim every other in result { other < ledger.breakfasts.size }
+  claim every other, breakfast in ledger.breakfasts {
+    result.has(other)
+      == (other != id
+        and breakfast.is_collected
+        and (breakfast.start() - ledger.breakfasts[id].start()).abs() < 20)
+  }
+
+  claim every at in 1..result.size { result[at - 1] < result[at] }
+
+  // Nobody is their own company, or shares their stool with it.
+  claim every other in result {
+    (theirs, own) = (ledger.breakfasts[other], ledger.breakfasts[id])
+    theirs.customer != own.customer and (theirs.seat != own.seat or own.seat == :hatch)
+  }
+
+  start = ledger.breakfasts[id].start()
+  first = ledger.breakfasts.partition_point(other => other.start() + sitting <= start)
+  end = ledger.breakfasts.partition_point(other => other.start() < start + sitting)
+  var others = List<Size>()
+  for other in first..end {
+    if other != id and ledger.breakfasts[other].is_collected { others.push(other) }
+  }
+
+  others
+}
 
 // A morning together, as the ids of one customer's breakfast and the other's.
 pub data Meeting { own: Size, other: Size }

@@ -12,6 +12,23 @@ fn at_the_hatch(visits: [(Size, Int, Int, Bool)]) -> Ledger {
   ledger
 }
 
+test "company is whoever overlapped, and really came" {
+  var ledger = Ledger()
+  for customer, minute in [400, 401, 420, 425, 439, 440] {
+    is_collected = minute != 425
+    _ = ledger.record(Breakfast {
+      customer,
+      day: 0,
+      minute,
+      seat: :hatch,
+      order: [:tea],
+      is_collected,
+    })
+  }
+
+  expect company(ledger, 2) == [1, 4]
+}
+
 test "two were in together if they came under twenty minutes apart, and both collected" {
   ledger = at_the_hatch([
     (0, 0, 400, true), (1, 0, 419, true),

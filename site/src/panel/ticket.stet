@@ -1,7 +1,7 @@
 import icons { Icon }
 import ../cafe/calendar
-import ../cafe/life
 import ../cafe/menu { Order }
+import ../cafe/together { company }
 import ../selection
 import ../sign/pigment { Color }
 import ../viewpoint
@@ -105,7 +105,7 @@ view Served(customer: Size, color: Color?, order: Order, date: Str) {
 
 // About how long "Also in" is, in letters. The gap before a name is as wide as two.
 fn length_of_company(id: Size) -> Int {
-  others = life.company(world.cafe.ledger, id)
+  others = company(world.cafe.ledger, id)
   others.sum(other => 2 + world.counter_name_of(world.breakfast(other).customer).size)
 }
 
@@ -116,7 +116,7 @@ fn follow(other: Size) {
 }
 
 view Company(id: Size, is_spare: Bool = false) {
-  live others = life.company(world.cafe.ledger, id)
+  live others = company(world.cafe.ledger, id)
 
   <p class="company" class.spare={is_spare}>
     if @others.is_empty() { "Nobody else was in." } else { "Also in:" }
