@@ -9,15 +9,16 @@ const longest_pause = 400
 // A new seat begins a chapter once it's been taken this many times running.
 const settling_in = 8
 
-// Some mornings that were alike, as ids in the ledger. `settled_at` is where they mostly sat as it
-// began, and only serves to notice a move. For where they really sat, see seating.stet.
-pub data Chapter { order: Order, settled_at: Seat, is_collected: Bool, mornings: List<Size> }
+// A chapter or an exception: some mornings that were alike, as ids in the ledger. `settled_at` is
+// where they mostly sat as it began, and only serves to notice a move. For where they really sat,
+// see seating.stet.
+pub data Row { order: Order, settled_at: Seat, is_collected: Bool, mornings: List<Size> }
   where mornings.size > 0
 
-pub fn Chapter.first(self) -> Size { @mornings[0] }
-pub fn Chapter.last(self) -> Size { @mornings[@mornings.size - 1] }
+pub fn Row.first(self) -> Size { @mornings[0] }
+pub fn Row.last(self) -> Size { @mornings[@mornings.size - 1] }
 
-fn Chapter.is_like(self, breakfast: Breakfast) -> Bool {
+fn Row.is_like(self, breakfast: Breakfast) -> Bool {
   @order == breakfast.order and @is_collected == breakfast.is_collected
 }
 
@@ -26,8 +27,8 @@ fn Chapter.is_like(self, breakfast: Breakfast) -> Bool {
 pub data Life {
   customer: Size,
   mornings: List<Size>,
-  chapters: List<Chapter> = [],
-  exceptions: List<Chapter> = [],
+  chapters: List<Row> = [],
+  exceptions: List<Row> = [],
 }
 
 // The mornings that its rows hold, with any repeats.
@@ -36,7 +37,7 @@ pub spec fn Life.told(self) -> [Size] {
 }
 
 // Each of the row's mornings had that order and that fate, and the oldest is first.
-pub spec fn agrees_with_slips(ledger: Ledger, row: Chapter) -> Bool {
+pub spec fn describes_its_mornings(ledger: Ledger, row: Row) -> Bool {
   every at, id in row.mornings {
     id < ledger.breakfasts.size
       and ledger.breakfasts[id].order == row.order
@@ -45,7 +46,7 @@ pub spec fn agrees_with_slips(ledger: Ledger, row: Chapter) -> Bool {
   }
 }
 
-spec fn follow_in_turn(chapters: [Chapter]) -> Bool {
+spec fn follow_in_turn(chapters: [Row]) -> Bool {
   every at in 1..chapters.size { chapters[at - 1].last() < chapters[at].first() }
 }
 
@@ -55,12 +56,12 @@ pub fn life_of(ledger: Ledger, customer: Size) -> Life {
 
   // The rows hold each of the customer's mornings once, and no others.
   claim is_permutation(result.told(), result.mornings)
-  claim every row in result.chapters { agrees_with_slips(ledger, row) }
-  claim every row in result.exceptions { agrees_with_slips(ledger, row) }
+  claim every row in result.chapters { describes_its_mornings(ledger, row) }
+  claim every row in result.exceptions { describes_its_mornings(ledger, row) }
 
   // An order that was just forgotten is nobody's usual.
-  claim every row in result.chapters {
-    every id in row.mornings { not forgotten(ledger).has(id) }
+  claim every chapter in result.chapters {
+    every id in chapter.mornings { not forgotten(ledger).has(id) }
   }
 
   // The chapters begin with the first morning that wasn't, and each ends before the next begins.
@@ -72,26 +73,28 @@ pub fn life_of(ledger: Ledger, customer: Size) -> Life {
   breakfasts = mornings.map(id => ledger.breakfasts[id])
 
   // Looking for these goes through the whole ledger, and few customers have any.
-  strays: List<Size> = if breakfasts.all(it => it.is_collected) { [] } else { forgotten(ledger) }
+  has_left_any = breakfasts.any(it => not it.is_collected)
+  forgotten_ids: List<Size> = if has_left_any { forgotten(ledger) } else { [] }
   var life = Life { customer, mornings }, last_day = 0
   for at, id in mornings {
     invariant is_permutation(life.told(), mornings[..at])
     invariant are_true_up_to(ledger, life.chapters, if at == 0 { -1 } else { mornings[at - 1] })
     invariant are_true_up_to(ledger, life.exceptions, if at == 0 { -1 } else { mornings[at - 1] })
-    invariant life.chapters.first()?.first() == mornings[..at].first_where(it => not strays.has(it))
-    invariant every row in life.chapters {
-      every it in row.mornings { not strays.has(it) }
+    invariant life.chapters.first()?.first()
+      == mornings[..at].first_where(it => not forgotten_ids.has(it))
+    invariant every chapter in life.chapters {
+      every it in chapter.mornings { not forgotten_ids.has(it) }
     }
 
     invariant follow_in_turn(life.chapters)
 
     ahead = breakfasts[at..min(at + settling_in, breakfasts.size)]
-    if strays.has(id) {
-      life.add(id, ahead, :exception, proof_only(ledger))
-    } else {
-      life.add(id, ahead, life.place_for(ahead, ahead[0].day - last_day), proof_only(ledger))
-      last_day = ahead[0].day
-    }
+    is_forgotten = forgotten_ids.has(id)
+    place = life.place_for(ahead, ahead[0].day - last_day, is_forgotten)
+    life.add(id, ahead, place, proof_only(ledger))
+
+    // A forgotten order doesn't end an absence.
+    if not is_forgotten { last_day = ahead[0].day }
   }
 
   life
@@ -113,15 +116,16 @@ proof fn rising_ids_have_no_repeats(ids: [Size], id: Size) {
   claim ids.count_of(id) == if ids.has(id) { 1 } else { 0 }
 }
 
-spec fn are_true_up_to(ledger: Ledger, rows: [Chapter], latest: Int) -> Bool {
-  every row in rows { agrees_with_slips(ledger, row) and row.last() <= latest }
+spec fn are_true_up_to(ledger: Ledger, rows: [Row], latest: Int) -> Bool {
+  every row in rows { describes_its_mornings(ledger, row) and row.last() <= latest }
 }
 
 type Place = new_chapter | latest_chapter | exception
 
-// `ahead` is a breakfast, and then the customer's next few. `pause` is how many days they were
-// away.
-fn Life.place_for(self, ahead: [Breakfast], pause: Int) -> Place {
+// Where a morning goes. `ahead` is its breakfast, and then the customer's next few. `pause` is how
+// many days they were away.
+fn Life.place_for(self, ahead: [Breakfast], pause: Int, is_forgotten: Bool) -> Place {
+  if is_forgotten { return :exception }
   latest = @chapters.last() else return :new_chapter
   if pause > longest_pause or has_moved(latest, ahead) { return :new_chapter }
   if latest.is_like(ahead[0]) { return :latest_chapter }
@@ -143,14 +147,14 @@ fn Life.add(edit self, id: Size, ahead: [Breakfast], place: Place, ledger: Proof
     @chapters.first()?.first() == (old @chapters.first()?.first() else id)
   }
 
-  claim every row in @chapters {
-    every it in row.mornings {
+  claim every chapter in @chapters {
+    every it in chapter.mornings {
       it == id or any before in old @chapters { before.mornings.has(it) }
     }
   }
 
   breakfast = ahead[0]
-  fresh = Chapter {
+  fresh = Row {
     order: breakfast.order,
     settled_at: commonest_seat(ahead),
     is_collected: breakfast.is_collected,
@@ -171,7 +175,7 @@ fn Life.add(edit self, id: Size, ahead: [Breakfast], place: Place, ledger: Proof
   }
 }
 
-proof fn one_row_grew(before: [Chapter], after: [Chapter], at: Int, id: Size) {
+proof fn one_row_grew(before: [Row], after: [Row], at: Int, id: Size) {
   require 0 <= at < before.size and after.size == before.size
   require identical(after, before.with_item_at(at, after[at]))
   require after[at].mornings == before[at].mornings + [id]
@@ -192,7 +196,7 @@ fn commonest_seat(breakfasts: [Breakfast]) -> Seat {
   Seat.all.max_by(seat => breakfasts.count(it => it.seat == seat)) else panic("there are seats")
 }
 
-fn has_moved(chapter: Chapter, ahead: [Breakfast]) -> Bool {
+fn has_moved(chapter: Row, ahead: [Breakfast]) -> Bool {
   seat = ahead[0].seat
   seat != chapter.settled_at and ahead.count(it => it.seat == seat) == settling_in
 }
@@ -226,8 +230,8 @@ pub proof fn a_morning_finds_its_own_chapter(ledger: Ledger, customer: Size, at:
     life.chapter_at(id) == at
   }
 
-  prove every row in life.chapters {
-    every other in row.mornings { row.first() <= other <= row.last() }
+  prove every chapter in life.chapters {
+    every other in chapter.mornings { chapter.first() <= other <= chapter.last() }
   }
 
   prove every later in 0..life.chapters.size {

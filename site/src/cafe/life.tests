@@ -5,10 +5,10 @@ import ./history
 import ./kept_warm { vigils }
 import ./menu { Item }
 
-fn told(ledger: Ledger, chapters: [Chapter]) -> List<Text> {
-  chapters.map(chapter => {
-    year = calendar.date_of(ledger.breakfasts[chapter.first()].day).year
-    "{year}: {menu.describe(chapter.order)} at {chapter.settled_at.label}"
+fn told(ledger: Ledger, rows: [Row]) -> List<Text> {
+  rows.map(row => {
+    year = calendar.date_of(ledger.breakfasts[row.first()].day).year
+    "{year}: {menu.describe(row.order)} at {row.settled_at.label}"
   })
 }
 
@@ -92,17 +92,17 @@ test "the usual counts every chapter that had it" {
 test "every morning is told once, under what was ordered" (choices: List<(Bool, Seat, Bool)>) {
   ledger = daily(choices.map(it => (if it.0 { Item.tea } else { Item.bun }, it.1, it.2)))
   life = life_of(ledger, 0)
-  parts = life.chapters + life.exceptions
-  expect parts.flat_map(part => part.mornings).sorted() == List.filled_by(choices.size, id => id)
-  for part in parts {
-    for id in part.mornings {
-      expect ledger.breakfasts[id].order == part.order
-      expect ledger.breakfasts[id].is_collected == part.is_collected
+  rows = life.chapters + life.exceptions
+  expect rows.flat_map(row => row.mornings).sorted() == List.filled_by(choices.size, id => id)
+  for row in rows {
+    for id in row.mornings {
+      expect ledger.breakfasts[id].order == row.order
+      expect ledger.breakfasts[id].is_collected == row.is_collected
     }
   }
 }
 
-test "two forgotten orders aren't a vigil, and a fortnight's gap parts two" {
+test "two forgotten orders aren't a vigil, and a fortnight's gap rows two" {
   days = List.filled_by(50, day => (Item.toast, Seat.one, day is not 0..=1 | 20..=22 | 37..=40))
   expect vigils(daily(days)).map(it => it.mornings) == [[20, 21, 22], [37, 38, 39, 40]]
 }

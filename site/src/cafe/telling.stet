@@ -1,7 +1,7 @@
 // Putting a life into words. These give only what was ordered and when, and never say why.
 import ./calendar { Day, date_of, day_and_month, month_and_year, short_date }
 import ./ledger { Ledger }
-import ./life { Chapter }
+import ./life { Row }
 import ./menu
 import ./seating { seat_counts }
 import ./together { Meeting, own_mornings }
@@ -51,7 +51,7 @@ fn yearly(first: Day, last: Day) -> List<Day> {
 }
 
 // How long they stayed away between two chapters, if it was long by their own habits.
-pub fn absence(ledger: Ledger, before: Chapter, after: Chapter) -> Text? {
+pub fn absence(ledger: Ledger, before: Row, after: Row) -> Text? {
   (first, last) = ends(ledger, before.mornings)
   away = ends(ledger, after.mornings).0 - last
   usual_gap = (last - first) / before.mornings.size

@@ -16,8 +16,8 @@ fn ledger_of(days: [Str]) -> Ledger {
   ledger
 }
 
-fn chapter(mornings: List<Size>) -> Chapter {
-  Chapter { order: [:tea], settled_at: :one, is_collected: true, mornings }
+fn chapter(mornings: List<Size>) -> Row {
+  Row { order: [:tea], settled_at: :one, is_collected: true, mornings }
 }
 
 test "dates are called yearly only if no year is missed" {

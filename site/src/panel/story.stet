@@ -1,6 +1,6 @@
 // One customer's life, as the ledger has it.
 import icons { Icon }
-import ../cafe/life { Chapter, Life }
+import ../cafe/life { Row, Life }
 import ../cafe/menu
 import ../cafe/telling
 import ../choice
@@ -47,7 +47,7 @@ pub view Chapters(story: Life, picked: Size, color: Color? = none) {
             and telling.absence(world.cafe.ledger, story.chapters[at - 1], chapter) is some(gap) {
           <p class="absence">{gap}</p>
         }
-        <ChapterButton story={story} chapter={chapter} picked={picked} color={color}/>
+        <RowButton story={story} row={chapter} picked={picked} color={color}/>
       </li>
     }
   </ol>
@@ -55,34 +55,34 @@ pub view Chapters(story: Life, picked: Size, color: Color? = none) {
 
 pub view Exceptions(story: Life, picked: Size, color: Color? = none) {
   <ul class="rows exceptions">
-    for chapter in story.exceptions key chapter.first() {
-      <li><ChapterButton story={story} chapter={chapter} picked={picked} color={color}/></li>
+    for row in story.exceptions key row.first() {
+      <li><RowButton story={story} row={row} picked={picked} color={color}/></li>
     }
   </ul>
 }
 
-view ChapterButton(story: Life, chapter: Chapter, picked: Size, color: Color?) {
+view RowButton(story: Life, row: Row, picked: Size, color: Color?) {
   live tint = match color {
-    some(theirs) => spotlight.shade(story, chapter, theirs)
-    none => spotlight.tint(story, chapter)
+    some(theirs) => spotlight.shade(story, row, theirs)
+    none => spotlight.tint(story, row)
   }
 
-  live fate = if chapter.is_collected { "" } else { ", never collected" }
+  live fate = if row.is_collected { "" } else { ", never collected" }
 
   <button
     class="plain"
-    aria-current={if chapter.mornings.has(picked) { "true" }}
-    on.click={selection.turn_to(chapter.first())}
+    aria-current={if row.mornings.has(picked) { "true" }}
+    on.click={selection.turn_to(row.first())}
   >
     <span
       class="swatch"
       style.background-color="rgb({@tint.red} {@tint.green} {@tint.blue})"
     ></span>
     <span class="words">
-      <span class="order">"{menu.describe(chapter.order)}{@fate}"</span>
-      <small>{telling.dates(world.cafe.ledger, chapter.mornings)}</small>
-      <small>{telling.seats(world.cafe.ledger, chapter.mornings)}</small>
+      <span class="order">"{menu.describe(row.order)}{@fate}"</span>
+      <small>{telling.dates(world.cafe.ledger, row.mornings)}</small>
+      <small>{telling.seats(world.cafe.ledger, row.mornings)}</small>
     </span>
-    <Tray order={chapter.order}/>
+    <Tray order={row.order}/>
   </button>
 }

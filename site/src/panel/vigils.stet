@@ -16,10 +16,10 @@ fn visit(id: Size) {
 pub view Vigils() {
   live total = world.cafe.ledger.uncollected().size
   live all = vigils(world.cafe.ledger)
-  live strays = forgotten(world.cafe.ledger).size
+  live forgotten_count = forgotten(world.cafe.ledger).size
 
   <p class="tally">
-    "Of the {@total} orders that nobody came for, {@strays} were just forgotten. "
+    "Of the {@total} orders that nobody came for, {@forgotten_count} were just forgotten. "
     "The rest she kept making anyway."
   </p>
   <h3>"Kept warm"</h3>

@@ -2,7 +2,7 @@
 import ../cafe/history { History }
 import ../cafe/kept_warm { vigils }
 import ../cafe/ledger { Ledger }
-import ../cafe/life { Chapter, Life }
+import ../cafe/life { Row, Life }
 import ../cafe/menu { Order }
 import ../cafe/pair { Pair, TwoLives }
 import ../cafe/telling
@@ -44,24 +44,24 @@ fn shine_of(mornings: [Size], is_collected: Bool) -> Shine {
 }
 
 // An order keeps its color all through a life, so that going back to an old one can be seen.
-pub fn tint(life: Life, chapter: Chapter) -> Color {
-  if not chapter.is_collected { return frost }
-  hex(tints[place_of_order(life, chapter) % tints.size])
+pub fn tint(life: Life, row: Row) -> Color {
+  if not row.is_collected { return frost }
+  hex(tints[place_of_order(life, row) % tints.size])
 }
 
 // How much white is added to a color, or below zero, how much black.
 const shades = [0.0, 0.55, -0.3, 0.3, -0.5, 0.75]
 
 // Beside a pair's sign, each order is a shade of its owner's color.
-pub fn shade(life: Life, chapter: Chapter, color: Color) -> Color {
-  if not chapter.is_collected { return frost }
-  amount = shades[place_of_order(life, chapter) % shades.size]
+pub fn shade(life: Life, row: Row, color: Color) -> Color {
+  if not row.is_collected { return frost }
+  amount = shades[place_of_order(life, row) % shades.size]
   color.toward(hex(if amount < 0.0 { 0x000000 } else { 0xffffff }), amount.abs())
 }
 
-fn place_of_order(life: Life, chapter: Chapter) -> Size {
+fn place_of_order(life: Life, row: Row) -> Size {
   orders = Set.of((life.chapters + life.exceptions).map(other => other.order)).keys()
-  orders.find(chapter.order) else panic("the chapter is one of this life's")
+  orders.find(row.order) else panic("the row is one of this life's")
 }
 
 pub fn on_life(cafe: History, life: Life) -> Spotlight {
@@ -71,12 +71,12 @@ pub fn on_life(cafe: History, life: Life) -> Spotlight {
     life.chapters[at].mornings.has(tag.id) and tag.order == life.chapters[at].order
   }
 
-  strands = (life.chapters + life.exceptions).map(chapter => {
+  strands = (life.chapters + life.exceptions).map(row => {
     Strand {
-      mornings: chapter.mornings,
-      color: tint(life, chapter),
-      is_collected: chapter.is_collected,
-      shine: shine_of(chapter.mornings, chapter.is_collected),
+      mornings: row.mornings,
+      color: tint(life, row),
+      is_collected: row.is_collected,
+      shine: shine_of(row.mornings, row.is_collected),
     }
   })
 
