@@ -235,7 +235,7 @@ aside .nothing { color: var(--pencil); font-style: italic; }
 
 /* The slip for one breakfast. Its height is steady, so that the slider stays under the hand. */
 
-.ticket {
+.slip {
   position: relative;
   margin-top: 1rem;
   padding: 0.7rem 14px 0.9rem;
@@ -318,7 +318,7 @@ aside .company {
   aside { padding: 1rem; border-top: 5px solid #3a2019; border-left: 0; }
   aside h1, aside h2 { font-size: 1.5rem; }
   .back { margin-bottom: 0.25rem; }
-  .ticket + h3 { margin-top: 0.8rem; }
+  .slip + h3 { margin-top: 0.8rem; }
 }
 
 /* High contrast. The browser removes backgrounds and shadows, except from what's chosen and what's
@@ -343,5 +343,5 @@ aside .company {
 
   .bands, .key i, .swatch, .name::before { forced-color-adjust: none; }
   .chart .chapter, .swatch, .name::before { box-shadow: inset 0 0 0 1px var(--ink); }
-  .ticket { outline: 1px solid; }
+  .slip { outline: 1px solid; }
 }

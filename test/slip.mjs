@@ -36,16 +36,16 @@ async function findFaults(scroll) {
   else one(".served p").scrollIntoView();
 
   const start = JSON.stringify(slider.getBoundingClientRect());
-  const height = one(".ticket").offsetHeight;
+  const height = one(".slip").offsetHeight;
   for (const step of steps) {
     step();
     await scheduler.yield();
-    const slip = one(".ticket").getBoundingClientRect();
+    const slip = one(".slip").getBoundingClientRect();
     if (slip.left < 0 || slip.right > innerWidth) faults.add("the slip is off the screen");
     if (slider.offsetWidth < 100) faults.add(`the slider is ${slider.offsetWidth} pixels wide`);
     if (JSON.stringify(slider.getBoundingClientRect()) !== start) faults.add("the slider moves");
-    if (one(".ticket").offsetHeight !== height) faults.add("the slip's height changes");
-    for (const control of all(".ticket :is(button, input)")) {
+    if (one(".slip").offsetHeight !== height) faults.add("the slip's height changes");
+    for (const control of all(".slip :is(button, input)")) {
       const { left, right, top, bottom } = control.getBoundingClientRect();
       if (left < slip.left || right > slip.right || top < slip.top || bottom > slip.bottom) {
         faults.add(`"${control.ariaLabel ?? control.innerText}" is outside the slip`);

@@ -20,7 +20,7 @@ test "a `with` that isn't another customer's breakfast is ignored, and so is one
 
   for query in ["with=5201", "breakfast=0&with=5201"] {
     tab.visit("/?{query}")
-    expect sign_says(tab).starts_with("The Usual") and tab.count(css(".ticket")) == 0
+    expect sign_says(tab).starts_with("The Usual") and tab.count(css(".slip")) == 0
     expect address_of(tab) == "/"
   }
 }

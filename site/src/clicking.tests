@@ -86,7 +86,7 @@ test "two clicks or taps that are too slow let go, and don't zoom" {
   (hand, gap) = each((Hand.mouse, 700ms), (Hand.finger, 450ms))
   click_often(tab, hand, bare_board, 2, gap)
   wait(2s)
-  expect tab.count(css(".ticket")) == 0 and tab.is_disabled("Zoom out")
+  expect tab.count(css(".slip")) == 0 and tab.is_disabled("Zoom out")
 }
 
 test "a third click or tap does nothing, and nor does a fifth" {
@@ -114,7 +114,7 @@ test "after a double click, one that comes later or somewhere else starts afresh
   wait(gap)
   press_and_lift(tab, bare_board + Point(across, 0.0))
   wait(2s)
-  expect tab.count(css(".ticket")) == 0 and is_closer(tab, 3.0, bare_board)
+  expect tab.count(css(".slip")) == 0 and is_closer(tab, 3.0, bare_board)
 }
 
 // Choosing her from the list picks her first slip, and shows the whole sign.

@@ -45,7 +45,7 @@ test "a pinch that's interrupted picks nothing, and the next tap still works" {
   tab.finger_down(canvas, center.x, center.y)
   tab.finger_up()
   wait(500ms)
-  expect tab.count(css(".ticket")) == 1
+  expect tab.count(css(".slip")) == 1
 }
 
 test "Enter picks the breakfast in the middle, and leaves the keys with the sign" {
@@ -55,7 +55,7 @@ test "Enter picks the breakfast in the middle, and leaves the keys with the sign
   tab.press_in(canvas, "enter")
   expect tab.texts(css("h2")) == [name] and tab.is_focused(canvas)
   tab.press("escape")
-  expect tab.count(css(".ticket")) == 0 and tab.is_focused(canvas)
+  expect tab.count(css(".slip")) == 0 and tab.is_focused(canvas)
 }
 
 test "the zoom button closes in on the picked breakfast" {
@@ -101,7 +101,7 @@ test "a single click picks, or lets go, within 0.6 seconds" {
   expect tab.is_visible("No. {(his.id + 1).with_commas()}")
   wait(2s)
   click_at(tab, from_afar(tab, bare_board))
-  expect tab.count(css(".ticket")) == 0 and tab.is_disabled("Zoom out")
+  expect tab.count(css(".slip")) == 0 and tab.is_disabled("Zoom out")
 }
 
 type Means = double_click | slow_double_click | double_tap | wheel | pinch | keys | buttons
@@ -179,7 +179,7 @@ test "going to the plate and back leaves the pick and the filter alone" {
   set_time_limit(120s)
   tab = open_cafe()
   tab.click("Never collected")
-  tab.click(css(".vigils li:first-child button"))
+  tab.click(css(".stretches li:first-child button"))
   wait(1s)
   before = looking_at(tab)
   for button in ["See the sign", "See the plate", "Show all"] {
@@ -215,7 +215,7 @@ test "a click doesn't undo a choice that's made just after it" {
     (css(".chapters li:nth-child(2) button"), "Marta's usual: two coffees."),
     (css(".back"), "The Usual"),
     (css("[role=tab]", text: "Never collected"), "Kept warm"),
-    (css(".vigils li:first-child button"), "Albert's usual"),
+    (css(".stretches li:first-child button"), "Albert's usual"),
   ] {
     press_and_lift(tab, from_afar(tab, forehead))
     tab.click(button)
@@ -273,5 +273,5 @@ test "Enter lets go when no dab is near the middle" {
 
   expect tab.is_visible("No. 21") and sign_says(tab) == martas_first
   tab.press_in(canvas, "enter")
-  expect address_of(tab) == "/" and tab.count(css(".ticket")) == 0
+  expect address_of(tab) == "/" and tab.count(css(".slip")) == 0
 }

@@ -2,7 +2,7 @@ import codec
 import sha256 { Sha256 }
 import ./calendar
 import ./history
-import ./kept_warm { vigils }
+import ./kept_warm { stretches }
 import ./menu { Item }
 
 fn told(ledger: Ledger, rows: [Row]) -> List<Text> {
@@ -102,13 +102,13 @@ test "every morning is told once, under what was ordered" (choices: List<(Bool, 
   }
 }
 
-test "two forgotten orders aren't a vigil, and a fortnight's gap rows two" {
+test "two forgotten orders aren't a stretch, and a fortnight's gap rows two" {
   days = List.filled_by(50, day => (Item.toast, Seat.one, day is not 0..=1 | 20..=22 | 37..=40))
-  expect vigils(daily(days)).map(it => it.mornings) == [[20, 21, 22], [37, 38, 39, 40]]
+  expect stretches(daily(days)).map(it => it.mornings) == [[20, 21, 22], [37, 38, 39, 40]]
 }
 
 test "a forgotten order is an exception wherever it falls" (choices: List<(Bool, Bool)>) {
-  // A week of collected orders comes between the choices, so none of them is in a vigil.
+  // A week of collected orders comes between the choices, so none of them is in a stretch.
   var mornings = List<(Item, Seat, Bool)>()
   for at, (is_tea, is_collected) in choices {
     item = if is_tea { Item.tea } else { Item.bun }

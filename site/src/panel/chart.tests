@@ -48,7 +48,7 @@ test "on a phone, a pair's parts come in order, and none is too wide" {
   tab = open_cafe(address: "/?breakfast=25127&with=1949")
   tab.resize(each(320, 390), 740)
   expect not tab.overflows_horizontally(css("html, aside, .chart, .rows button"))
-  tops = [".ticket", ".chart", ".together", ".life"].map(part => tab.bounding_boxes(css(part))[0].y)
+  tops = [".slip", ".chart", ".together", ".life"].map(part => tab.bounding_boxes(css(part))[0].y)
   expect tops == tops.sorted()
 }
 

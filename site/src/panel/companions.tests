@@ -77,7 +77,7 @@ test "a held click doesn't undo a pair, and letting go of one brings back the fi
   set_time_limit(120s)
   tab = open_cafe()
   tab.click("Never collected")
-  tab.click(css(".vigils button", showing: "Col Maddern"))
+  tab.click(css(".stretches button", showing: "Col Maddern"))
   tab.click("Show all")
   press_and_lift(tab, from_afar(tab, Point(110.0, -110.0)))
   tab.click(row_of("Ewan Maddern"))

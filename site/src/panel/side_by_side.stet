@@ -11,8 +11,8 @@ import ../sign/spotlight { first_color, second_color }
 import ../world
 import ./chart { Chart }
 import ./name { Name }
+import ./slip { Slip }
 import ./story { Chapters, Exceptions }
-import ./ticket { Ticket }
 import ./tray { Tray }
 
 // This back button goes with the pair, so the focus is put on the life's.
@@ -31,7 +31,7 @@ pub view SideBySide(lives: TwoLives, picked: Size) {
   <h2 class="sr-only">
     "{world.name_of(lives.first.customer)} & {world.name_of(lives.second.customer)}"
   </h2>
-  <Ticket
+  <Slip
     key={@owner.customer}
     id={picked}
     mornings={@owner.mornings}

@@ -9,7 +9,7 @@ import ../sign/pigment { Color }
 import ../sign/spotlight
 import ../world
 import ./companions { Companions }
-import ./ticket { Ticket }
+import ./slip { Slip }
 import ./tray { Tray }
 
 // The back button goes with the life, so the focus has to be put somewhere.
@@ -28,7 +28,7 @@ pub view Story(story: Life, picked: Size) {
     <h2>{world.name_of(story.customer)}</h2>
     <p>"{telling.count(story.mornings)} · {@span}"</p>
   </hgroup>
-  <Ticket id={picked} mornings={story.mornings}/>
+  <Slip id={picked} mornings={story.mornings}/>
   <h3>"The usual"</h3>
   <Chapters story={story} picked={picked}/>
   if not story.exceptions.is_empty() {

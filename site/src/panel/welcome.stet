@@ -4,7 +4,7 @@ import ../cafe/history { breakfast_count }
 import ../choice { Filter }
 import ../selection
 import ./regulars { Regulars }
-import ./vigils { Vigils }
+import ./stretches { Stretches }
 
 pub view Welcome() {
   <h1 id="welcome" tabindex="-1">"The Usual " <span>"for Thirty Years"</span></h1>
@@ -26,7 +26,7 @@ pub view Welcome() {
   <tabs.Panel id="filter">
     match choice.filter {
       :everything => <Regulars/>
-      :uncollected => <Vigils/>
+      :uncollected => <Stretches/>
     }
   </tabs.Panel>
 }

@@ -46,15 +46,15 @@ test "the filter lights what nobody collected, and leads to the weeks of Albert'
   expect is_dim(color_at(tab, from_afar(tab, dab_of("Albert Finch", "2005-05-01").center)))
 
   counts =
-    tab.texts(css(".vigils small:first-of-type")).filter_map(text => text.cut(' ').0.to_int())
+    tab.texts(css(".stretches small:first-of-type")).filter_map(text => text.cut(' ').0.to_int())
   expect tab.has_text(
     css(".tally"),
     "the {total} orders that nobody came for, {total - counts.sum()} were",
   )
-  expect tab.texts(css(".vigils li:first-child .words > *"))
+  expect tab.texts(css(".stretches li:first-child .words > *"))
     == ["Albert Finch", "63 mornings · a tea and toast, then toast", "3 Feb 2014 to 6 Apr 2014"]
 
-  tab.click(css(".vigils li:first-child button"))
+  tab.click(css(".stretches li:first-child button"))
   expect tab.texts(css(".served p")) == ["Toast", "Thursday 6 March 2014", "Never collected"]
   expect sign_says(tab) == "Albert's usual: toast. Kept warm for 49 mornings · 2014."
   tab.press("escape")
@@ -69,7 +69,7 @@ test "every stretch that was kept warm is listed, the longest first" {
   set_time_limit(120s)
   tab = open_cafe()
   tab.click("Never collected")
-  expect tab.texts(css(".vigils strong, .vigils small:first-of-type")) == [
+  expect tab.texts(css(".stretches strong, .stretches small:first-of-type")) == [
     "Albert Finch",
     "63 mornings · a tea and toast, then toast",
     "Col Maddern",
@@ -107,7 +107,7 @@ test "the filter has four tags with first names, beside a list of full names" {
   set_time_limit(120s)
   tab = open_cafe()
   tab.click("Never collected")
-  expect tab.texts(css(".vigils strong"))[..4]
+  expect tab.texts(css(".stretches strong"))[..4]
     == ["Albert Finch", "Col Maddern", "Iris Penhale", "Ewan Maddern"]
 
   // The tags are only paint, so their places are worked out here, and then found on the page.

@@ -1,6 +1,6 @@
 // Which dabs stay lit when the rest are dimmed, and the tags that are tied to them.
 import ../cafe/history { History }
-import ../cafe/kept_warm { vigils }
+import ../cafe/kept_warm { stretches }
 import ../cafe/ledger { Ledger }
 import ../cafe/life { Row, Life }
 import ../cafe/menu { Order }
@@ -171,20 +171,20 @@ fn trail(ledger: Ledger, life: Life, together: [Size], color: Color) -> Trail {
   }
 }
 
-// Only the longer vigils get tags, or those would hide her.
+// Only the longer stretches get tags, or those would hide her.
 pub fn on_uncollected(cafe: History) -> Spotlight {
   claim result.lit() == cafe.ledger.uncollected()
 
-  tags = vigils(cafe.ledger).filter(vigil => vigil.mornings.size >= 10).map(vigil => {
-    id = vigil.mornings[vigil.mornings.size / 2]
+  tags = stretches(cafe.ledger).filter(stretch => stretch.mornings.size >= 10).map(stretch => {
+    id = stretch.mornings[stretch.mornings.size / 2]
     Tag {
       id,
-      customer: vigil.customer,
+      customer: stretch.customer,
       order: cafe.ledger.breakfasts[id].order,
-      text: cafe.counter_names[vigil.customer],
+      text: cafe.counter_names[stretch.customer],
       color: frost,
       band: frost,
-      morning_count: vigil.mornings.size,
+      morning_count: stretch.mornings.size,
     }
   })
 

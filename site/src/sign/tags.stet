@@ -215,12 +215,12 @@ fn Room.add(edit self, tag: Tag, mosaic: Mosaic, scale: F64, lit: ProofOnly<List
   anchor = mosaic.center(tag.id) * scale
 
   // Close up on a large screen, a string has to be longer to reach past her face.
-  stretch = max(1.0, scale / 5.0)
+  lengthening = max(1.0, scale / 5.0)
 
   // On a small phone there's too little room to give up a place that's only just on the headline.
   over_dab = Tied { tag: copy tag, offset: Point {} }.box(anchor)
   places = offsets
-    .map(it => it * stretch)
+    .map(it => it * lengthening)
     .map(it => it + Point(0.0, drop_from_headline(over_dab.moved(it), scale)))
   offset = places.first_where(it => @fits(Tied { tag: copy tag, offset: it }, anchor, scale))
     else return false

@@ -1,5 +1,5 @@
 import ../cafe/calendar { on }
-import ../cafe/kept_warm { vigils }
+import ../cafe/kept_warm { stretches }
 import ../cafe/pair { Pair }
 import ./alphabet
 
@@ -83,7 +83,7 @@ test "a pair of namesakes can be told apart, whether or not they ever shared a d
 test "on all 100,000, the sign says \"Kept warm for\" just when that order is on the list" {
   set_time_limit(120s)
   cafe = history.thirty_years()
-  listed = Set.of(vigils(cafe.ledger).flat_map(it => it.mornings))
+  listed = Set.of(stretches(cafe.ledger).flat_map(it => it.mornings))
   for customer in 0..cafe.names.size {
     story = life.life_of(cafe.ledger, customer)
     for id in story.mornings {

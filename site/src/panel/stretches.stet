@@ -1,4 +1,4 @@
-import ../cafe/kept_warm { forgotten, vigils }
+import ../cafe/kept_warm { forgotten, stretches }
 import ../cafe/menu
 import ../cafe/telling
 import ../selection
@@ -6,16 +6,16 @@ import ../world
 import ./tray { Tray }
 
 // This is close enough to read the dates, and far enough to see some weeks of them.
-const vigil_scale = 90.0
+const stretch_scale = 90.0
 
 fn visit(id: Size) {
-  selection.visit(id, scale: vigil_scale)
+  selection.visit(id, scale: stretch_scale)
   Window.focus("back")
 }
 
-pub view Vigils() {
+pub view Stretches() {
   live total = world.cafe.ledger.uncollected().size
-  live all = vigils(world.cafe.ledger)
+  live all = stretches(world.cafe.ledger)
   live forgotten_count = forgotten(world.cafe.ledger).size
 
   <p class="tally">
@@ -23,16 +23,16 @@ pub view Vigils() {
     "The rest she kept making anyway."
   </p>
   <h3>"Kept warm"</h3>
-  <ul class="rows vigils">
-    for vigil in @all.sorted_by(it => -it.mornings.size) key vigil.mornings[0] {
-      id = vigil.mornings[vigil.mornings.size / 2]
-      made = vigil.orders(world.cafe.ledger).map(order => menu.describe(order)).join(", then ")
+  <ul class="rows stretches">
+    for stretch in @all.sorted_by(it => -it.mornings.size) key stretch.mornings[0] {
+      id = stretch.mornings[stretch.mornings.size / 2]
+      made = stretch.orders(world.cafe.ledger).map(order => menu.describe(order)).join(", then ")
       <li>
         <button class="plain" on.click={visit(id)}>
           <span class="words">
-            <strong>{world.name_of(vigil.customer)}</strong>
-            <small>"{telling.count(vigil.mornings)} · {made}"</small>
-            <small>{telling.dates(world.cafe.ledger, vigil.mornings)}</small>
+            <strong>{world.name_of(stretch.customer)}</strong>
+            <small>"{telling.count(stretch.mornings)} · {made}"</small>
+            <small>{telling.dates(world.cafe.ledger, stretch.mornings)}</small>
           </span>
           <Tray order={world.breakfast(id).order}/>
         </button>

@@ -13,7 +13,7 @@ const widest_date = "Wednesday 30 September 2000"
 
 // The slip for one breakfast, with a way to leaf through the rest of that customer's `mornings`.
 // In a pair, it says whose it is, and `color` is theirs.
-pub view Ticket(id: Size, mornings: [Size], color: Color? = none) {
+pub view Slip(id: Size, mornings: [Size], color: Color? = none) {
   live breakfast = world.breakfast(id)
   live place: Int = mornings.find(id) else panic("it's one of their mornings")
 
@@ -28,7 +28,7 @@ pub view Ticket(id: Size, mornings: [Size], color: Color? = none) {
     if wanted == 0 or wanted == mornings.size - 1 { Window.focus("mornings") }
   }
 
-  <section class="ticket" aria-label="This breakfast">
+  <section class="slip" aria-label="This breakfast">
     <p class="serial">
       <span>"No. {(id + 1).with_commas()}"</span>
       <span>"{calendar.clock_time(@breakfast.minute)} · {@breakfast.seat.label}"</span>

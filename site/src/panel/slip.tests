@@ -20,9 +20,9 @@ test "on a small phone, the slip holds its controls, and a finger can drag the s
     tab.resize(width, height)
     tab.type("Their mornings", "0")
     settle()
-    (slip, slider) = (tab.bounding_box(css(".ticket")), tab.bounding_box("Their mornings"))
+    (slip, slider) = (tab.bounding_box(css(".slip")), tab.bounding_box("Their mornings"))
     expect slider.width >= 100.0 and slip.x + slip.width <= F64(width)
-    expect tab.bounding_boxes(css(".ticket :is(button, input)")).all(it => is_inside(it, slip))
+    expect tab.bounding_boxes(css(".slip :is(button, input)")).all(it => is_inside(it, slip))
 
     tab.finger_down("Their mornings", 8.0, slider.height / 2.0)
     tab.finger_move("Their mornings", slider.width, slider.height / 2.0)
