@@ -4,8 +4,8 @@ import ../cafe/ledger { Seat }
 import ../noise { noise, wobble }
 import ../sign/anatomy
 import ../sign/milestones { Milestone }
+import ../sign/palette { first_color, second_color }
 import ../sign/point { Point }
-import ../sign/spotlight { first_color, second_color }
 import ../sign/wording { Relettering }
 import ./brush { Pen, board_green, cream, disc, faint, gold, ink, line, placed, ring, shape }
 import ./lettering { Line }

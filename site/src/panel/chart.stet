@@ -6,10 +6,11 @@ import ../cafe/pair { TwoLives }
 import ../cafe/telling
 import ../cafe/timeline { Span, band_of, spells }
 import ../cafe/together { own_mornings }
+import ../sign/palette { first_color, second_color }
 import ../sign/pigment { Color }
-import ../sign/spotlight { first_color, second_color, shade }
 import ../world
 import ./name { Name }
+import ./shades { for_style, shade }
 import ./tray { Tray }
 
 // A chapter has room for a picture of its order if it has this many days for each item.
@@ -60,14 +61,13 @@ view LifeBand(story: Life, color: Color) {
     for span in @band.absences key span.from { <Mark span={span} class="away"/> }
     for at, span in @band.chapters key at {
       chapter = story.chapters[at]
-      tint = shade(story, chapter, color)
       fate = if chapter.is_collected { "" } else { ", never collected" }
       <span
         class="chapter"
         title="{menu.describe(chapter.order)}{fate} · {telling.dates(world.cafe.ledger, chapter.mornings)}"
         style.left="{percent(span.from)}%"
         style.width="{percent(span.until - span.from)}%"
-        style.background-color="rgb({tint.red} {tint.green} {tint.blue})"
+        style.background-color="{for_style(shade(story, chapter, color))}"
       >
         if span.until - span.from >= days_an_item * chapter.order.size {
           <Tray order={chapter.order}/>

@@ -6,8 +6,8 @@ import ../cafe/pair { Combination, Serving, TwoLives, combinations }
 import ../cafe/telling
 import ../cafe/together { own_mornings }
 import ../selection
+import ../sign/palette { first_color, second_color }
 import ../sign/pigment { Color }
-import ../sign/spotlight { first_color, second_color }
 import ../world
 import ./chart { Chart }
 import ./name { Name }

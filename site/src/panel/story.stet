@@ -1,14 +1,15 @@
 // One customer's life, as the ledger has it.
 import icons { Icon }
-import ../cafe/life { Row, Life }
+import ../cafe/life { Life, Row }
 import ../cafe/menu
 import ../cafe/telling
 import ../choice
 import ../selection
+import ../sign/palette
 import ../sign/pigment { Color }
-import ../sign/spotlight
 import ../world
 import ./companions { Companions }
+import ./shades { for_style, shade }
 import ./slip { Slip }
 import ./tray { Tray }
 
@@ -63,8 +64,8 @@ pub view Exceptions(story: Life, picked: Size, color: Color? = none) {
 
 view RowButton(story: Life, row: Row, picked: Size, color: Color?) {
   live tint = match color {
-    some(theirs) => spotlight.shade(story, row, theirs)
-    none => spotlight.tint(story, row)
+    some(theirs) => shade(story, row, theirs)
+    none => palette.tint(story, row)
   }
 
   live fate = if row.is_collected { "" } else { ", never collected" }
@@ -74,10 +75,7 @@ view RowButton(story: Life, row: Row, picked: Size, color: Color?) {
     aria-current={if row.mornings.has(picked) { "true" }}
     on.click={selection.turn_to(row.first())}
   >
-    <span
-      class="swatch"
-      style.background-color="rgb({@tint.red} {@tint.green} {@tint.blue})"
-    ></span>
+    <span class="swatch" style.background-color="{for_style(@tint)}"></span>
     <span class="words">
       <span class="order">"{menu.describe(row.order)}{@fate}"</span>
       <small>{telling.dates(world.cafe.ledger, row.mornings)}</small>

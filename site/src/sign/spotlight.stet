@@ -2,10 +2,11 @@
 import ../cafe/history { History }
 import ../cafe/kept_warm { stretches }
 import ../cafe/ledger { Ledger }
-import ../cafe/life { Row, Life }
+import ../cafe/life { Life }
 import ../cafe/menu { Order }
 import ../cafe/pair { Pair, TwoLives }
 import ../cafe/telling
+import ./palette { first_color, frost, second_color, tint }
 import ./pigment { Color, hex }
 
 // A spark would be missed from afar, unless it were drawn larger.
@@ -26,14 +27,6 @@ pub data Tag {
 
 pub data Spotlight { strands: List<Strand> = [], tags: List<Tag> = [] }
 
-pub const frost = hex(0xcdeeff)
-
-const tints = [0xffd45e, 0xff8f66, 0xff9fd0, 0xa5e887, 0xbba6ff, 0x62e0cf]
-
-// The colors of a pair. Neither is blue, since that's for uncollected orders.
-pub const first_color = hex(0xe9a825)
-pub const second_color = hex(0xf5629f)
-
 // A morning together is a far paler shade of its trail's color.
 pub fn Strand.paint(self) -> Color {
   if @shine == :together { @color.toward(hex(0xffffff), 0.72) } else { @color }
@@ -41,27 +34,6 @@ pub fn Strand.paint(self) -> Color {
 
 fn shine_of(mornings: [Size], is_collected: Bool) -> Shine {
   if mornings.size < 40 or not is_collected { :spark } else { :plain }
-}
-
-// An order keeps its color all through a life, so that going back to an old one can be seen.
-pub fn tint(life: Life, row: Row) -> Color {
-  if not row.is_collected { return frost }
-  hex(tints[place_of_order(life, row) % tints.size])
-}
-
-// How much white is added to a color, or below zero, how much black.
-const shades = [0.0, 0.55, -0.3, 0.3, -0.5, 0.75]
-
-// Beside a pair's sign, each order is a shade of its owner's color.
-pub fn shade(life: Life, row: Row, color: Color) -> Color {
-  if not row.is_collected { return frost }
-  amount = shades[place_of_order(life, row) % shades.size]
-  color.toward(hex(if amount < 0.0 { 0x000000 } else { 0xffffff }), amount.abs())
-}
-
-fn place_of_order(life: Life, row: Row) -> Size {
-  orders = Set.of((life.chapters + life.exceptions).map(other => other.order)).keys()
-  orders.find(row.order) else panic("the row is one of this life's")
 }
 
 pub fn on_life(cafe: History, life: Life) -> Spotlight {
