@@ -8,6 +8,11 @@ import ./together { Meeting, agree_with_slips, mornings_together }
 pub type Pair { pub readonly first: Size, pub readonly second: Size }
   claim @first != @second
 
+pub type Side = first | second
+
+// A life is shown by itself, or as one side of a pair.
+pub type Role = alone | in_pair(Side)
+
 // Whoever came first is named first. Nobody makes a pair with themselves.
 pub fn Pair.of(ledger: Ledger, one: Size, another: Size) -> Pair? {
   claim (result is none) == (one == another)
@@ -46,6 +51,10 @@ pub fn Pair.other_than(self, customer: Size) -> Size {
 
 // In each meeting, `own` is the first-named person's breakfast.
 pub data TwoLives { first: Life, second: Life, meetings: List<Meeting> }
+
+pub fn TwoLives.on(self, side: Side) -> read Life {
+  if side == :first { @first } else { @second }
+}
 
 pub fn Pair.lives(self, ledger: Ledger) -> TwoLives {
   claim result.first.customer == @first and result.first.mornings == ledger.mornings_of(@first)

@@ -4,7 +4,7 @@ import ../cafe/ledger { Seat }
 import ../noise { noise, wobble }
 import ../sign/anatomy
 import ../sign/milestones { Milestone }
-import ../sign/palette { first_color, second_color }
+import ../sign/palette { pair_color }
 import ../sign/point { Point }
 import ../sign/wording { Relettering }
 import ./brush { Pen, board_green, cream, disc, faint, gold, ink, line, placed, ring, shape }
@@ -20,7 +20,7 @@ const headline = Line {
   radius: 820.0,
   color: gold,
   shade: "#8f2c26",
-  name_colors: (first_color, second_color),
+  name_colors: (pair_color(:first), pair_color(:second)),
 }
 
 const on_ribbon = Line {

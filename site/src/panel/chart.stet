@@ -2,12 +2,10 @@
 import ../cafe/calendar { day_count }
 import ../cafe/life { Life }
 import ../cafe/menu
-import ../cafe/pair { TwoLives }
+import ../cafe/pair { Side, TwoLives }
 import ../cafe/telling
 import ../cafe/timeline { Span, band_of, spells }
 import ../cafe/together { own_mornings }
-import ../sign/palette { first_color, second_color }
-import ../sign/pigment { Color }
 import ../world
 import ./name { Name }
 import ./shades { for_style, shade }
@@ -26,13 +24,13 @@ pub view Chart(lives: TwoLives) {
     role="img"
     aria-label="A chart of the thirty years. {aloud(lives.first)} {aloud(lives.second)}"
   >
-    <p><Name customer={lives.first.customer} color={first_color}/></p>
+    <p><Name customer={lives.first.customer} side={:first}/></p>
     <div class="bands">
-      <LifeBand story={lives.first} color={first_color}/>
+      <LifeBand story={lives.first} side={:first}/>
       <div class="shared">
         for spell in @shared key spell.from { <Mark span={spell} class="spell"/> }
       </div>
-      <LifeBand story={lives.second} color={second_color}/>
+      <LifeBand story={lives.second} side={:second}/>
     </div>
     <div class="years">
       for year in 2000..=calendar.last_year by 5 {
@@ -40,7 +38,7 @@ pub view Chart(lives: TwoLives) {
       }
     </div>
     <p>
-      <Name customer={lives.second.customer} color={second_color}/>
+      <Name customer={lives.second.customer} side={:second}/>
       <small class="key"><i class="spell"></i>"together" <i class="away"></i>"away"</small>
     </p>
   </figure>
@@ -50,7 +48,7 @@ fn aloud(story: Life) -> Text {
   "{world.name_of(story.customer)}: {telling.dates(world.cafe.ledger, story.mornings)}."
 }
 
-view LifeBand(story: Life, color: Color) {
+view LifeBand(story: Life, side: Side) {
   live band = band_of(world.cafe.ledger, story)
 
   // A line crosses the other's band wherever they came or went.
@@ -67,7 +65,7 @@ view LifeBand(story: Life, color: Color) {
         title="{menu.describe(chapter.order)}{fate} · {telling.dates(world.cafe.ledger, chapter.mornings)}"
         style.left="{percent(span.from)}%"
         style.width="{percent(span.until - span.from)}%"
-        style.background-color="{for_style(shade(story, chapter, color))}"
+        style.background-color="{for_style(shade(story, chapter, side))}"
       >
         if span.until - span.from >= days_an_item * chapter.order.size {
           <Tray order={chapter.order}/>

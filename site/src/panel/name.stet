@@ -1,8 +1,9 @@
-import ../sign/pigment { Color }
+import ../cafe/pair { Side }
+import ../sign/palette { pair_color }
 import ../world
 import ./shades { for_style }
 
 // One of a pair, with a spot of their color.
-pub view Name(customer: Size, color: Color) {
-  <span class="name" style.--spot="{for_style(color)}">{world.name_of(customer)}</span>
+pub view Name(customer: Size, side: Side) {
+  <span class="name" style.--spot="{for_style(pair_color(side))}">{world.name_of(customer)}</span>
 }

@@ -1,18 +1,15 @@
 // Two customers' lives, and the mornings that they shared.
 import icons { Icon }
-import ../cafe/life { Life }
 import ../cafe/menu
-import ../cafe/pair { Combination, Serving, TwoLives, combinations }
+import ../cafe/pair { Combination, Serving, Side, TwoLives, combinations }
 import ../cafe/telling
 import ../cafe/together { own_mornings }
 import ../selection
-import ../sign/palette { first_color, second_color }
-import ../sign/pigment { Color }
 import ../world
 import ./chart { Chart }
+import ./life_parts { Heading, Rows }
 import ./name { Name }
 import ./slip { Slip }
-import ./story { Chapters, Exceptions }
 import ./tray { Tray }
 
 // This back button goes with the pair, so the focus is put on the life's.
@@ -23,7 +20,8 @@ fn go_back() {
 
 pub view SideBySide(lives: TwoLives, picked: Size) {
   live is_firsts = world.breakfast(picked).customer == lives.first.customer
-  live owner = if @is_firsts { lives.first } else { lives.second }
+  live owners_side: Side = if @is_firsts { :first } else { :second }
+  live owner = lives.on(@owners_side)
 
   <button id="back" class="link back" on.click={go_back()}>
     <Icon name={icons.arrow_left}/>"{world.name_of(@owner.customer)} alone"
@@ -31,16 +29,15 @@ pub view SideBySide(lives: TwoLives, picked: Size) {
   <h2 class="sr-only">
     "{world.name_of(lives.first.customer)} & {world.name_of(lives.second.customer)}"
   </h2>
-  <Slip
-    key={@owner.customer}
-    id={picked}
-    mornings={@owner.mornings}
-    color={if @is_firsts { first_color } else { second_color }}
-  />
+  <Slip key={@owner.customer} id={picked} mornings={@owner.mornings} role={:in_pair(@owners_side)}/>
   <Chart lives={lives}/>
   <Together lives={lives} picked={picked}/>
-  <OneOfThem story={lives.first} picked={picked} color={first_color}/>
-  <OneOfThem story={lives.second} picked={picked} color={second_color}/>
+  for side in Side.all {
+    <section class="life">
+      <Heading story={lives.on(side)} role={:in_pair(side)}/>
+      <Rows story={lives.on(side)} picked={picked} role={:in_pair(side)}/>
+    </section>
+  }
 }
 
 view Together(lives: TwoLives, picked: Size) {
@@ -67,39 +64,21 @@ view CombinationButton(row: Combination, picked: Size) {
     aria-current={if row.meetings.any(it => it.own == picked or it.other == picked) { "true" }}
     on.click={selection.turn_to(@first.own)}
   >
-    <Had customer={world.breakfast(@first.own).customer} serving={row.own} color={first_color}/>
-    <Had
-      customer={world.breakfast(@first.other).customer}
-      serving={row.other}
-      color={second_color}
-    />
+    <Had customer={world.breakfast(@first.own).customer} serving={row.own} side={:first}/>
+    <Had customer={world.breakfast(@first.other).customer} serving={row.other} side={:second}/>
     <small class="when">
       "{telling.count(@mornings)} · {telling.dates(world.cafe.ledger, @mornings)}"
     </small>
   </button>
 }
 
-view Had(customer: Size, serving: Serving, color: Color) {
+view Had(customer: Size, serving: Serving, side: Side) {
   <span class="had">
     <span class="words">
-      <Name customer={customer} color={color}/>
+      <Name customer={customer} side={side}/>
       " "
       <span class="what">"{menu.describe(serving.order)} at {serving.seat.label}"</span>
     </span>
     <Tray order={serving.order}/>
   </span>
-}
-
-view OneOfThem(story: Life, picked: Size, color: Color) {
-  <section class="life">
-    <hgroup>
-      <h3><Name customer={story.customer} color={color}/></h3>
-      <p>"{telling.count(story.mornings)} · {telling.dates(world.cafe.ledger, story.mornings)}"</p>
-    </hgroup>
-    <Chapters story={story} picked={picked} color={color}/>
-    if not story.exceptions.is_empty() {
-      <h4>"Except"</h4>
-      <Exceptions story={story} picked={picked} color={color}/>
-    }
-  </section>
 }

@@ -1,9 +1,9 @@
 import icons { Icon }
 import ../cafe/calendar
 import ../cafe/menu { Order }
+import ../cafe/pair { Role }
 import ../cafe/together { company }
 import ../selection
-import ../sign/pigment { Color }
 import ../viewpoint
 import ../world
 import ./name { Name }
@@ -12,8 +12,8 @@ import ./tray { Tray }
 const widest_date = "Wednesday 30 September 2000"
 
 // The slip for one breakfast, with a way to leaf through the rest of that customer's `mornings`.
-// In a pair, it says whose it is, and `color` is theirs.
-pub view Slip(id: Size, mornings: [Size], color: Color? = none) {
+// In a pair, it says whose it is.
+pub view Slip(id: Size, mornings: [Size], role: Role) {
   live breakfast = world.breakfast(id)
   live place: Int = mornings.find(id) else panic("it's one of their mornings")
 
@@ -37,7 +37,7 @@ pub view Slip(id: Size, mornings: [Size], color: Color? = none) {
       <div class="served" role="status">
         <Served
           customer={@breakfast.customer}
-          color={color}
+          role={role}
           order={@breakfast.order}
           date={calendar.long_date(@breakfast.day)}
         />
@@ -45,7 +45,7 @@ pub view Slip(id: Size, mornings: [Size], color: Color? = none) {
       </div>
       for at, order in @orders key at {
         <div class="served spare">
-          <Served customer={@breakfast.customer} color={color} order={order} date={widest_date}/>
+          <Served customer={@breakfast.customer} role={role} order={order} date={widest_date}/>
         </div>
       }
     </div>
@@ -92,10 +92,10 @@ pub view Slip(id: Size, mornings: [Size], color: Color? = none) {
   </section>
 }
 
-view Served(customer: Size, color: Color?, order: Order, date: Str) {
+view Served(customer: Size, role: Role, order: Order, date: Str) {
   <div>
-    if color is some(theirs) {
-      <p class="whose"><Name customer={customer} color={theirs}/></p>
+    if role is :in_pair(side) {
+      <p class="whose"><Name customer={customer} side={side}/></p>
     }
     <p class="order">{menu.describe(order)}</p>
     <p>{date}</p>

@@ -1,5 +1,6 @@
 // The colors of what's lit.
 import ../cafe/life { Life, Row }
+import ../cafe/pair { Side }
 import ./pigment { Color, hex }
 
 pub const frost = hex(0xcdeeff)
@@ -7,8 +8,10 @@ pub const frost = hex(0xcdeeff)
 const tints = [0xffd45e, 0xff8f66, 0xff9fd0, 0xa5e887, 0xbba6ff, 0x62e0cf]
 
 // The colors of a pair. Neither is blue, since that's for uncollected orders.
-pub const first_color = hex(0xe9a825)
-pub const second_color = hex(0xf5629f)
+pub table pair_color(side: Side) -> Color {
+  :first  => hex(0xe9a825)
+  :second => hex(0xf5629f)
+}
 
 // An order keeps its color all through a life, so that going back to an old one can be seen.
 pub fn tint(life: Life, row: Row) -> Color {

@@ -4,9 +4,9 @@ import ../cafe/kept_warm { stretches }
 import ../cafe/ledger { Ledger }
 import ../cafe/life { Life }
 import ../cafe/menu { Order }
-import ../cafe/pair { Pair, TwoLives }
+import ../cafe/pair { Pair, Role, Side, TwoLives }
 import ../cafe/telling
-import ./palette { first_color, frost, second_color, tint }
+import ./palette { frost, pair_color, tint }
 import ./pigment { Color, hex }
 
 // A spark would be missed from afar, unless it were drawn larger.
@@ -59,19 +59,27 @@ pub fn on_life(cafe: History, life: Life) -> Spotlight {
     it => it.mornings,
   )
 
-  tags = life.chapters.map(chapter => {
+  Spotlight { strands, tags: tags_of(cafe.ledger, life, :alone) }
+}
+
+// Each chapter has a tag, at its middle morning.
+fn tags_of(ledger: Ledger, life: Life, role: Role) -> List<Tag> {
+  life.chapters.map(chapter => {
+    band = match role {
+      :alone => tint(life, chapter)
+      :in_pair(side) => pair_color(side)
+    }
+
     Tag {
       id: chapter.mornings[chapter.mornings.size / 2],
       customer: life.customer,
       order: chapter.order,
-      text: telling.years(cafe.ledger, chapter.mornings),
-      color: tint(life, chapter),
-      band: tint(life, chapter),
+      text: telling.years(ledger, chapter.mornings),
+      color: if chapter.is_collected { band } else { frost },
+      band,
       morning_count: chapter.mornings.size,
     }
   })
-
-  Spotlight { strands, tags }
 }
 
 // Pick any breakfast, and another is lit just when it's the same customer's.
@@ -96,13 +104,14 @@ pub fn on_pair(cafe: History, lives: TwoLives) -> Spotlight {
   claim result.standing_out()
     == lives.meetings.map(it => it.own) + lives.meetings.map(it => it.other)
 
-  first = trail(cafe.ledger, lives.first, lives.meetings.map(it => it.own), first_color)
-  second = trail(cafe.ledger, lives.second, lives.meetings.map(it => it.other), second_color)
+  first = trail(cafe.ledger, lives.first, lives.meetings.map(it => it.own), :first)
+  second = trail(cafe.ledger, lives.second, lives.meetings.map(it => it.other), :second)
 
   // Where the trails cross, the later strands are on top.
   Spotlight {
     strands: [first.apart, second.apart, first.together, second.together, first.left, second.left],
-    tags: tags_in(cafe, lives.first, first_color) + tags_in(cafe, lives.second, second_color),
+    tags: tags_of(cafe.ledger, lives.first, :in_pair(:first))
+      + tags_of(cafe.ledger, lives.second, :in_pair(:second)),
   }
 }
 
@@ -114,20 +123,11 @@ pub proof fn a_pair_lights_two_customers(cafe: History, both: Pair, id: Size) {
   }
 }
 
-fn tags_in(cafe: History, life: Life, color: Color) -> List<Tag> {
-  on_life(cafe, life).tags.map(tag => {
-    Tag {
-      ..tag,
-      color: if cafe.ledger.breakfasts[tag.id].is_collected { color } else { frost },
-      band: color,
-    }
-  })
-}
-
 // One life of a pair.
 data Trail { apart: Strand, together: Strand, left: Strand }
 
-fn trail(ledger: Ledger, life: Life, together: [Size], color: Color) -> Trail {
+fn trail(ledger: Ledger, life: Life, together: [Size], side: Side) -> Trail {
+  color = pair_color(side)
   shared = Set.of(together)
   apart = life.mornings.filter(id => ledger.breakfasts[id].is_collected and not shared.has(id))
   left = life.mornings.filter(id => not ledger.breakfasts[id].is_collected)

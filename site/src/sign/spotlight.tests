@@ -64,13 +64,13 @@ test "a pair lights both lives, and just their mornings together stand out" {
   for tag in lights.tags {
     slip = cafe.ledger.breakfasts[tag.id]
     expect tag.customer == slip.customer and tag.order == slip.order
-    expect tag.band == if slip.customer == both.first { first_color } else { second_color }
+    expect tag.band == pair_color(if slip.customer == both.first { :first } else { :second })
     expect tag.color == if slip.is_collected { tag.band } else { frost }
   }
 
   for strand in lights.strands {
     for slip in strand.mornings.map(id => cafe.ledger.breakfasts[id]) {
-      theirs = if slip.customer == both.first { first_color } else { second_color }
+      theirs = pair_color(if slip.customer == both.first { :first } else { :second })
       expect slip.customer == one or slip.customer == another
       expect strand.color == if slip.is_collected { theirs } else { frost }
       expect slip.is_collected or strand.shine == :spark
