@@ -1,5 +1,5 @@
 import ./cafe/calendar
-import ./cafe/menu
+import ./cafe/telling
 import ./sign/point { Point }
 import ./viewpoint
 import ./world
@@ -7,7 +7,6 @@ import ./world
 // Says which breakfast is under the pointer. It sits on whichever side has more room.
 pub view Glance(id: Size, pointer: Point) {
   live breakfast = world.breakfast(id)
-  live fate = if @breakfast.is_collected { "" } else { ", never collected" }
 
   <div
     class="glance"
@@ -17,7 +16,7 @@ pub view Glance(id: Size, pointer: Point) {
     style.top="{pointer.y}px"
   >
     <strong>{world.name_of(@breakfast.customer)}</strong>
-    <span>"{menu.describe(@breakfast.order)}{@fate}"</span>
+    <span>{telling.order_and_fate(@breakfast.order, @breakfast.is_collected)}</span>
     <small>"{calendar.short_date(@breakfast.day)} · {@breakfast.seat.label}"</small>
   </div>
 }

@@ -2,9 +2,14 @@
 import ./calendar { Day, date_of, day_and_month, month_and_year, short_date }
 import ./ledger { Ledger }
 import ./life { Row }
-import ./menu
+import ./menu { Order }
 import ./seating { seat_counts }
 import ./together { Meeting, own_mornings }
+
+// Gives "toast" or "toast, never collected".
+pub fn order_and_fate(order: Order, is_collected: Bool) -> Text {
+  if is_collected { menu.describe(order) } else { "{menu.describe(order)}, never collected" }
+}
 
 pub fn together(meetings: [Meeting]) -> Text {
   if meetings.is_empty() { "Never in together" } else { "{count(own_mornings(meetings))} together" }
@@ -44,6 +49,11 @@ pub fn dates(ledger: Ledger, mornings: [Size]) -> Text {
 
   if last - first < 120 { return "{short_date(first)} to {short_date(last)}" }
   "{month_and_year(first)} to {month_and_year(last)}"
+}
+
+// Gives "65 mornings · Mar 2001 to Jun 2002".
+pub fn count_and_dates(ledger: Ledger, mornings: [Size]) -> Text {
+  "{count(mornings)} · {dates(ledger, mornings)}"
 }
 
 fn yearly(first: Day, last: Day) -> List<Day> {

@@ -1,7 +1,6 @@
 // Two lives on one scale of thirty years, with their mornings together in between.
 import ../cafe/calendar { day_count }
 import ../cafe/life { Life }
-import ../cafe/menu
 import ../cafe/pair { Side, TwoLives }
 import ../cafe/telling
 import ../cafe/timeline { Span, band_of, spells }
@@ -59,10 +58,10 @@ view LifeBand(story: Life, side: Side) {
     for span in @band.absences key span.from { <Mark span={span} class="away"/> }
     for at, span in @band.chapters key at {
       chapter = story.chapters[at]
-      fate = if chapter.is_collected { "" } else { ", never collected" }
+      order = telling.order_and_fate(chapter.order, chapter.is_collected)
       <span
         class="chapter"
-        title="{menu.describe(chapter.order)}{fate} · {telling.dates(world.cafe.ledger, chapter.mornings)}"
+        title="{order} · {telling.dates(world.cafe.ledger, chapter.mornings)}"
         style.left="{percent(span.from)}%"
         style.width="{percent(span.until - span.from)}%"
         style.background-color="{for_style(shade(story, chapter, side))}"

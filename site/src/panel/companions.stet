@@ -5,13 +5,13 @@ import ../cafe/together { Companion, mornings_together, often_in_with, own_morni
 import ../selection
 import ../viewpoint
 import ../world
+import ./back_button
 import ./search { Search }
 
-// The list goes when someone is chosen, so the focus has to be put somewhere.
 fn choose(partner: Size) {
   selection.pair_with(partner)
   viewpoint.show_all()
-  Window.focus("back")
+  back_button.take_focus()
 }
 
 pub view Companions(customer: Size) {
@@ -48,7 +48,7 @@ view CompanionButton(companion: Companion) {
   <button class="plain" on.click={choose(companion.customer)}>
     <span class="words">
       <strong>{world.name_of(companion.customer)}</strong>
-      <small>"{telling.count(@mornings)} · {telling.dates(world.cafe.ledger, @mornings)}"</small>
+      <small>{telling.count_and_dates(world.cafe.ledger, @mornings)}</small>
     </span>
     <Icon name={icons.chevron_right}/>
   </button>

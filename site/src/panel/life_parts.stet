@@ -1,7 +1,6 @@
 // What the panel shows of any life, whether it's alone or in a pair. In a pair, its headings are a
 // level lower.
 import ../cafe/life { Life, Row }
-import ../cafe/menu
 import ../cafe/pair { Role }
 import ../cafe/telling
 import ../selection
@@ -17,7 +16,7 @@ pub view Heading(story: Life, role: Role) {
       :alone => <h2>{world.name_of(story.customer)}</h2>
       :in_pair(side) => <h3><Name customer={story.customer} side={side}/></h3>
     }
-    <p>"{telling.count(story.mornings)} · {telling.dates(world.cafe.ledger, story.mornings)}"</p>
+    <p>{telling.count_and_dates(world.cafe.ledger, story.mornings)}</p>
   </hgroup>
 }
 
@@ -52,8 +51,6 @@ view RowButton(story: Life, row: Row, picked: Size, role: Role) {
     :in_pair(side) => shade(story, row, side)
   }
 
-  live fate = if row.is_collected { "" } else { ", never collected" }
-
   <button
     class="plain"
     aria-current={if row.mornings.has(picked) { "true" }}
@@ -61,7 +58,7 @@ view RowButton(story: Life, row: Row, picked: Size, role: Role) {
   >
     <span class="swatch" style.background-color="{for_style(@color)}"></span>
     <span class="words">
-      <span class="order">"{menu.describe(row.order)}{@fate}"</span>
+      <span class="order">{telling.order_and_fate(row.order, row.is_collected)}</span>
       <small>{telling.dates(world.cafe.ledger, row.mornings)}</small>
       <small>{telling.seats(world.cafe.ledger, row.mornings)}</small>
     </span>

@@ -3,6 +3,7 @@ import ../cafe/life { life_of }
 import ../cafe/telling
 import ../selection
 import ../world
+import ./back_button
 import ./search { Search }
 import ./tray { Tray }
 
@@ -33,10 +34,9 @@ view Regular(customer: Size) {
   </button>
 }
 
-// The list goes when someone is picked, so the focus has to be put somewhere.
 fn introduce(customer: Size) {
   selection.introduce(customer)
-  Window.focus("back")
+  back_button.take_focus()
 }
 
 fn summary(mornings: [Size]) -> Text {

@@ -1,21 +1,20 @@
 // Two customers' lives, and the mornings that they shared.
-import icons { Icon }
 import ../cafe/menu
 import ../cafe/pair { Combination, Serving, Side, TwoLives, combinations }
 import ../cafe/telling
 import ../cafe/together { own_mornings }
 import ../selection
 import ../world
+import ./back_button { BackButton }
 import ./chart { Chart }
 import ./life_parts { Heading, Rows }
 import ./name { Name }
 import ./slip { Slip }
 import ./tray { Tray }
 
-// This back button goes with the pair, so the focus is put on the life's.
 fn go_back() {
   selection.pair_with(none)
-  Window.focus("back")
+  back_button.take_focus()
 }
 
 pub view SideBySide(lives: TwoLives, picked: Size) {
@@ -23,9 +22,7 @@ pub view SideBySide(lives: TwoLives, picked: Size) {
   live owners_side: Side = if @is_firsts { :first } else { :second }
   live owner = lives.on(@owners_side)
 
-  <button id="back" class="link back" on.click={go_back()}>
-    <Icon name={icons.arrow_left}/>"{world.name_of(@owner.customer)} alone"
-  </button>
+  <BackButton label="{world.name_of(@owner.customer)} alone" on.click={go_back()}/>
   <h2 class="sr-only">
     "{world.name_of(lives.first.customer)} & {world.name_of(lives.second.customer)}"
   </h2>
@@ -66,9 +63,7 @@ view CombinationButton(row: Combination, picked: Size) {
   >
     <Had customer={world.breakfast(@first.own).customer} serving={row.own} side={:first}/>
     <Had customer={world.breakfast(@first.other).customer} serving={row.other} side={:second}/>
-    <small class="when">
-      "{telling.count(@mornings)} · {telling.dates(world.cafe.ledger, @mornings)}"
-    </small>
+    <small class="when">{telling.count_and_dates(world.cafe.ledger, @mornings)}</small>
   </button>
 }
 

@@ -6,6 +6,7 @@ import ../cafe/together { company }
 import ../selection
 import ../viewpoint
 import ../world
+import ./back_button
 import ./name { Name }
 import ./tray { Tray }
 
@@ -109,10 +110,9 @@ fn length_of_company(id: Size) -> Int {
   others.sum(other => 2 + world.counter_name_of(world.breakfast(other).customer).size)
 }
 
-// The link goes with the life that it's in, so the focus has to be put somewhere.
 fn follow(other: Size) {
   selection.turn_to(other)
-  Window.focus("back")
+  back_button.take_focus()
 }
 
 view Company(id: Size, is_spare: Bool = false) {

@@ -1,8 +1,8 @@
 // One customer's life, as the ledger has it.
-import icons { Icon }
 import ../cafe/life { Life }
 import ../choice
 import ../selection
+import ./back_button { BackButton }
 import ./companions { Companions }
 import ./life_parts { Heading, Rows }
 import ./slip { Slip }
@@ -14,9 +14,7 @@ fn leave() {
 }
 
 pub view Story(story: Life, picked: Size) {
-  <button id="back" class="link back" on.click={leave()}>
-    <Icon name={icons.arrow_left}/>{choice.filter.label}
-  </button>
+  <BackButton label={choice.filter.label} on.click={leave()}/>
   <Heading story={story} role={:alone}/>
   <Slip id={picked} mornings={story.mornings} role={:alone}/>
   <h3>"The usual"</h3>

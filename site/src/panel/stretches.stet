@@ -3,6 +3,7 @@ import ../cafe/menu
 import ../cafe/telling
 import ../selection
 import ../world
+import ./back_button
 import ./tray { Tray }
 
 // This is close enough to read the dates, and far enough to see some weeks of them.
@@ -10,7 +11,7 @@ const stretch_scale = 90.0
 
 fn visit(id: Size) {
   selection.visit(id, scale: stretch_scale)
-  Window.focus("back")
+  back_button.take_focus()
 }
 
 pub view Stretches() {
