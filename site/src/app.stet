@@ -6,7 +6,7 @@ import ./panel/side_by_side { SideBySide }
 import ./panel/story { Story }
 import ./panel/welcome { Welcome }
 import ./selection
-import ./stage { Stage }
+import ./stage/stage { Stage }
 
 // Only these can change the pick, the pair or the filter, so nothing that moves or follows the
 // camera can. The first also zooms, and has narrower claims of its own.

@@ -1,8 +1,8 @@
-import ./cafe/calendar
-import ./cafe/telling
-import ./sign/point { Point }
-import ./viewpoint
-import ./world
+import ../cafe/calendar
+import ../cafe/telling
+import ../sign/point { Point }
+import ../viewpoint
+import ../world
 
 // Says which breakfast is under the pointer. It sits on whichever side has more room.
 pub view Glance(id: Size, pointer: Point) {
