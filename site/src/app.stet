@@ -1,11 +1,10 @@
-import extra/gestures
 import ./address
 import ./choice
-import ./clicks { Run }
 import ./panel/side_by_side { SideBySide }
 import ./panel/story { Story }
 import ./panel/welcome { Welcome }
 import ./selection
+import ./stage/pointer
 import ./stage/stage { Stage }
 
 // Only these can change the pick, the pair or the filter, so nothing that moves or follows the
@@ -23,13 +22,8 @@ claim never uses choice.set_partner except [Story, SideBySide, address.open_link
 
 claim never uses choice.set_filter except [Welcome]
 
-// The end of a pinch or a drag is no click, and only the first click of a run is held.
-claim before selection.click(_, _) { is_a_first_click() }
-claim before selection.hold_click(_) { is_a_first_click() }
-
-spec fn is_a_first_click() -> Bool {
-  gestures.Pointers.lift returned true and Run.add returned :pick
-}
+// Nothing else holds a click, so what `pointer.lift` claims of them is true of the whole page.
+claim never uses pointer.hold except [pointer.lift]
 
 fn let_go() { selection.pick(none) }
 

@@ -3,19 +3,14 @@ import ./cafe/life { Life, life_of }
 import ./cafe/pair { TwoLives }
 import ./choice { Filter }
 import ./sign/camera { Shot, reading_scale }
-import ./sign/point { Point }
 import ./sign/spotlight { Spotlight, on_life, on_pair, on_uncollected }
 import ./sign/tags
 import ./sign/wording
 import ./viewpoint
 import ./world
 
-// A click that hasn't taken effect yet, and what it fell on.
-type Held = nothing | click(id: Size?)
-var held = Held.nothing
-
-// What's picked, or is about to be.
-pub live latest_pick = if @held is :click(id) { id } else { choice.picked }
+// This counts every choice of a breakfast or a partner, even one that changes nothing.
+pub var choices_made = 0
 
 live customer = choice.picked.map(id => world.breakfast(id).customer)
 pub live story: Life? = @customer.map(who => life_of(world.cafe.ledger, who))
@@ -67,15 +62,14 @@ pub live words = if @lives is some(lives) {
   wording.everyday
 }
 
-// This overrules a click that's still held, since that came earlier.
 pub fn pick(id: Size?) {
-  drop_click()
+  @choices_made += 1
   choice.set_picked(id)
 }
 
 // Keeps the slip, and lights this customer too, or with none, drops whoever was.
 pub fn pair_with(who: Size?) {
-  drop_click()
+  @choices_made += 1
   choice.set_partner(who)
 }
 
@@ -84,43 +78,6 @@ pub fn filter_by(wanted: Filter) {
   pick(none)
   viewpoint.show_all()
 }
-
-// What a click here would pick. From afar, a lit dab counts if it's within a few pixels.
-pub fn breakfast_at(pixel: Point) -> Size? {
-  view = viewpoint.camera
-  for tied in @shown_tags {
-    anchor = view.to_screen(world.center_of(tied.tag.id))
-    is_on_tag = tied.box(Point {}).has((pixel - anchor) / view.tag_unit())
-    if is_on_tag and view.shows_tags() { return tied.tag.id }
-  }
-
-  point = view.to_sign(pixel)
-  slack = 7.0 / view.scale()
-  world.octopus.mosaic.nearest(point, slack, id => @lit.has(id))
-    else world.octopus.mosaic.nearest(point, max(slack, 0.65), _ => true)
-}
-
-// A click is held until it can't be half of a double click. Its breakfast is found at once, since
-// the sign may have moved by then. An earlier click that's still held has now stayed alone.
-pub fn click(pixel: Point, hold_time: Duration) {
-  id = breakfast_at(pixel)
-  finish_click()
-  @held = :click(id)
-  hold_click(hold_time)
-}
-
-action hold_click(time: Duration) {
-  restart if running
-
-  await sleep(time)
-  finish_click()
-}
-
-fn finish_click() {
-  if @held is :click(id) { pick(id) }
-}
-
-pub fn drop_click() { @held = :nothing }
 
 // Picks a breakfast, and goes close enough to see its plate.
 pub fn visit(id: Size, scale: F64 = reading_scale) {

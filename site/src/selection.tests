@@ -4,6 +4,7 @@ import ./helpers {
   canvas, click_at, color_at, dab_of, from_afar, is_dim, is_octopus, open_cafe, sign_says,
 }
 import ./sign/mosaic
+import ./sign/point { Point }
 
 with test_tabs
 

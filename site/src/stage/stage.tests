@@ -3,6 +3,7 @@ import ../helpers {
   address_of, canvas, click_at, color_at, dab_of, double_click_at, from_afar, glance_at, is_octopus,
   middle, open_cafe, press_and_lift, sign_says,
 }
+import ../sign/point { Point }
 
 with test_tabs
 

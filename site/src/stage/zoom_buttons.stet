@@ -1,7 +1,7 @@
 import extra/zoomable/buttons { Buttons }
-import ../selection
 import ../viewpoint
 import ../world
+import ./pointer
 
 pub view ZoomButtons() {
   <Buttons
@@ -18,7 +18,7 @@ fn press_zoom(factor: F64) {
   // This starts from where a flight would end, so that quick presses add up.
   start = viewpoint.landing()
   var about = start.center()
-  if selection.latest_pick is some(id) and start.visible().has(world.center_of(id)) {
+  if pointer.latest_pick is some(id) and start.visible().has(world.center_of(id)) {
     about = world.center_of(id)
   }
 

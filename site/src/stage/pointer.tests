@@ -1,8 +1,8 @@
 // What clicks and taps do to the page, by how soon and how near they follow one another.
 import random
 import test_tabs { BrowserTab, css, wait }
-import ./helpers { canvas, double_click_at, glance_at, open_cafe, press_and_lift, sign_says }
-import ./sign/point { Point }
+import ../helpers { canvas, double_click_at, glance_at, open_cafe, press_and_lift, sign_says }
+import ../sign/point { Point }
 
 with test_tabs
 

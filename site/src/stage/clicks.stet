@@ -1,5 +1,5 @@
 // Groups clicks into runs, and says what each click is for. A tap is a click too.
-import ./sign/point { Point }
+import ../sign/point { Point }
 
 // Clicks are in the same place if they're fewer pixels apart than this.
 const wobble = 24.0
