@@ -3,6 +3,7 @@ import browser
 import ../cafe/ledger { Seat }
 import ../noise { noise, wobble }
 import ../sign/anatomy
+import ../sign/arch
 import ../sign/milestones { Milestone }
 import ../sign/palette { pair_color }
 import ../sign/point { Point }
@@ -14,10 +15,10 @@ const edge = "M-385 -206 A26 26 0 0 0 -359 -232 Q0 -400 359 -232 A26 26 0 0 0 38
   + " V274 A26 26 0 0 0 359 300 H-359 A26 26 0 0 0 -385 274 Z"
 
 const headline = Line {
-  foot: Point(0.0, -226.0),
-  height: 54.0,
-  width: 560.0,
-  radius: 820.0,
+  foot: Point(0.0, arch.foot),
+  height: arch.letter_height,
+  width: arch.width,
+  radius: arch.radius,
   color: gold,
   shade: "#8f2c26",
   name_colors: (pair_color(:first), pair_color(:second)),

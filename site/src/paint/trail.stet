@@ -3,15 +3,15 @@ import browser
 import ../sign/camera { Camera }
 import ../sign/pigment { Color }
 import ../sign/point { Point }
-import ../sign/spotlight { Strand }
-import ../sign/tags { Tied, item_width, lit_radius, rim }
+import ../sign/spotlight { Strand, are_few }
+import ../sign/tags { Tied, item_width, lit_dab_radius, lit_radius, rim }
 import ../world
 import ./brush { Pen, disc, faint, ink, line, night, placed, print, ring }
 import ./crockery
 
 // From afar a dab is about a pixel, so the fewer there are, the larger each is drawn.
 pub fn paint_strand(pen: Pen, strand: Strand, camera: Camera) {
-  is_rare_meeting = strand.shine == :together and strand.mornings.size < 40
+  is_rare_meeting = strand.shine == :together and are_few(strand.mornings)
   is_spark = strand.shine == :spark or is_rare_meeting
   tag_scale = camera.scale() / camera.tag_unit()
   radius = lit_radius(tag_scale, is_spark) / tag_scale
@@ -41,7 +41,7 @@ pub fn paint_halo(pen: Pen, strand: Strand, camera: Camera) {
   color = strand.color.css()
   for (reach, opacity) in [(5.5, 0.07), (2.0, 0.6)] {
     faint(pen, opacity, () => {
-      for center in centers { disc(pen, center, 0.47 + reach * pixel, color) }
+      for center in centers { disc(pen, center, lit_dab_radius + reach * pixel, color) }
     })
   }
 }

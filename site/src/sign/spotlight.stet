@@ -32,8 +32,11 @@ pub fn Strand.paint(self) -> Color {
   if @shine == :together { @color.toward(hex(0xffffff), 0.72) } else { @color }
 }
 
+// So few dabs are drawn as sparks.
+pub fn are_few(mornings: [Size]) -> Bool { mornings.size < 40 }
+
 fn shine_of(mornings: [Size], is_collected: Bool) -> Shine {
-  if mornings.size < 40 or not is_collected { :spark } else { :plain }
+  if are_few(mornings) or not is_collected { :spark } else { :plain }
 }
 
 pub fn on_life(cafe: History, life: Life) -> Spotlight {

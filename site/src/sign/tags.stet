@@ -1,5 +1,6 @@
 // Finding room for the tags, clear of each other and of the trail.
 import math { tau }
+import ./arch
 import ./mosaic { Mosaic }
 import ./point { Point, Rect }
 import ./spotlight { Spotlight, Tag }
@@ -20,7 +21,7 @@ const face = Rect { left: -48.0, top: -78.0, right: 48.0, bottom: -30.0 }
 // The headline is an arch, so its ends hang down into the open board. This is how far a tag's box
 // has to drop, for its rim to clear the feet of the tallest letters that can be written there.
 fn drop_from_headline(box: Rect, scale: F64) -> F64 {
-  (reach, radius, foot) = (295.0 * scale, 820.0 * scale, -218.0 * scale)
+  (reach, radius, foot) = (arch.ink_reach * scale, arch.radius * scale, arch.ink_foot * scale)
   edge = box.grown(rim)
   if edge.left > reach or edge.right < -reach { return 0.0 }
   outermost = min(max(-edge.left, edge.right), reach)
@@ -42,9 +43,12 @@ pub fn Tied.box(self, anchor: Point) -> Rect {
   }
 }
 
+// In the sign's units.
+pub const lit_dab_radius = 0.47
+
 // How large a lit dab is painted, in a tag's units. From afar it's enlarged, and a spark more so.
 pub fn lit_radius(scale: F64, is_spark: Bool) -> F64 {
-  max(0.47 * scale, if is_spark { 1.4 } else { 0.85 })
+  max(lit_dab_radius * scale, if is_spark { 1.4 } else { 0.85 })
 }
 
 // Any nearer to a tag's box than this, and some of a lit dab could be under the rim.
