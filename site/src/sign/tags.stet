@@ -43,6 +43,11 @@ pub fn Tied.box(self, anchor: Point) -> Rect {
   }
 }
 
+// Where a tag's dab is, in a tag's units.
+fn anchor_of(tag: Tag, mosaic: Mosaic, scale: F64) -> Point { mosaic.center(tag.id) * scale }
+
+fn Tied.box_on(self, mosaic: Mosaic, scale: F64) -> Rect { @box(anchor_of(@tag, mosaic, scale)) }
+
 // In the sign's units.
 pub const lit_dab_radius = 0.47
 
@@ -54,6 +59,7 @@ pub fn lit_radius(scale: F64, is_spark: Bool) -> F64 {
 // Any nearer to a tag's box than this, and some of a lit dab could be under the rim.
 fn clearance(scale: F64) -> F64 { rim + lit_radius(scale, is_spark: true) }
 
+// The claims find a tag's dab for themselves, so that they don't share a slip in `box_on`.
 spec fn Tied.outline(self, mosaic: Mosaic, scale: F64) -> Rect {
   @box(mosaic.center(@tag.id) * scale)
 }
@@ -94,34 +100,26 @@ pub fn tie(spotlight: Spotlight, mosaic: Mosaic, scale: F64) -> List<Tied> {
   lit = spotlight.lit()
   bare = Room(lit, mosaic, scale)
   var room = copy bare
-  for tag in spotlight.tags {
-    if not room.add(tag, mosaic, scale, proof_only(lit)) { break }
-  }
-
-  if room.tied.size == spotlight.tags.size { return room.tied }
+  if room.add_all(spotlight.tags, mosaic, scale, proof_only(lit)) { return room.tied }
 
   room = bare
-  var waiting = List<Tag>()
-  for tag in spotlight.tags.sorted_by(it => -it.morning_count) {
-    if room.tied.any(other => other.tag.customer == tag.customer) {
-      waiting.push(tag)
-    } else {
-      _ = room.add(tag, mosaic, scale, proof_only(lit))
-    }
+  var waiting = spotlight.tags.sorted_by(it => -it.morning_count)
+  for round in Round.all {
+    waiting = room.offer(waiting, round, mosaic, scale, proof_only(lit))
   }
-
-  var repeats = List<Tag>()
-  for tag in waiting {
-    if room.tied.any(other => other.tag.customer == tag.customer and other.tag.order == tag.order) {
-      repeats.push(tag)
-    } else {
-      _ = room.add(tag, mosaic, scale, proof_only(lit))
-    }
-  }
-
-  for tag in repeats { _ = room.add(tag, mosaic, scale, proof_only(lit)) }
 
   room.tied
+}
+
+type Round = one_for_each_person | one_for_each_order | the_rest
+
+// Whether a tag has to wait for a later round, because of one that's been tied.
+fn Round.holds_back(self, tag: Tag, tied: Tag) -> Bool {
+  match self {
+    :one_for_each_person => tag.customer == tied.customer
+    :one_for_each_order => tag.customer == tied.customer and tag.order == tied.order
+    :the_rest => false
+  }
 }
 
 // Zooming spreads the dabs out, while a tag keeps its size and its string. So this takes `all` as
@@ -164,12 +162,9 @@ fn still_clear(all: [Tied], lit: [Size], mosaic: Mosaic, scale: F64) -> List<Tie
       }
     }
 
-    box = tied.box(mosaic.center(tied.tag.id) * scale)
+    box = tied.box_on(mosaic, scale)
     reach = box.grown(clearance(scale))
-    is_on_a_tag = shown.any(other => {
-      other.box(mosaic.center(other.tag.id) * scale).grown(2.0 * rim).overlaps(box)
-    })
-
+    is_on_a_tag = shown.any(other => other.box_on(mosaic, scale).grown(2.0 * rim).overlaps(box))
     if not is_on_a_tag and not marks.any(mark => reach.has(mark)) { shown.push(tied) }
   }
 
@@ -201,8 +196,8 @@ fn Room.new(lit: [Size], mosaic: Mosaic, scale: F64, tied: [Tied] = []) -> Room 
   proved require are_clear(tied, lit, mosaic, scale)
   claim result.guards(lit, mosaic, scale)
 
-  boxes = tied.map(it => it.box(mosaic.center(it.tag.id) * scale).grown(4.0))
-  knots = tied.flat_map(it => it.string(mosaic.center(it.tag.id) * scale))
+  boxes = tied.map(it => it.box_on(mosaic, scale).grown(4.0))
+  knots = tied.flat_map(it => it.string(anchor_of(it.tag, mosaic, scale)))
   Room {
     bounds: open_board.scaled(scale),
     boxes: [face.scaled(scale)] + boxes,
@@ -211,12 +206,54 @@ fn Room.new(lit: [Size], mosaic: Mosaic, scale: F64, tied: [Tied] = []) -> Room 
   }
 }
 
+// Stops at the first tag that there's no room for, and returns false.
+fn Room.add_all(
+  edit self,
+  tags: [Tag],
+  mosaic: Mosaic,
+  scale: F64,
+  lit: ProofOnly<List<Size>>,
+) -> Bool {
+  proved require @guards(lit, mosaic, scale)
+  claim @guards(lit, mosaic, scale)
+
+  for tag in tags {
+    if not @add(tag, mosaic, scale, lit) { return false }
+  }
+
+  true
+}
+
+// Returns the tags that this round holds back. The others have their one chance of a place.
+fn Room.offer(
+  edit self,
+  tags: [Tag],
+  round: Round,
+  mosaic: Mosaic,
+  scale: F64,
+  lit: ProofOnly<List<Size>>,
+) -> List<Tag> {
+  proved require @guards(lit, mosaic, scale)
+  claim @guards(lit, mosaic, scale)
+
+  var waiting = List<Tag>()
+  for tag in tags {
+    if @tied.any(other => round.holds_back(tag, other.tag)) {
+      waiting.push(tag)
+    } else {
+      _ = @add(tag, mosaic, scale, lit)
+    }
+  }
+
+  waiting
+}
+
 // Returns false if there's no room for the tag.
 fn Room.add(edit self, tag: Tag, mosaic: Mosaic, scale: F64, lit: ProofOnly<List<Size>>) -> Bool {
   proved require @guards(lit, mosaic, scale)
   claim @guards(lit, mosaic, scale)
 
-  anchor = mosaic.center(tag.id) * scale
+  anchor = anchor_of(tag, mosaic, scale)
 
   // Close up on a large screen, a string has to be longer to reach past her face.
   lengthening = max(1.0, scale / 5.0)
