@@ -42,6 +42,6 @@ view Sign() {
     on.pointerleave={pointer.leave()}
     on.pointercancel={pointer.cancel(event)}
     on.wheel.prevent={viewpoint.follow(gestures.wheel(event, always_zooms: true))}
-    on.keydown={if event.key == "Enter" { keys.pick_middle(event) } else { keys.steer(event) }}
+    on.keydown={keys.press(event)}
   ></canvas>
 }
