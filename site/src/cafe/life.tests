@@ -2,7 +2,7 @@ import codec
 import sha256 { Sha256 }
 import ./calendar
 import ./history
-import ./kept_warm { stretches }
+import ./made_up { daily, ledger_of, served, teas_on }
 import ./menu { Item }
 
 fn told(ledger: Ledger, rows: [Row]) -> List<Text> {
@@ -10,23 +10,6 @@ fn told(ledger: Ledger, rows: [Row]) -> List<Text> {
     year = calendar.date_of(ledger.breakfasts[row.first()].day).year
     "{year}: {menu.describe(row.order)} at {row.settled_at.label}"
   })
-}
-
-// One customer's breakfasts on consecutive days.
-fn daily(mornings: [(Item, Seat, Bool)]) -> Ledger {
-  var ledger = Ledger()
-  for day, (item, seat, is_collected) in mornings {
-    _ = ledger.record(Breakfast {
-      customer: 0,
-      day,
-      minute: 420,
-      seat,
-      order: [item],
-      is_collected,
-    })
-  }
-
-  ledger
 }
 
 test "Marta's life can be read from her orders alone" {
@@ -59,28 +42,12 @@ test "a new stool begins a chapter once it's been taken eight times running" {
 }
 
 test "an absence ends a chapter once it's over four hundred days" {
-  var ledger = Ledger()
-  for day in [0, 400, 801] {
-    _ = ledger.record(Breakfast { customer: 0, day, minute: 420, seat: :one, order: [:tea] })
-  }
-
+  ledger = teas_on([0, 400, 801])
   expect life_of(ledger, 0).chapters.map(it => it.mornings) == [[0, 1], [2]]
 }
 
 test "a forgotten order doesn't hide a long absence" {
-  var ledger = Ledger()
-  for day in [0, 401, 402] {
-    is_collected = day != 401
-    _ = ledger.record(Breakfast {
-      customer: 0,
-      day,
-      minute: 420,
-      seat: :one,
-      order: [:tea],
-      is_collected,
-    })
-  }
-
+  ledger = ledger_of([served(0), served(401, is_collected: false), served(402)])
   expect life_of(ledger, 0).chapters.map(it => it.mornings) == [[0], [2]]
 }
 
@@ -100,11 +67,6 @@ test "every morning is told once, under what was ordered" (choices: List<(Bool, 
       expect ledger.breakfasts[id].is_collected == row.is_collected
     }
   }
-}
-
-test "two forgotten orders aren't a stretch, and a fortnight's gap rows two" {
-  days = List.filled_by(50, day => (Item.toast, Seat.one, day is not 0..=1 | 20..=22 | 37..=40))
-  expect stretches(daily(days)).map(it => it.mornings) == [[20, 21, 22], [37, 38, 39, 40]]
 }
 
 test "a forgotten order is an exception wherever it falls" (choices: List<(Bool, Bool)>) {

@@ -1,5 +1,6 @@
 import ./history
 import ./ledger { Breakfast }
+import ./made_up { ledger_of, served }
 import ./menu { Item }
 
 test "whoever's first breakfast has the lower number is named first, from either side" {
@@ -13,25 +14,13 @@ test "whoever's first breakfast has the lower number is named first, from either
 
 // The days of each row, for two people who came together daily. Each day has their two servings.
 fn rows_of(days: [(Item, Seat, Item, Seat)]) -> List<List<Int>> {
-  var ledger = Ledger()
+  var breakfasts = List<Breakfast>()
   for day, (her_item, her_seat, his_item, his_seat) in days {
-    _ = ledger.record(Breakfast {
-      customer: 0,
-      day,
-      minute: 420,
-      seat: her_seat,
-      order: [her_item],
-    })
-
-    _ = ledger.record(Breakfast {
-      customer: 1,
-      day,
-      minute: 425,
-      seat: his_seat,
-      order: [his_item],
-    })
+    breakfasts.push(served(day, seat: her_seat, item: her_item))
+    breakfasts.push(served(day, customer: 1, minute: 425, seat: his_seat, item: his_item))
   }
 
+  ledger = ledger_of(breakfasts)
   combinations(ledger, mornings_together(ledger, 0, 1))
     .map(row => row.meetings.map(it => Int(ledger.breakfasts[it.own].day)))
 }

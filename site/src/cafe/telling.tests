@@ -1,27 +1,14 @@
 import ./calendar { on }
-import ./ledger { Breakfast, Seat }
-
-fn ledger_of(days: [Str]) -> Ledger {
-  var ledger = Ledger()
-  for day in days {
-    _ = ledger.record(Breakfast {
-      customer: 0,
-      day: on(day),
-      minute: 420,
-      seat: :one,
-      order: [:tea],
-    })
-  }
-
-  ledger
-}
+import ./ledger { Seat }
+import ./made_up { daily, teas_on }
+import ./menu { Item }
 
 fn chapter(mornings: List<Size>) -> Row {
   Row { order: [:tea], settled_at: :one, is_collected: true, mornings }
 }
 
 test "dates are called yearly only if no year is missed" {
-  ledger = ledger_of(["2001-06-08", "2001-06-20", "2002-06-08", "2004-06-08"])
+  ledger = teas_on(["2001-06-08", "2001-06-20", "2002-06-08", "2004-06-08"].map(date => on(date)))
   expect dates(ledger, [0]) == "8 Jun 2001"
   expect dates(ledger, [0, 1]) == "8 Jun 2001 to 20 Jun 2001"
   expect dates(ledger, [0, 2]) == "Every 8 June, 2001–2002"
@@ -29,7 +16,7 @@ test "dates are called yearly only if no year is missed" {
 }
 
 test "a year away is an absence for a weekly customer, but not for a yearly one" {
-  ledger = ledger_of(["2001-06-08", "2002-06-01", "2002-06-08", "2003-06-08"])
+  ledger = teas_on(["2001-06-08", "2002-06-01", "2002-06-08", "2003-06-08"].map(date => on(date)))
   expect absence(ledger, chapter([1, 2]), chapter([3])) == "Nothing for 12 months"
   expect absence(ledger, chapter([0, 2]), chapter([3])) is none
   expect absence(ledger, chapter([1]), chapter([2])) is none
@@ -37,11 +24,8 @@ test "a year away is an absence for a weekly customer, but not for a yearly one"
 
 // What a row says of some spells, each of so many days at one seat.
 fn seats_told(spells: [(Size, Seat)]) -> Text {
-  var ledger = Ledger()
-  for day, seat in spells.flat_map(spell => List.filled(spell.0, spell.1)) {
-    _ = ledger.record(Breakfast { customer: 0, day, minute: 420, seat, order: [:tea] })
-  }
-
+  daily_seats = spells.flat_map(spell => List.filled(spell.0, spell.1))
+  ledger = daily(daily_seats.map(seat => (Item.tea, seat, true)))
   seats(ledger, ledger.mornings_of(0))
 }
 

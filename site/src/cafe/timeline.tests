@@ -1,6 +1,6 @@
 import ./calendar { on }
 import ./history
-import ./ledger { Breakfast }
+import ./made_up { teas_on }
 
 test "Marta's chapters meet, but for the winter when she stayed away" {
   ledger = history.thirty_years().ledger
@@ -28,11 +28,7 @@ test "every life's band runs from its first morning to its last, with no gap or 
 }
 
 test "mornings are joined up if they're no more than four weeks apart" {
-  var ledger = Ledger()
-  for day in [0, 28, 57] {
-    _ = ledger.record(Breakfast { customer: 0, day, minute: 420, seat: :one, order: [:tea] })
-  }
-
+  ledger = teas_on([0, 28, 57])
   expect spells(ledger, [0, 1, 2]) == [Span { from: 0, until: 29 }, Span { from: 57, until: 58 }]
   expect spells(ledger, []) == []
 }

@@ -1,30 +1,18 @@
 import ./history
-import ./ledger { Breakfast }
+import ./made_up { ledger_of, served }
 
 // Each is a customer, a day, a minute and whether it was collected.
 fn at_the_hatch(visits: [(Size, Int, Int, Bool)]) -> Ledger {
-  var ledger = Ledger()
-  for (customer, day, minute, is_collected) in visits {
-    breakfast = Breakfast { customer, day, minute, seat: :hatch, order: [:tea], is_collected }
-    if not ledger.record(breakfast) { panic("they're out of order") }
-  }
-
-  ledger
+  ledger_of(visits.map(((customer, day, minute, is_collected)) => {
+    served(day, customer: customer, minute: minute, seat: :hatch, is_collected: is_collected)
+  }))
 }
 
 test "company is whoever overlapped, and really came" {
-  var ledger = Ledger()
-  for customer, minute in [400, 401, 420, 425, 439, 440] {
-    is_collected = minute != 425
-    _ = ledger.record(Breakfast {
-      customer,
-      day: 0,
-      minute,
-      seat: :hatch,
-      order: [:tea],
-      is_collected,
-    })
-  }
+  ledger = at_the_hatch([
+    (0, 0, 400, true), (1, 0, 401, true), (2, 0, 420, true),
+    (3, 0, 425, false), (4, 0, 439, true), (5, 0, 440, true),
+  ])
 
   expect company(ledger, 2) == [1, 4]
 }
