@@ -1,7 +1,6 @@
 import test_tabs { BrowserTab, TestColor, css, open_blank_tab, wait }
 import ./cafe/calendar { on }
-import ./cafe/history
-import ./sign/mosaic
+import ./sign/laid_out { whole_sign }
 import ./sign/point { Point }
 
 pub const canvas = css("canvas.sign")
@@ -12,6 +11,14 @@ pub fn open_cafe(address: Str = "/") -> BrowserTab {
   tab.resize(1280, 784)
   tab.set_reduced_motion(true)
   tab.visit(address)
+  settle()
+  tab
+}
+
+// The picked mat is then in the middle, and a unit of the sign is 150 pixels.
+pub fn open_on_plate(address: Str) -> BrowserTab {
+  tab = open_cafe(address: address)
+  tab.click("See the plate")
   settle()
   tab
 }
@@ -75,11 +82,10 @@ pub fn address_of(tab: BrowserTab) -> Text {
 
 pub data Dab { id: Size, center: Point }
 
-// This works the sign out again, apart from the page.
 pub fn dab_of(name: Str, date: Str) -> Dab {
-  cafe = history.thirty_years()
+  (cafe, dabs) = whole_sign()
   day = on(date)
   found = cafe.ledger.breakfasts.find_where(it => it.day == day and cafe.names[it.customer] == name)
   id = found else panic("they didn't come that day")
-  Dab { id, center: mosaic.lay_out(cafe.ledger.breakfasts).mosaic.center(id) }
+  Dab { id, center: dabs.center(id) }
 }

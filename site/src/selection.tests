@@ -1,9 +1,8 @@
 import test_tabs { css }
-import ./cafe/history
 import ./helpers {
   canvas, click_at, color_at, dab_of, from_afar, is_dim, is_octopus, open_cafe, sign_says,
 }
-import ./sign/mosaic
+import ./sign/laid_out { whole_sign }
 import ./sign/point { Point }
 
 with test_tabs
@@ -27,8 +26,7 @@ test "picking a dab dims all but that customer's mornings, and reletters the sig
 
 test "a tag moves aside when a zoom slides the trail under it, and comes back after" {
   set_time_limit(120s)
-  cafe = history.thirty_years()
-  dabs = mosaic.lay_out(cafe.ledger.breakfasts).mosaic
+  (cafe, dabs) = whole_sign()
   hers = on_life(cafe, life_of(cafe.ledger, 5))
   all = tags.tie(hers, dabs, 1.0)
   tied = all.first_where(it => it.tag.text == "2019–2026") else panic("it fits")
@@ -62,7 +60,7 @@ test "a tag moves aside when a zoom slides the trail under it, and comes back af
 
 test "a tag's dark rim doesn't hide a lit dab" {
   set_time_limit(120s)
-  dabs = mosaic.lay_out(history.thirty_years().ledger.breakfasts).mosaic
+  (_, dabs) = whole_sign()
 
   // At four times the size, this morning of Walter's comes to the very edge of his second tag.
   tab = open_cafe(address: "/?breakfast=54658")
@@ -79,8 +77,7 @@ test "on a phone, Ruth's trail has a tag for each of her two orders" {
   // The tags are only paint, so their places are worked out here, and then tried on the page.
   frame = tab.bounding_box(canvas)
   view = camera.Camera { width: frame.width, height: frame.height }
-  cafe = history.thirty_years()
-  dabs = mosaic.lay_out(cafe.ledger.breakfasts).mosaic
+  (cafe, dabs) = whole_sign()
   hers = tags.tie(on_life(cafe, life_of(cafe.ledger, 2)), dabs, view.scale() / view.tag_unit())
   expect hers.any(it => it.tag.order == [:tea, :tea, :bun] and it.tag.text == "2017–2026")
 

@@ -1,10 +1,10 @@
 import test_tabs { BrowserTab, css }
 import ../cafe/cast
-import ../cafe/history
 import ../cafe/life { life_of }
 import ../cafe/pair { Pair }
 import ../helpers { canvas, color_at, from_afar, hue_of, open_cafe, settle, sign_says }
 import ../sign/alphabet
+import ../sign/laid_out { scales, whole_sign }
 import ../sign/mosaic { Mosaic }
 import ../sign/spotlight { Spotlight }
 import ../sign/tags
@@ -74,10 +74,10 @@ fn feet_of(words: Str) -> List<Point> {
   feet
 }
 
-// The sizes, from the smallest phone to a 4K screen, at which a tag is on the headline.
+// The scales at which a tag is on the headline.
 fn covered_at(words: Str, lights: Spotlight, dabs: Mosaic) -> List<Text> {
   feet = feet_of(words)
-  [0.45, 0.55, 0.6448, 0.8, 1.0, 1.3, 2.3]
+  scales
     .filter(scale => {
       tags.tie(lights, dabs, scale).any(tied => {
         box = tied.box(dabs.center(tied.tag.id) * scale).grown(tags.rim)
@@ -89,8 +89,7 @@ fn covered_at(words: Str, lights: Spotlight, dabs: Mosaic) -> List<Text> {
 
 test "no tag is on the headline's letters, though they hang lower at its ends" {
   set_time_limit(300s)
-  cafe = history.thirty_years()
-  dabs = mosaic.lay_out(cafe.ledger.breakfasts).mosaic
+  (cafe, dabs) = whole_sign()
   var covered = covered_at(wording.waiting(0).headline, spotlight.on_uncollected(cafe), dabs)
   for who in 0..cafe.names.size {
     story = life_of(cafe.ledger, who)

@@ -1,17 +1,15 @@
 import test_tabs
-import ../cafe/history
-import ../helpers { color_at, middle, open_cafe }
-import ../sign/mosaic
+import ../helpers { color_at, middle, open_on_plate }
+import ../sign/laid_out { whole_sign }
 
 with test_tabs
 
 test "close up, an old dab and a new one have just the colors that were worked out for them" {
   set_time_limit(120s)
-  breakfasts = history.thirty_years().ledger.breakfasts
-  spots = mosaic.lay_out(breakfasts).mosaic.spots
+  (cafe, dabs) = whole_sign()
+  (breakfasts, spots) = (cafe.ledger.breakfasts, dabs.spots)
   id = each(20, 99_000)
-  tab = open_cafe(address: "/?breakfast={id + 1}")
-  tab.click("See the plate")
+  tab = open_on_plate("/?breakfast={id + 1}")
   tab.press("escape")
 
   // This is the bare edge of the mat, below its date.

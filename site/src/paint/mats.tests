@@ -1,14 +1,7 @@
 import test_tabs { BrowserTab }
-import ../helpers { canvas, glance_at, middle, open_cafe, settle, sign_says }
+import ../helpers { canvas, glance_at, middle, open_on_plate, sign_says }
 
 with test_tabs
-
-// A mat is then in the middle, and a unit of the sign is 150 pixels.
-fn see_plate(tab: BrowserTab, number: Int) {
-  tab.visit("/?breakfast={number}")
-  tab.click("See the plate")
-  settle()
-}
 
 // Which pixels differ plainly from the bare mat, along a line that reaches this far to each side.
 fn marks_along(tab: BrowserTab, below_center: Int, reach: Int) -> List<Int> {
@@ -27,8 +20,7 @@ fn name_span(tab: BrowserTab) -> Int {
 
 test "Marta's plate has a short name in tall letters, and the note under the pointer has all of it" {
   set_time_limit(120s)
-  tab = open_cafe()
-  see_plate(tab, 21)
+  tab = open_on_plate("/?breakfast=21")
   expect sign_says(tab) == "Marta's usual: one coffee. 283 mornings · 1997–2002."
 
   // "Marta Quill" was 86 pixels wide, and its capitals were 11 tall.
@@ -39,20 +31,17 @@ test "Marta's plate has a short name in tall letters, and the note under the poi
 
 test "The Gull keeps its whole name, on the sign and on its plate" {
   set_time_limit(120s)
-  tab = open_cafe()
-  see_plate(tab, 6984)
+  tab = open_on_plate("/?breakfast=6984")
   expect sign_says(tab).starts_with("The Gull's usual: a crust.") and name_span(tab) > 75
   expect glance_at(tab, middle(tab)) == ["The Gull", "a crust", "2 May 1999 · the hatch"]
 }
 
 test "a plate has an initial just when a namesake who shared a day has the first name" {
   set_time_limit(120s)
-  tab = open_cafe()
 
   // These are Priya Costa, and then Priya Kaur and Priya Ellery, who were in together.
   [costa, kaur, ellery] = [953, 36_022, 36_021].map(number => {
-    see_plate(tab, number)
-    name_span(tab)
+    name_span(open_on_plate("/?breakfast={number}"))
   }) else panic("there are three")
 
   expect (costa - kaur).abs() <= 1 and ellery > kaur + 15
@@ -60,15 +49,13 @@ test "a plate has an initial just when a namesake who shared a day has the first
 
 test "a name is clear of four dishes and of the date, and a long one is inside its mat" {
   set_time_limit(120s)
-  tab = open_cafe()
 
   // This is "Priya E", with a letter that hangs down.
-  see_plate(tab, 42_611)
+  tab = open_on_plate("/?breakfast=42611")
   is_clear = List.filled_by(5, step => marks_along(tab, [19, 25, 35, 42, 48][step], 44).is_empty())
   expect is_clear == [true, false, false, true, false]
 
   // This is "Jonah Rossi". A pair's hem begins 52 pixels out, at the foot of the letters.
-  see_plate(tab, 8926)
-  marks = marks_along(tab, 34, 56)
+  marks = marks_along(open_on_plate("/?breakfast=8926"), 34, 56)
   expect marks.all(x => x.abs() <= 50) and marks.any(x => x.abs() > 44)
 }

@@ -1,18 +1,18 @@
 import colors
 import palette
-import test_tabs { BrowserTab, TestColor, css }
-import ../cafe/history
+import test_tabs { TestColor, css }
 import ../cafe/life { life_of }
-import ../helpers { canvas, color_at, dab_of, from_afar, hue_of, is_dim, middle, open_cafe }
-import ../sign/mosaic
+import ../helpers {
+  canvas, color_at, dab_of, from_afar, hue_of, is_dim, middle, open_cafe, open_on_plate,
+}
+import ../sign/laid_out { whole_sign }
 import ../sign/point { Rect }
 
 with test_tabs
 
 test "from afar, every row of a life is lit, however short, and so are its exceptions" {
   set_time_limit(120s)
-  cafe = history.thirty_years()
-  dabs = mosaic.lay_out(cafe.ledger.breakfasts).mosaic
+  (cafe, dabs) = whole_sign()
   dennis = life_of(cafe.ledger, cafe.names.find("Dennis Bulmer") else panic("he's a regular"))
   expect dennis.chapters.any(row => row.mornings.size == 5) and dennis.exceptions.size == 1
 
@@ -35,18 +35,12 @@ test "from afar, every row of a life is lit, however short, and so are its excep
   }
 }
 
-fn open_on_plate(id: Size) -> BrowserTab {
-  tab = open_cafe(address: "/?breakfast={id + 1}")
-  tab.click("See the plate")
-  tab
-}
-
 test "close up, a mat is lit just when it's the picked customer's" {
   set_time_limit(120s)
-  breakfasts = history.thirty_years().ledger.breakfasts
-  dabs = mosaic.lay_out(breakfasts).mosaic
+  (cafe, dabs) = whole_sign()
+  breakfasts = cafe.ledger.breakfasts
   hers = dab_of("Marta Quill", "2015-05-09")
-  tab = open_on_plate(hers.id)
+  tab = open_on_plate("/?breakfast={hers.id + 1}")
   nearby = dabs.within(Rect.around(hers.center, 1.6))
   lit = nearby.filter(id => {
     bare_edge = (dabs.center(id) - hers.center + Point(0.0, 0.42)) * camera.reading_scale
@@ -64,7 +58,7 @@ test "an order that nobody collected is under glass, and says so under the point
     ("2014-02-03", "a tea and toast, never collected", true),
   )
 
-  tab = open_on_plate(dab_of("Albert Finch", date).id)
+  tab = open_on_plate("/?breakfast={dab_of("Albert Finch", date).id + 1}")
   knob = color_at(tab, middle(tab) - Point(0.0, 59.0))
   expect (knob.r < 100) == is_under_glass
   tab.point_at(canvas, middle(tab).x, middle(tab).y)
@@ -96,8 +90,7 @@ test "close up, each mat of a pair has its trail's color, and is pale together" 
   set_time_limit(120s)
   (name, date, hue, is_together) = samples[each(0..samples.size)]
   other = if name == "Marta Quill" { 5201 } else { 21 }
-  tab = open_cafe(address: "/?breakfast={dab_of(name, date).id + 1}&with={other}")
-  tab.click("See the plate")
+  tab = open_on_plate("/?breakfast={dab_of(name, date).id + 1}&with={other}")
   color = color_at(tab, middle(tab) + Point(-56.0, 17.0))
   expect (hue_of(color), is_pale(color)) == (hue, is_together)
 }
@@ -108,8 +101,7 @@ fn contrast(a: TestColor, b: TestColor) -> F64 {
 
 test "the name and date on a dimmed plate are easy to read, and a lit plate still stands out" {
   set_time_limit(120s)
-  tab = open_cafe(address: each("/?breakfast=21", "/?breakfast=21&with=5201"))
-  tab.click("See the plate")
+  tab = open_on_plate(each("/?breakfast=21", "/?breakfast=21&with=5201"))
   offset = dab_of("Milo Nguyen", "1997-03-18").center - dab_of("Marta Quill", "1997-01-04").center
   milos = middle(tab) + offset * camera.reading_scale
   mat = color_at(tab, milos + Point(0.0, 63.0))

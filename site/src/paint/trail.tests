@@ -1,8 +1,7 @@
 import test_tabs { BrowserTab }
-import ../cafe/history
 import ../cafe/life { life_of }
 import ../helpers { color_at, from_afar, is_dim, middle, open_cafe }
-import ../sign/mosaic
+import ../sign/laid_out { whole_sign }
 import ../sign/point { Rect }
 import ../sign/spotlight { on_life }
 
@@ -10,8 +9,7 @@ with test_tabs
 
 test "Marta's tags are painted at four times the size, and at eight there's only her trail" {
   set_time_limit(120s)
-  cafe = history.thirty_years()
-  dabs = mosaic.lay_out(cafe.ledger.breakfasts).mosaic
+  (cafe, dabs) = whole_sign()
   hers = on_life(cafe, life_of(cafe.ledger, 0))
   tab = open_cafe(address: "/?breakfast=21")
   (presses, zoom, wanted) = each((2, 4.0, "1997–2002 2002–2006"), (3, 8.0, ""))

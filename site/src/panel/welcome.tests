@@ -1,7 +1,7 @@
 import test_tabs { css, role }
 import ../cafe/history
 import ../helpers { color_at, dab_of, from_afar, is_dim, open_cafe, settle, sign_says }
-import ../sign/mosaic
+import ../sign/laid_out { whole_sign }
 import ../sign/point { Point }
 import ../sign/spotlight
 import ../sign/tags
@@ -111,8 +111,7 @@ test "the filter has four tags with first names, beside a list of full names" {
     == ["Albert Finch", "Col Maddern", "Iris Penhale", "Ewan Maddern"]
 
   // The tags are only paint, so their places are worked out here, and then found on the page.
-  cafe = history.thirty_years()
-  dabs = mosaic.lay_out(cafe.ledger.breakfasts).mosaic
+  (cafe, dabs) = whole_sign()
   all = tags.tie(spotlight.on_uncollected(cafe), dabs, 1.0)
   expect all.map(it => it.tag.text).sorted() == ["Albert", "Col", "Ewan", "Iris"]
   for box in all.map(it => it.box(dabs.center(it.tag.id))) {

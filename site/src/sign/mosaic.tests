@@ -1,14 +1,9 @@
 import codec
 import sha256 { Sha256 }
 import ../cafe/calendar
-import ../cafe/history
 import ../cafe/ledger { Seat }
 import ./anatomy
-
-fn whole_sign() -> (List<Breakfast>, Mosaic) {
-  breakfasts = history.thirty_years().ledger.breakfasts
-  (breakfasts, lay_out(breakfasts).mosaic)
-}
+import ./laid_out { whole_sign }
 
 test "pointing at a dab finds its breakfast, and no other is close enough to cover its plate" {
   set_time_limit(120s)
@@ -31,7 +26,8 @@ fn is_on_rib(point: Point, rib: anatomy.Rib) -> Bool {
 // This measures from where the dabs ended up, and doesn't trust what the survey said of them.
 test "each dab is on its own seat's limb, and no later month is nearer the shoulder" {
   set_time_limit(120s)
-  (breakfasts, mosaic) = whole_sign()
+  (cafe, mosaic) = whole_sign()
+  breakfasts = cafe.ledger.breakfasts
   for seat in Seat.all {
     ribs = anatomy.ribs_of(seat)
     var month = 0, furthest = 0.0, furthest_before = 0.0
@@ -75,7 +71,8 @@ test "a café with no breakfasts, or with an idle stool, can be laid out" {
 }
 
 test "within a month at one seat, earlier breakfasts are further to the left" {
-  (breakfasts, mosaic) = whole_sign()
+  (cafe, mosaic) = whole_sign()
+  breakfasts = cafe.ledger.breakfasts
   ids = List.filled_by(100_000, id => id).filter(id => {
     breakfasts[id].seat == :seven and calendar.month_number(breakfasts[id].day) == 150
   })
@@ -87,13 +84,12 @@ test "within a month at one seat, earlier breakfasts are further to the left" {
 // People have links to these, so a new digest means that their links have broken.
 test "every breakfast keeps its number, customer, date, time, order, seat and place" {
   set_time_limit(120s)
-  cafe = history.thirty_years()
-  spots = lay_out(cafe.ledger.breakfasts).mosaic.spots
+  (cafe, mosaic) = whole_sign()
   var all = Sha256()
   for id, it in cafe.ledger.breakfasts {
     order = it.order.map(item => item.name).join("+")
     all.add("{cafe.names[it.customer]} {it.day} {it.minute} {order} {it.is_collected} ")
-    all.add("{it.seat.name} {spots[id].cell}\n")
+    all.add("{it.seat.name} {mosaic.spots[id].cell}\n")
   }
 
   expect codec.hex(all.digest()[..8]) == "b43c598d173a859f"
@@ -101,7 +97,7 @@ test "every breakfast keeps its number, customer, date, time, order, seat and pl
 
 test "the breakfast in the middle is the nearest of all, so long as some of its mat is in view" {
   set_time_limit(120s)
-  dabs = lay_out(history.thirty_years().ledger.breakfasts).mosaic
+  (_, dabs) = whole_sign()
   all = List.filled_by(dabs.spots.size, id => Size(id))
   var outcomes = Set<Text>()
 

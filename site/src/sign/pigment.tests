@@ -1,14 +1,13 @@
-import ../cafe/history
 import ../cafe/ledger { Seat }
-import ./mosaic
+import ./laid_out { whole_sign }
 
 expect hex(0x12_80_ff).css() == "rgb(18,128,255)"
 expect Color { red: 267.0, green: 99.9, blue: -3.0 }.css() == "rgb(255,99,0)"
 
 test "the proof of fading covers every dab, and each limb has plainly faded more for each five years" {
   set_time_limit(120s)
-  breakfasts = history.thirty_years().ledger.breakfasts
-  spots = mosaic.lay_out(breakfasts).mosaic.spots
+  (cafe, dabs) = whole_sign()
+  (breakfasts, spots) = (cafe.ledger.breakfasts, dabs.spots)
   expect spots.all(spot => is_on_a_limb(spot))
 
   // Some years had lighter dishes, with less to lose. So this takes how far each dab has gone from

@@ -1,6 +1,6 @@
 import ../cafe/cast
 import ../cafe/pair { Pair }
-import ./mosaic
+import ./laid_out { whole_sign }
 import ./tags
 
 test "a life's spotlight is on all of that customer's mornings, and no others" {
@@ -20,8 +20,7 @@ test "Marta's last coffees are the color of her first" {
 
 test "no tag of the cast's covers another, or a lit dab, on a phone or a desk" {
   set_time_limit(120s)
-  cafe = history.thirty_years()
-  dabs = mosaic.lay_out(cafe.ledger.breakfasts).mosaic
+  (cafe, dabs) = whole_sign()
   lives = List.filled_by(cast.size, customer => on_life(cafe, life.life_of(cafe.ledger, customer)))
   for spotlight in lives + [on_uncollected(cafe)] {
     for scale in [0.65, 1.2] {

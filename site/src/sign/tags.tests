@@ -4,6 +4,7 @@ import ../cafe/life { life_of }
 import ../cafe/menu { Order }
 import ../cafe/pair { Pair }
 import ../cafe/together
+import ./laid_out { phone_scale, scales, whole_sign }
 
 fn whose_order(tag: Tag) -> (Size, Order) { (tag.customer, tag.order) }
 
@@ -34,13 +35,9 @@ fn crowded_out(lights: Spotlight, dabs: Mosaic, scale: F64) -> List<Text> {
     .map(tag => menu.describe(tag.order))
 }
 
-// These run from the smallest phone to a 4K screen. The third is 390 by 800.
-const scales = [0.45, 0.55, 0.6448, 0.8, 1.0, 1.3, 2.3]
-
 test "in no life, at any size, does one order's second tag take the room for another's first" {
   set_time_limit(120s)
-  cafe = history.thirty_years()
-  dabs = mosaic.lay_out(cafe.ledger.breakfasts).mosaic
+  (cafe, dabs) = whole_sign()
   for customer, name in cafe.names {
     lights = spotlight.on_life(cafe, life_of(cafe.ledger, customer))
     for scale in scales {
@@ -69,8 +66,7 @@ fn in_the_way(all: [Tied], lights: Spotlight, dabs: Mosaic, scale: F64) -> List<
 
 test "everyone has a tag at every size, and none covers another, a lit dab, her face or the words" {
   set_time_limit(120s)
-  cafe = history.thirty_years()
-  dabs = mosaic.lay_out(cafe.ledger.breakfasts).mosaic
+  (cafe, dabs) = whole_sign()
   for customer, name in cafe.names {
     lights = spotlight.on_life(cafe, life_of(cafe.ledger, customer))
     for scale in scales {
@@ -89,11 +85,10 @@ test "everyone has a tag at every size, and none covers another, a lit dab, her 
 
 test "at every zoom, the tags that show are clear, and from afar that's all of them" {
   set_time_limit(120s)
-  cafe = history.thirty_years()
-  dabs = mosaic.lay_out(cafe.ledger.breakfasts).mosaic
+  (cafe, dabs) = whole_sign()
   lives = List.filled_by(cafe.names.size, who => spotlight.on_life(cafe, life_of(cafe.ledger, who)))
   for lights in lives + [spotlight.on_uncollected(cafe)] {
-    for scale in [0.6448, 1.0] {
+    for scale in [phone_scale, 1.0] {
       all = tie(lights, dabs, scale)
       expect retie(all, lights, dabs, scale) == all
       for zoom in [1.5, 2.0, 3.0, 4.4] {
@@ -106,8 +101,7 @@ test "at every zoom, the tags that show are clear, and from afar that's all of t
 
 test "in no life, at any size, does zooming in take away an order's last tag" {
   set_time_limit(300s)
-  cafe = history.thirty_years()
-  dabs = mosaic.lay_out(cafe.ledger.breakfasts).mosaic
+  (cafe, dabs) = whole_sign()
   lives = List.filled_by(cafe.names.size, who => spotlight.on_life(cafe, life_of(cafe.ledger, who)))
   var lost = List<Text>()
   for lights in lives + [spotlight.on_uncollected(cafe)] {
@@ -126,18 +120,16 @@ test "in no life, at any size, does zooming in take away an order's last tag" {
 }
 
 test "on a phone, Marta's longest chapter goes first, and all five of her orders have a tag" {
-  cafe = history.thirty_years()
-  dabs = mosaic.lay_out(cafe.ledger.breakfasts).mosaic
-  hers = tie(spotlight.on_life(cafe, life_of(cafe.ledger, 0)), dabs, 0.6448)
+  (cafe, dabs) = whole_sign()
+  hers = tie(spotlight.on_life(cafe, life_of(cafe.ledger, 0)), dabs, phone_scale)
   expect hers[..5].map(it => it.tag.text)
     == ["2011–2019", "1997–2002", "2006–2011", "2002–2006", "2022"]
 }
 
 test "on a phone, Marta's two coffees keep a tag at twice the size" {
-  cafe = history.thirty_years()
-  dabs = mosaic.lay_out(cafe.ledger.breakfasts).mosaic
+  (cafe, dabs) = whole_sign()
   hers = spotlight.on_life(cafe, life_of(cafe.ledger, 0))
-  shown = retie(tie(hers, dabs, 0.6448), hers, dabs, 2.0 * 0.6448)
+  shown = retie(tie(hers, dabs, phone_scale), hers, dabs, 2.0 * phone_scale)
   expect shown.map(it => menu.describe(it.tag.order)).has("two coffees")
 }
 
@@ -156,8 +148,7 @@ fn pairs_of_the_cast(cafe: history.History) -> List<Pair> {
 
 test "both of a pair have a tag if there's room, and their tags keep the rules of one life's" {
   set_time_limit(300s)
-  cafe = history.thirty_years()
-  dabs = mosaic.lay_out(cafe.ledger.breakfasts).mosaic
+  (cafe, dabs) = whole_sign()
   var untagged = List<Text>()
   for both in pairs_of_the_cast(cafe) {
     lights = spotlight.on_pair(cafe, both.lives(cafe.ledger))
@@ -181,10 +172,9 @@ test "both of a pair have a tag if there's room, and their tags keep the rules o
 }
 
 test "Marta and Tomas each have a tag for one coffee, on a phone or a desk" {
-  cafe = history.thirty_years()
-  dabs = mosaic.lay_out(cafe.ledger.breakfasts).mosaic
+  (cafe, dabs) = whole_sign()
   both = Pair.of(cafe.ledger, 0, 8) else panic("they differ")
-  all = tie(spotlight.on_pair(cafe, both.lives(cafe.ledger)), dabs, each(0.6448, 1.0))
+  all = tie(spotlight.on_pair(cafe, both.lives(cafe.ledger)), dabs, each(phone_scale, 1.0))
   owners = all.filter(it => it.tag.order == [:coffee]).map(it => cafe.names[it.tag.customer])
   expect owners.has("Marta Quill") and owners.has("Tomas Reyes")
 }
