@@ -30,8 +30,13 @@ pub fn middle(tab: BrowserTab) -> Point {
   Point(frame.width, frame.height) / 2.0
 }
 
-// Where a point of the sign is while all of it shows. At this window's height, a unit is a pixel.
-pub fn from_afar(tab: BrowserTab, point: Point) -> Point { Point(middle(tab).x, 366.0) + point }
+// The pixel of the canvas that has this point of the sign, while all of it shows in the window that
+// `open_cafe` makes. A unit is then a pixel.
+pub fn from_afar(point: Point) -> Point { Point(448.0, 366.0) + point }
+
+// Nothing of Marta's or Tomas's is on this spot, not even a tag.
+pub const bare_board = from_afar(Point(-110.0, -110.0))
+pub const forehead = from_afar(Point(0.0, -110.0))
 
 pub fn color_at(tab: BrowserTab, pixel: Point) -> TestColor {
   settle()

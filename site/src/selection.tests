@@ -1,6 +1,7 @@
 import test_tabs { css }
 import ./helpers {
-  canvas, click_at, color_at, dab_of, from_afar, is_dim, is_octopus, open_cafe, sign_says,
+  bare_board, canvas, click_at, color_at, dab_of, forehead, from_afar, is_dim, is_octopus,
+  open_cafe, sign_says,
 }
 import ./sign/laid_out { whole_sign }
 import ./sign/point { Point }
@@ -10,17 +11,15 @@ with test_tabs
 test "picking a dab dims all but that customer's mornings, and reletters the sign" {
   set_time_limit(120s)
   tab = open_cafe()
-  forehead = from_afar(tab, Point(0.0, -110.0))
   expect sign_says(tab) == "The Usual: for thirty years. Eight stools · one cook · est. 1997."
 
-  click_at(tab, from_afar(tab, dab_of("Marta Quill", "2008-05-10").center))
+  click_at(tab, from_afar(dab_of("Marta Quill", "2008-05-10").center))
   expect sign_says(tab)
     == "Marta's usual: two coffees & a very small pancake. 237 mornings · 2006–2011."
   expect is_dim(color_at(tab, forehead))
-  expect not is_dim(color_at(tab, from_afar(tab, dab_of("Marta Quill", "2015-05-09").center)))
+  expect not is_dim(color_at(tab, from_afar(dab_of("Marta Quill", "2015-05-09").center)))
 
-  // This is bare board.
-  click_at(tab, from_afar(tab, Point(110.0, -110.0)))
+  click_at(tab, bare_board)
   expect sign_says(tab).starts_with("The Usual") and is_octopus(color_at(tab, forehead))
 }
 
@@ -35,8 +34,7 @@ test "a tag moves aside when a zoom slides the trail under it, and comes back af
   box = tied.box(dabs.center(tied.tag.id) * 2.0).grown(-2.0)
   id = hers.lit().first_where(it => box.has(dabs.center(it) * 2.0)) else panic("it hides some")
   tab = open_cafe(address: "/?breakfast={id + 1}")
-  (on_tag, on_dab) =
-    (from_afar(tab, dabs.center(tied.tag.id) + tied.offset), from_afar(tab, dabs.center(id)))
+  (on_tag, on_dab) = (from_afar(dabs.center(tied.tag.id) + tied.offset), from_afar(dabs.center(id)))
 
   // The button zooms about the picked dab, which stays where it is.
   tab.click("Zoom in")
@@ -65,7 +63,7 @@ test "a tag's dark rim doesn't hide a lit dab" {
   // At four times the size, this morning of Walter's comes to the very edge of his second tag.
   tab = open_cafe(address: "/?breakfast=54658")
   for _ in 0..2 { tab.click("Zoom in") }
-  expect not is_dim(color_at(tab, from_afar(tab, dabs.center(54657))))
+  expect not is_dim(color_at(tab, from_afar(dabs.center(54657))))
 }
 
 test "on a phone, Ruth's trail has a tag for each of her two orders" {

@@ -1,5 +1,7 @@
 import test_tabs { BrowserTab, css, open_blank_tab, wait }
-import ./helpers { canvas, color_at, double_click_at, from_afar, glance_at, is_octopus, middle }
+import ./helpers {
+  canvas, color_at, double_click_at, forehead, from_afar, glance_at, is_octopus, middle,
+}
 import ./sign/point { Point }
 
 with test_tabs
@@ -17,7 +19,7 @@ fn open_with_motion(address: Str = "/") -> BrowserTab {
 test "she's painted from the oldest dab to the newest, and the oldest are paler" {
   set_time_limit(120s)
   tab = open_with_motion()
-  (chin, crown) = (from_afar(tab, Point(0.0, -10.0)), from_afar(tab, newest_paint))
+  (chin, crown) = (from_afar(Point(0.0, -10.0)), from_afar(newest_paint))
   wait(2s)
   expect is_octopus(color_at(tab, chin)) and not is_octopus(color_at(tab, crown))
   expect tab.count(css(".so-far")) == 1
@@ -35,7 +37,7 @@ test "zooming finishes the painting at once, and quick presses add up" {
   expect tab.is_disabled("Zoom in") and tab.count(css(".so-far")) == 0
   tab.press_in(canvas, "0")
   wait(200ms)
-  expect is_octopus(color_at(tab, from_afar(tab, newest_paint)))
+  expect is_octopus(color_at(tab, from_afar(newest_paint)))
 }
 
 test "a hand on the sign stops a flight" {
@@ -55,7 +57,6 @@ test "a hand on the sign stops a flight" {
 test "a double click just after \"See the plate\" zooms in on what it fell on" {
   set_time_limit(120s)
   tab = open_with_motion(address: "/?breakfast=62433")
-  forehead = from_afar(tab, Point(0.0, -110.0))
   tab.click("See the plate")
   wait(100ms)
   double_click_at(tab, forehead)

@@ -9,7 +9,7 @@ test "a drag carries the sign along, and the wheel zooms in on what's under the 
   tab = open_cafe()
   center = middle(tab)
   below = Point(0.0, 40.0)
-  pupil = from_afar(tab, Point(-29.0, -59.0))
+  pupil = from_afar(Point(-29.0, -59.0))
   expect color_at(tab, pupil).r < 60 and is_octopus(color_at(tab, center + Point(9.0, 0.0)))
 
   tab.click("Zoom in")

@@ -41,7 +41,7 @@ test "on a phone, Marta & Pia is as tall as The Usual, and the back button has t
 
 // The first color that isn't the board's or the shading's, going down through the headline.
 fn hue_at(tab: BrowserTab, x: F64) -> Str {
-  column = List.filled_by(30, y => color_at(tab, from_afar(tab, Point(x, -280.0 + 2.0 * F64(y)))))
+  column = List.filled_by(30, y => color_at(tab, from_afar(Point(x, -280.0 + 2.0 * F64(y)))))
   hue_of(column.max_by(it => it.r) else panic("it has thirty"))
 }
 

@@ -10,11 +10,11 @@ test "her eyelids are lowered and her mouth is shut at an order that nobody coll
 
   // Even when dimmed, a lid is reddish, and the white of an eye isn't.
   for eye in anatomy.eyes {
-    upper_eye = color_at(tab, from_afar(tab, eye - Point(0.0, 8.0)))
+    upper_eye = color_at(tab, from_afar(eye - Point(0.0, 8.0)))
     expect (upper_eye.r > upper_eye.g) == is_sad
   }
 
   // An open mouth is ink.
-  corner_of_mouth = color_at(tab, from_afar(tab, Point(-7.0, -36.0)))
+  corner_of_mouth = color_at(tab, from_afar(Point(-7.0, -36.0)))
   expect (corner_of_mouth.r < 30) == not is_sad
 }

@@ -23,16 +23,14 @@ test "from afar, every row of a life is lit, however short, and so are its excep
 
       // The ring is there.
       if (dabs.center(id) - dabs.center(dennis.mornings[180])).length() < 12.0 { continue }
-      expect (id, is_dim(color_at(tab, from_afar(tab, dabs.center(id))))) == (id, false)
+      expect (id, is_dim(color_at(tab, from_afar(dabs.center(id))))) == (id, false)
     }
   }
 
   // Samuel's two chapters are both short, and his dabs are a year apart.
   samuel = cafe.ledger.mornings_of(cafe.names.find("Samuel Okafor") else panic("he's a regular"))
   tab.visit("/?breakfast={samuel[0] + 1}")
-  for id in samuel[3..] {
-    expect not is_dim(color_at(tab, from_afar(tab, dabs.center(id))))
-  }
+  for id in samuel[3..] { expect not is_dim(color_at(tab, from_afar(dabs.center(id)))) }
 }
 
 test "close up, a mat is lit just when it's the picked customer's" {
@@ -79,11 +77,11 @@ test "from afar, each trail of a pair has its color, whoever's slip it is, and i
   set_time_limit(120s)
   tab = open_cafe(address: each("/?breakfast=21&with=5201", "/?breakfast=5201&with=21"))
   for (name, date, hue, is_together) in samples {
-    color = color_at(tab, from_afar(tab, dab_of(name, date).center))
+    color = color_at(tab, from_afar(dab_of(name, date).center))
     expect (name, date, hue_of(color), is_pale(color)) == (name, date, hue, is_together)
   }
 
-  expect is_dim(color_at(tab, from_afar(tab, dab_of("Walter Pym", "2015-04-15").center)))
+  expect is_dim(color_at(tab, from_afar(dab_of("Walter Pym", "2015-04-15").center)))
 }
 
 test "close up, each mat of a pair has its trail's color, and is pale together" {
@@ -116,7 +114,7 @@ test "the name and date on a dimmed plate are easy to read, and a lit plate stil
 test "from afar, even one morning together shows in a thick trail" {
   set_time_limit(120s)
   tab = open_cafe(address: "/?breakfast=21&with=40757")
-  hers = from_afar(tab, dab_of("Marta Quill", "2009-02-21").center)
+  hers = from_afar(dab_of("Marta Quill", "2009-02-21").center)
   expect is_pale(color_at(tab, hers))
   for x in [-3.0, 3.0] { expect color_at(tab, hers + Point(x, 0.0)).b > 110 }
 }

@@ -16,7 +16,7 @@ test "Marta's tags are painted at four times the size, and at eight there's only
   for _ in 0..presses { tab.click("Zoom in") }
 
   // The button zooms about the picked dab, which stays where it is.
-  origin = from_afar(tab, dabs.center(20)) - dabs.center(20) * zoom
+  origin = from_afar(dabs.center(20)) - dabs.center(20) * zoom
   frame = Rect { left: 0.0, top: 0.0, right: 2.0 * middle(tab).x, bottom: 784.0 }
   corners = tags.retie(tags.tie(hers, dabs, 1.0), hers, dabs, zoom)
     .map(tied => {

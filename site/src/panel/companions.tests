@@ -1,6 +1,5 @@
 import test_tabs { BrowserTab, css, role, wait }
-import ../helpers { address_of, from_afar, open_cafe, press_and_lift, sign_says }
-import ../sign/point { Point }
+import ../helpers { address_of, bare_board, open_cafe, press_and_lift, sign_says }
 
 with test_tabs
 
@@ -79,7 +78,7 @@ test "a held click doesn't undo a pair, and letting go of one brings back the fi
   tab.click("Never collected")
   tab.click(css(".stretches button", showing: "Col Maddern"))
   tab.click("Show all")
-  press_and_lift(tab, from_afar(tab, Point(110.0, -110.0)))
+  press_and_lift(tab, bare_board)
   tab.click(row_of("Ewan Maddern"))
   wait(1s)
   expect sign_says(tab).starts_with("Ewan & Col")

@@ -1,14 +1,14 @@
 import test_tabs { BrowserTab, css, wait }
 import ../helpers {
-  address_of, click_at, color_at, dab_of, from_afar, hue_of, open_cafe, press_and_lift, sign_says,
+  address_of, bare_board, click_at, color_at, dab_of, from_afar, hue_of, open_cafe, press_and_lift,
+  sign_says,
 }
 import ../sign/point { Point }
 
 with test_tabs
 
 const marta_and_tomas = "Marta & Tomas: 65 mornings together. 2001–2002."
-const bare_board = Point(-110.0, -110.0)
-const tomass_tag = Point(110.0, -110.0)
+const tomass_tag = from_afar(Point(110.0, -110.0))
 
 fn counts_and_dates(tab: BrowserTab) -> List<Text> { tab.texts(css(".together .when")) }
 
@@ -64,7 +64,7 @@ test "a combination that recurs years later is still one row" {
 test "following one of the pair keeps it, and following anyone else opens their life alone" {
   set_time_limit(120s)
   tab = open_cafe(address: "/?breakfast=16935&with=5201")
-  hers = from_afar(tab, dab_of("Marta Quill", "2015-05-09").center)
+  hers = from_afar(dab_of("Marta Quill", "2015-05-09").center)
   tab.click(css(".company button", text: "Tomas"))
   expect tab.is_visible("No. 16,936") and sign_says(tab) == marta_and_tomas
   expect address_of(tab) == "/?breakfast=16936&with=21" and tab.is_focused("Tomas Reyes alone")
@@ -106,7 +106,7 @@ test "a dab, a row or a tag of either keeps the pair, and the bare board lets go
   set_time_limit(120s)
   tab = open_cafe(address: "/?breakfast=21&with=5201")
   his = dab_of("Tomas Reyes", "2000-09-05")
-  click_at(tab, from_afar(tab, his.center))
+  click_at(tab, from_afar(his.center))
   expect tab.texts(css(".whose")) == ["Tomas Reyes"] and sign_says(tab) == marta_and_tomas
 
   // His slider is shorter than the place that hers has to go to.
@@ -114,16 +114,16 @@ test "a dab, a row or a tag of either keeps the pair, and the bare board lets go
   expect tab.texts(css(".whose")) == ["Marta Quill"] and tab.value("Their mornings") == "283"
   expect sign_says(tab) == marta_and_tomas
 
-  click_at(tab, from_afar(tab, tomass_tag))
+  click_at(tab, tomass_tag)
   expect address_of(tab) == "/?breakfast=11000&with=21"
-  click_at(tab, from_afar(tab, bare_board))
+  click_at(tab, bare_board)
   expect address_of(tab) == "/" and sign_says(tab).starts_with("The Usual")
 }
 
 test "a click that's still held doesn't undo going back" {
   set_time_limit(120s)
   tab = open_cafe(address: "/?breakfast=21&with=5201")
-  press_and_lift(tab, from_afar(tab, bare_board))
+  press_and_lift(tab, bare_board)
   tab.click("Marta Quill alone")
   wait(1s)
   expect address_of(tab) == "/?breakfast=21"

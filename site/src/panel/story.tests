@@ -7,7 +7,7 @@ with test_tabs
 
 fn open_on_marta() -> BrowserTab {
   tab = open_cafe()
-  click_at(tab, from_afar(tab, dab_of("Marta Quill", "2008-05-10").center))
+  click_at(tab, from_afar(dab_of("Marta Quill", "2008-05-10").center))
   tab
 }
 

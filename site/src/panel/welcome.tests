@@ -1,6 +1,6 @@
 import test_tabs { css, role }
 import ../cafe/history
-import ../helpers { color_at, dab_of, from_afar, is_dim, open_cafe, settle, sign_says }
+import ../helpers { color_at, dab_of, forehead, from_afar, is_dim, open_cafe, settle, sign_says }
 import ../sign/laid_out { whole_sign }
 import ../sign/point { Point }
 import ../sign/spotlight
@@ -42,8 +42,8 @@ test "the filter lights what nobody collected, and leads to the weeks of Albert'
   tab.click("Never collected")
   total = history.thirty_years().ledger.breakfasts.count(it => not it.is_collected)
   expect sign_says(tab) == "Kept warm: in case they come. {total} orders that nobody collected."
-  expect color_at(tab, from_afar(tab, dab_of("Albert Finch", "2014-03-01").center)).b > 230
-  expect is_dim(color_at(tab, from_afar(tab, dab_of("Albert Finch", "2005-05-01").center)))
+  expect color_at(tab, from_afar(dab_of("Albert Finch", "2014-03-01").center)).b > 230
+  expect is_dim(color_at(tab, from_afar(dab_of("Albert Finch", "2005-05-01").center)))
 
   counts =
     tab.texts(css(".stretches small:first-of-type")).filter_map(text => text.cut(' ').0.to_int())
@@ -61,7 +61,7 @@ test "the filter lights what nobody collected, and leads to the weeks of Albert'
   expect sign_says(tab).starts_with("Kept warm")
   tab.click("Every breakfast")
   settle()
-  expect not is_dim(color_at(tab, from_afar(tab, Point(0.0, -110.0))))
+  expect not is_dim(color_at(tab, forehead))
 }
 
 // The cast's counts can be checked against their turns and a calendar.
@@ -115,7 +115,7 @@ test "the filter has four tags with first names, beside a list of full names" {
   all = tags.tie(spotlight.on_uncollected(cafe), dabs, 1.0)
   expect all.map(it => it.tag.text).sorted() == ["Albert", "Col", "Ewan", "Iris"]
   for box in all.map(it => it.box(dabs.center(it.tag.id))) {
-    expect color_at(tab, from_afar(tab, Point(box.left + 3.0, box.bottom - 12.0))).b > 230
+    expect color_at(tab, from_afar(Point(box.left + 3.0, box.bottom - 12.0))).b > 230
   }
 }
 

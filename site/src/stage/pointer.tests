@@ -1,16 +1,16 @@
 // What clicks and taps do to the page, by how soon and how near they follow one another.
 import random
 import test_tabs { BrowserTab, css, wait }
-import ../helpers { canvas, double_click_at, glance_at, open_cafe, press_and_lift, sign_says }
+import ../helpers {
+  bare_board, canvas, double_click_at, from_afar, glance_at, open_cafe, press_and_lift, sign_says,
+}
 import ../sign/point { Point }
 
 with test_tabs
 
-// These are pixels of the canvas, while the whole sign shows.
-const bare_board = Point(648.0, 116.0)
-const forehead = Point(448.0, 216.0)
-const arm_one = Point(298.0, 346.0)
-const landmark = Point(436.0, 234.0)
+const top_of_head = from_afar(Point(0.0, -150.0))
+const arm_one = from_afar(Point(-150.0, -20.0))
+const landmark = from_afar(Point(-12.0, -132.0))
 
 const martas_link = "/?breakfast=21"
 
@@ -102,8 +102,8 @@ test "a third click or tap does nothing, and nor does a fifth" {
   // A quick third click comes while the second's zoom is under way.
   tab.set_reduced_motion(false)
   tab.set_frame_rate(10)
-  keeping_marta(tab, () => click_often(tab, hand, forehead, count, gap))
-  expect is_closer(tab, times, forehead)
+  keeping_marta(tab, () => click_often(tab, hand, top_of_head, count, gap))
+  expect is_closer(tab, times, top_of_head)
 }
 
 test "after a double click, one that comes later or somewhere else starts afresh" {
@@ -112,7 +112,7 @@ test "after a double click, one that comes later or somewhere else starts afresh
   (gap, across) = each((700ms, 0.0), (400ms, 100.0))
   double_click_at(tab, bare_board)
   wait(gap)
-  press_and_lift(tab, bare_board + Point(across, 0.0))
+  press_and_lift(tab, bare_board - Point(across, 0.0))
   wait(2s)
   expect tab.count(css(".slip")) == 0 and is_closer(tab, 3.0, bare_board)
 }
@@ -160,7 +160,7 @@ test "a run of any length and pace zooms at every second click, and never picks"
         wait(Duration.from_ms(chance.below(longest_gap(hands[0], hands[1]).ms() + 1)))
 
         // Each is near the one before, though a long run strays from where it began.
-        pixel = forehead - Point(5.0 * F64(number), 0.0)
+        pixel = top_of_head - Point(5.0 * F64(number), 0.0)
         click_with(tab, hands[number % 2], pixel)
         if number % 2 == 0 { landmark_now = pixel + (landmark_now - pixel) * 3.0 }
       }

@@ -1,21 +1,25 @@
 import test_tabs { BrowserTab, css, wait }
 import ../helpers {
-  address_of, canvas, click_at, color_at, dab_of, double_click_at, from_afar, glance_at, is_octopus,
-  middle, open_cafe, press_and_lift, sign_says,
+  address_of, bare_board, canvas, click_at, color_at, dab_of, double_click_at, forehead, from_afar,
+  glance_at, is_octopus, middle, open_cafe, press_and_lift, sign_says,
 }
 import ../sign/point { Point }
 
 with test_tabs
 
-const bare_board = Point(110.0, -110.0)
-const forehead = Point(0.0, -110.0)
-const martas_pancake_tag = Point(220.0, 100.0)
+const martas_pancake_tag = from_afar(Point(220.0, 100.0))
 const martas_first = "Marta's usual: one coffee. 283 mornings · 1997–2002."
+
+test "the board is bare where these tests take it to be, with one life or a pair" {
+  set_time_limit(120s)
+  tab = open_cafe(address: each("/", "/?breakfast=21", "/?breakfast=21&with=5201"))
+  expect glance_at(tab, bare_board) == [] and glance_at(tab, forehead).size == 3
+}
 
 test "a dab is the same breakfast at every zoom" {
   set_time_limit(120s)
   tab = open_cafe()
-  pixel = from_afar(tab, dab_of("Marta Quill", "2008-05-10").center)
+  pixel = from_afar(dab_of("Marta Quill", "2008-05-10").center)
   hers: List<Text> = [
     "Marta Quill",
     "two coffees and a very small pancake",
@@ -62,7 +66,7 @@ test "Enter picks the breakfast in the middle, and leaves the keys with the sign
 test "the zoom button closes in on the picked breakfast" {
   set_time_limit(120s)
   tab = open_cafe()
-  pixel = from_afar(tab, dab_of("Walter Pym", "2015-04-15").center)
+  pixel = from_afar(dab_of("Walter Pym", "2015-04-15").center)
   press_and_lift(tab, pixel)
   wait(each(0ms, 600ms))
   for _ in 0..5 { tab.click("Zoom in") }
@@ -73,7 +77,7 @@ test "the zoom button closes in on the picked breakfast" {
 test "a double click on the bare board keeps Marta's trail" {
   set_time_limit(120s)
   tab = open_cafe(address: "/?breakfast=21")
-  double_click_at(tab, from_afar(tab, bare_board))
+  double_click_at(tab, bare_board)
   wait(2s)
   expect tab.is_enabled("Zoom out") and sign_says(tab) == martas_first
   expect tab.is_visible("No. 21") and tab.address() == "/?breakfast=21"
@@ -82,13 +86,13 @@ test "a double click on the bare board keeps Marta's trail" {
 test "a double click on her paint picks nobody, with the filter off or on" {
   set_time_limit(120s)
   tab = open_cafe()
-  double_click_at(tab, from_afar(tab, forehead))
+  double_click_at(tab, forehead)
   wait(2s)
   expect tab.is_enabled("Zoom out") and sign_says(tab).starts_with("The Usual")
-  expect tab.address() == "/" and is_octopus(color_at(tab, from_afar(tab, forehead)))
+  expect tab.address() == "/" and is_octopus(color_at(tab, forehead))
 
   tab.click("Never collected")
-  double_click_at(tab, from_afar(tab, dab_of("Walter Pym", "2015-04-15").center))
+  double_click_at(tab, from_afar(dab_of("Walter Pym", "2015-04-15").center))
   wait(2s)
   expect tab.is_enabled("Zoom out") and tab.address() == "/"
   expect sign_says(tab) == "Kept warm: in case they come. 238 orders that nobody collected."
@@ -98,10 +102,10 @@ test "a single click picks, or lets go, within 0.6 seconds" {
   set_time_limit(120s)
   tab = open_cafe(address: "/?breakfast=21")
   his = dab_of("Walter Pym", "2015-04-15")
-  click_at(tab, from_afar(tab, his.center))
+  click_at(tab, from_afar(his.center))
   expect tab.is_visible("No. {(his.id + 1).with_commas()}")
   wait(2s)
-  click_at(tab, from_afar(tab, bare_board))
+  click_at(tab, bare_board)
   expect tab.count(css(".slip")) == 0 and tab.is_disabled("Zoom out")
 }
 
@@ -147,15 +151,15 @@ test "zooming by any means, at any kind of place, leaves the pick and the filter
   (hers, his) = (dab_of("Marta Quill", "2015-05-09"), dab_of("Walter Pym", "2015-04-15"))
   tab.click(each("Every breakfast", "Never collected"))
   if each(false, true) {
-    click_at(tab, from_afar(tab, dab_of("Marta Quill", "1999-05-08").center))
+    click_at(tab, from_afar(dab_of("Marta Quill", "1999-05-08").center))
     expect sign_says(tab) == martas_first
   }
 
   wait(1s)
   before = looking_at(tab)
-  for place in [bare_board, hers.center, his.center, martas_pancake_tag] {
+  for place in [bare_board, from_afar(hers.center), from_afar(his.center), martas_pancake_tag] {
     for means in Means.all {
-      zoom_in(tab, means, from_afar(tab, place))
+      zoom_in(tab, means, place)
       wait(1s)
       expect (means, tab.is_enabled("Zoom out"), looking_at(tab)) == (means, true, before)
       tab.click("Show all")
@@ -166,10 +170,10 @@ test "zooming by any means, at any kind of place, leaves the pick and the filter
 test "zooming by any means leaves a pair alone, even on the board or a stranger's dab" {
   set_time_limit(300s)
   tab = open_cafe(address: "/?breakfast=21&with=5201")
-  place = each(Point(-110.0, -110.0), forehead)
+  place = each(bare_board, forehead)
   before = looking_at(tab)
   for means in Means.all {
-    zoom_in(tab, means, from_afar(tab, place))
+    zoom_in(tab, means, place)
     wait(1s)
     expect (means, tab.is_enabled("Zoom out"), looking_at(tab)) == (means, true, before)
     tab.click("Show all")
@@ -193,8 +197,8 @@ test "going to the plate and back leaves the pick and the filter alone" {
 test "a click picks what was under it, though the sign and the pointer then move" {
   set_time_limit(120s)
   tab = open_cafe(address: "/?breakfast=21")
-  press_and_lift(tab, from_afar(tab, martas_pancake_tag))
-  zoom_in(tab, :wheel, from_afar(tab, forehead))
+  press_and_lift(tab, martas_pancake_tag)
+  zoom_in(tab, :wheel, forehead)
   wait(600ms)
   expect tab.is_visible("No. 62,433")
 }
@@ -202,8 +206,8 @@ test "a click picks what was under it, though the sign and the pointer then move
 test "a click still counts if a double click elsewhere follows at once" {
   set_time_limit(120s)
   tab = open_cafe()
-  press_and_lift(tab, from_afar(tab, dab_of("Walter Pym", "2015-04-15").center))
-  double_click_at(tab, from_afar(tab, forehead))
+  press_and_lift(tab, from_afar(dab_of("Walter Pym", "2015-04-15").center))
+  double_click_at(tab, forehead)
   wait(2s)
   expect tab.is_enabled("Zoom out") and tab.is_visible("Wednesday 15 April 2015")
 }
@@ -218,7 +222,7 @@ test "a click doesn't undo a choice that's made just after it" {
     (css("[role=tab]", text: "Never collected"), "Kept warm"),
     (css(".stretches li:first-child button"), "Albert's usual"),
   ] {
-    press_and_lift(tab, from_afar(tab, forehead))
+    press_and_lift(tab, forehead)
     tab.click(button)
     wait(1s)
     expect sign_says(tab).starts_with(words)
@@ -235,7 +239,7 @@ test "close up, a caption says where you are, and going there and back keeps the
   expect caption(tab) == ["Stool 7 · Jan 1997"] and address_of(tab) == link
   tab.click("See the sign")
   expect caption(tab) == []
-  double_click_at(tab, from_afar(tab, Point(-110.0, -110.0)))
+  double_click_at(tab, bare_board)
   wait(2s)
   expect tab.is_enabled("Zoom out") and tab.address() == link
   expect sign_says(tab).starts_with("Marta & Tomas")
@@ -257,7 +261,7 @@ test "the caption follows the view, needs no pick, and goes over the bare board"
   tab.resize(1280, 784)
   tab.click("Show all")
   for _ in 0..4 {
-    double_click_at(tab, from_afar(tab, Point(250.0, -200.0)))
+    double_click_at(tab, from_afar(Point(250.0, -200.0)))
     wait(600ms)
   }
 
