@@ -1,5 +1,5 @@
-import test_tabs { css }
-import ./helpers { address_of, open_cafe, sign_says }
+import test_tabs { css, wait }
+import ./helpers { address_of, dab_of, open_cafe, sign_says }
 
 with test_tabs
 
@@ -22,5 +22,29 @@ test "a `with` that isn't another customer's breakfast is ignored, and so is one
     tab.visit("/?{query}")
     expect sign_says(tab).starts_with("The Usual") and tab.count(css(".slip")) == 0
     expect address_of(tab) == "/"
+  }
+}
+
+test "a link opens on its breakfast, and the address follows what's picked" {
+  set_time_limit(120s)
+  tab = open_cafe(address: "/?breakfast={dab_of("Iris Penhale", "2019-11-27").id + 1}")
+  expect tab.texts(css(".served p"))
+    == ["A coffee and a bun with a candle", "Wednesday 27 November 2019"]
+  tab.click("The morning after")
+  wait(400ms)
+  number = dab_of("Iris Penhale", "2019-12-03").id + 1
+  expect tab.address() == "/?breakfast={number}" and tab.is_visible("No. {number.with_commas()}")
+  tab.press("escape")
+  wait(400ms)
+  expect tab.address() == "/"
+}
+
+test "a link to a breakfast that was never served opens on the whole sign" {
+  set_time_limit(120s)
+  tab = open_cafe(address: "/?breakfast=100000")
+  expect tab.is_visible("Thursday 31 December 2026")
+  for number in ["0", "100001", "toast"] {
+    tab.visit("/?breakfast={number}")
+    expect sign_says(tab).starts_with("The Usual")
   }
 }

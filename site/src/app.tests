@@ -1,31 +1,7 @@
-import test_tabs { BrowserTab, css, wait }
-import ./helpers { canvas, dab_of, open_cafe, sign_says }
+import test_tabs { BrowserTab, css }
+import ./helpers { canvas, open_cafe }
 
 with test_tabs
-
-test "a link opens on its breakfast, and the address follows what's picked" {
-  set_time_limit(120s)
-  tab = open_cafe(address: "/?breakfast={dab_of("Iris Penhale", "2019-11-27").id + 1}")
-  expect tab.texts(css(".served p"))
-    == ["A coffee and a bun with a candle", "Wednesday 27 November 2019"]
-  tab.click("The morning after")
-  wait(400ms)
-  number = dab_of("Iris Penhale", "2019-12-03").id + 1
-  expect tab.address() == "/?breakfast={number}" and tab.is_visible("No. {number.with_commas()}")
-  tab.press("escape")
-  wait(400ms)
-  expect tab.address() == "/"
-}
-
-test "a link to a breakfast that was never served opens on the whole sign" {
-  set_time_limit(120s)
-  tab = open_cafe(address: "/?breakfast=100000")
-  expect tab.is_visible("Thursday 31 December 2026")
-  for number in ["0", "100001", "toast"] {
-    tab.visit("/?breakfast={number}")
-    expect sign_says(tab).starts_with("The Usual")
-  }
-}
 
 test "on a phone, the sign stays in view above a life" {
   set_time_limit(120s)

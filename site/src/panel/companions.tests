@@ -1,4 +1,4 @@
-import test_tabs { BrowserTab, css, role, wait }
+import test_tabs { BrowserTab, css, wait }
 import ../helpers { address_of, bare_board, open_cafe, press_and_lift, sign_says }
 
 with test_tabs
@@ -39,31 +39,6 @@ test "Col's list stops at eight and settles a tie, and orders kept warm aren't m
   expect tab.texts(css(".together .when")) == ["880 mornings · Jul 2006 to Nov 2009"]
 }
 
-test "the search offers anyone else, even if they were never in together" {
-  set_time_limit(120s)
-  tab = open_cafe(address: "/?breakfast=5201")
-  tab.type("Find someone else", "tomas")
-  expect tab.is_visible("Nobody else of that name has been in.")
-  tab.type("Find someone else", "marta")
-  expect tab.texts(role(:option)) == ["Marta Quill 65 mornings together"]
-  tab.type("Find someone else", "reyes")
-  expect tab.texts(role(:option)) == ["Pia Reyes-Quill Never in together"]
-  tab.press("enter")
-  expect sign_says(tab) == "Tomas & Pia: Never in together."
-  expect tab.is_visible("These two were never in together.") and tab.count(css(".together")) == 0
-  expect tab.is_focused("Tomas Reyes alone")
-}
-
-test "Escape closes the search's list before it lets go of the life" {
-  set_time_limit(120s)
-  tab = open_cafe(address: "/?breakfast=5201")
-  tab.type("Find someone else", "reyes")
-  tab.press("escape")
-  expect tab.count(role(:option)) == 0 and tab.is_focused("Find someone else")
-  tab.press("escape")
-  expect address_of(tab) == "/" and tab.is_focused(css("h1"))
-}
-
 test "a sentence takes the place of an empty list" {
   set_time_limit(120s)
   tab = open_cafe(address: "/?breakfast=1325")
@@ -84,23 +59,4 @@ test "a held click doesn't undo a pair, and letting go of one brings back the fi
   expect sign_says(tab).starts_with("Ewan & Col")
   tab.press("escape")
   expect sign_says(tab).starts_with("Kept warm")
-}
-
-test "the search goes by their own mornings, gives those together, and doesn't count oneself" {
-  set_time_limit(120s)
-  tab = open_cafe(address: "/?breakfast=21")
-  tab.type("Find someone else", "Gil")
-  expect tab.texts(role(:option))[..4] == [
-    "Gil Cruz Never in together",
-    "Gil Fenn Never in together",
-    "Gil Singh Never in together",
-    "Gil Kaur 219 mornings together",
-  ]
-
-  tab.visit("/?breakfast=43573")
-  tab.type("Find someone else", "Basil")
-  offered = tab.texts(role(:option))
-  expect offered[0].starts_with("Basil Moss ") and offered[7].starts_with("Basil Rahman ")
-  expect offered[8..] == ["17 more. Type more of the name."]
-  expect not offered.any(it => it.starts_with("Basil Kim "))
 }

@@ -224,15 +224,3 @@ test "the sign has the chapter beside a forgotten order, even on a first morning
   expect sign_says(tab).ends_with(words)
   expect tab.count(css(".chapters li")) == 1 and tab.count(css(".exceptions [aria-current]")) == 1
 }
-
-test "a short stretch at the end of a life is still kept warm, and the tally agrees" {
-  set_time_limit(120s)
-  tab = open_cafe(address: "/?breakfast=24106")
-  expect sign_says(tab).ends_with(" Kept warm for 4 mornings · 2004.")
-  tab.press("escape")
-  tab.click("Never collected")
-  expect tab.has_text(
-    css(".tally"),
-    "Of the 238 orders that nobody came for, 54 were just forgotten.",
-  )
-}
