@@ -1,5 +1,5 @@
 import test_tabs { css, wait }
-import ./helpers { address_of, dab_of, open_cafe, sign_says }
+import ./helpers { address_of, dab_of, open_cafe, sign_says, slip_says }
 
 with test_tabs
 
@@ -28,8 +28,7 @@ test "a `with` that isn't another customer's breakfast is ignored, and so is one
 test "a link opens on its breakfast, and the address follows what's picked" {
   set_time_limit(120s)
   tab = open_cafe(address: "/?breakfast={dab_of("Iris Penhale", "2019-11-27").id + 1}")
-  expect tab.texts(css(".served p"))
-    == ["A coffee and a bun with a candle", "Wednesday 27 November 2019"]
+  expect slip_says(tab) == ["A coffee and a bun with a candle", "Wednesday 27 November 2019"]
   tab.click("The morning after")
   wait(400ms)
   number = dab_of("Iris Penhale", "2019-12-03").id + 1

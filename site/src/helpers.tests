@@ -94,3 +94,11 @@ pub fn dab_of(name: Str, date: Str) -> Dab {
   id = found else panic("they didn't come that day")
   Dab { id, center: dabs.center(id) }
 }
+
+pub fn open_on_marta() -> BrowserTab {
+  tab = open_cafe()
+  click_at(tab, from_afar(dab_of("Marta Quill", "2008-05-10").center))
+  tab
+}
+
+pub fn slip_says(tab: BrowserTab) -> List<Text> { tab.texts(css(".served p")) }

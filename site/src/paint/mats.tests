@@ -1,5 +1,7 @@
-import test_tabs { BrowserTab }
-import ../helpers { canvas, glance_at, middle, open_on_plate, sign_says }
+import test_tabs { BrowserTab, css }
+import ../helpers {
+  canvas, color_at, dab_of, glance_at, middle, open_on_marta, open_on_plate, sign_says,
+}
 
 with test_tabs
 
@@ -58,4 +60,40 @@ test "a name is clear of four dishes and of the date, and a long one is inside i
   // This is "Jonah Rossi". A pair's hem begins 52 pixels out, at the foot of the letters.
   marks = marks_along(open_on_plate("/?breakfast=8926"), 34, 56)
   expect marks.all(x => x.abs() <= 50) and marks.any(x => x.abs() > 44)
+}
+
+test "close up, the picked dab is laid with its order, and the view follows the mornings" {
+  set_time_limit(120s)
+  tab = open_on_marta()
+  tab.click(css(".chapters li:nth-child(2) button"))
+  tab.click("See the plate")
+  places = [-27.0, 0.0, 27.0].map(x => middle(tab) + Point(x, -20.0))
+  expect places.map(place => color_at(tab, place).r < 80) == [true, false, true]
+  tab.click("The morning before")
+  expect places.map(place => color_at(tab, place).r < 80) == [false, true, false]
+  tab.click("See the sign")
+  expect tab.is_disabled("Zoom out")
+}
+
+// Which pixels are inked, along a line across the mat that's in the middle of the frame.
+fn ink_along(tab: BrowserTab, below_center: F64) -> List<Bool> {
+  start = middle(tab) + Point(-36.0, below_center)
+  List.filled_by(24, step => color_at(tab, start + Point(3.0 * F64(step), 0.0)).r < 150)
+}
+
+test "a mat has each thing that was ordered, and its own name and date" {
+  set_time_limit(120s)
+  tab = open_on_marta()
+  tab.click("See the plate")
+  cups = [Point(-39.0, -7.0), Point(-6.0, -39.0)].map(at => color_at(tab, middle(tab) + at))
+  butter = color_at(tab, middle(tab) + Point(33.0, -11.0))
+  expect cups.all(cup => cup.r < 80) and butter.r > 240 and butter.g > 210
+
+  tab.click(css(".chapters li:nth-child(2) button"))
+  (her_name, wedding_day) = (ink_along(tab, 31.0), ink_along(tab, 47.0))
+  tab.click(css(".chapters li:nth-child(5) button"))
+  expect ink_along(tab, 31.0) == her_name and ink_along(tab, 47.0) != wedding_day
+  tab.visit("/?breakfast={dab_of("Edith Marsh", "2001-06-01").id + 1}")
+  tab.click("See the plate")
+  expect ink_along(tab, 31.0) != her_name
 }

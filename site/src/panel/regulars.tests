@@ -1,5 +1,5 @@
 import test_tabs { css }
-import ../helpers { open_cafe, sign_says }
+import ../helpers { open_cafe, sign_says, slip_says }
 
 with test_tabs
 
@@ -17,8 +17,7 @@ test "choosing a regular opens the first morning of their commonest order" {
   tab = open_cafe()
   tab.click(css(".regulars button", showing: "Dennis Bulmer"))
   expect tab.is_visible("No. 66,758")
-  expect tab.texts(css(".served p"))
-    == ["Half a grapefruit and a bacon roll", "Thursday 6 October 2016"]
+  expect slip_says(tab) == ["Half a grapefruit and a bacon roll", "Thursday 6 October 2016"]
   tab.type("Their mornings", "0")
   expect tab.is_visible("No. 5")
 

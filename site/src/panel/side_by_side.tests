@@ -1,7 +1,7 @@
 import test_tabs { BrowserTab, css, wait }
 import ../helpers {
   address_of, bare_board, click_at, color_at, dab_of, from_afar, hue_of, open_cafe, press_and_lift,
-  sign_says,
+  sign_says, slip_says,
 }
 import ../sign/point { Point }
 
@@ -15,7 +15,7 @@ fn counts_and_dates(tab: BrowserTab) -> List<Text> { tab.texts(css(".together .w
 test "a pair has the slip, its mornings together, and then each life under its name" {
   set_time_limit(120s)
   tab = open_cafe(address: "/?breakfast=5201&with=21")
-  expect tab.texts(css(".served p")) == ["Tomas Reyes", "One coffee", "Tuesday 6 October 1998"]
+  expect slip_says(tab) == ["Tomas Reyes", "One coffee", "Tuesday 6 October 1998"]
   expect tab.texts(css("h3")) == ["Together", "Marta Quill", "Tomas Reyes"]
   expect tab.texts(css(".had .words > *, .when")) == [
     "Marta Quill",

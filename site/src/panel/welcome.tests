@@ -1,6 +1,8 @@
 import test_tabs { css }
 import ../cafe/history
-import ../helpers { color_at, dab_of, forehead, from_afar, is_dim, open_cafe, settle, sign_says }
+import ../helpers {
+  color_at, dab_of, forehead, from_afar, is_dim, open_cafe, settle, sign_says, slip_says,
+}
 import ../sign/laid_out { whole_sign }
 import ../sign/point { Point }
 import ../sign/spotlight
@@ -27,7 +29,7 @@ test "the filter lights what nobody collected, and leads to the weeks of Albert'
     == ["Albert Finch", "63 mornings · a tea and toast, then toast", "3 Feb 2014 to 6 Apr 2014"]
 
   tab.click(css(".stretches li:first-child button"))
-  expect tab.texts(css(".served p")) == ["Toast", "Thursday 6 March 2014", "Never collected"]
+  expect slip_says(tab) == ["Toast", "Thursday 6 March 2014", "Never collected"]
   expect sign_says(tab) == "Albert's usual: toast. Kept warm for 49 mornings · 2014."
   tab.press("escape")
   expect sign_says(tab).starts_with("Kept warm")

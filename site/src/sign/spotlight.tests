@@ -1,7 +1,4 @@
-import ../cafe/cast
 import ../cafe/pair { Pair }
-import ./laid_out { whole_sign }
-import ./tags
 
 test "a life's spotlight is on all of that customer's mornings, and no others" {
   set_time_limit(120s)
@@ -16,22 +13,6 @@ test "Marta's last coffees are the color of her first" {
   cafe = history.thirty_years()
   colors = on_life(cafe, life.life_of(cafe.ledger, 0)).tags.map(tag => tag.color)
   expect colors[0] == colors[6] and colors[1] == colors[4] and colors[0] != colors[1]
-}
-
-test "no tag of the cast's covers another, or a lit dab, on a phone or a desk" {
-  set_time_limit(120s)
-  (cafe, dabs) = whole_sign()
-  lives = List.filled_by(cast.size, customer => on_life(cafe, life.life_of(cafe.ledger, customer)))
-  for spotlight in lives + [on_uncollected(cafe)] {
-    for scale in [0.65, 1.2] {
-      boxes = tags.tie(spotlight, dabs, scale).map(it => it.box(dabs.center(it.tag.id) * scale))
-      expect boxes.size == spotlight.tags.size or (scale < 1.0 and boxes.size >= 4)
-      for at, box in boxes {
-        expect not boxes[..at].any(other => other.overlaps(box))
-        expect not spotlight.lit().any(id => box.has(dabs.center(id) * scale))
-      }
-    }
-  }
 }
 
 test "the filter's tags name those who were missed ten times or more, at one of their own dabs" {

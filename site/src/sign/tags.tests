@@ -178,3 +178,20 @@ test "Marta and Tomas each have a tag for one coffee, on a phone or a desk" {
   owners = all.filter(it => it.tag.order == [:coffee]).map(it => cafe.names[it.tag.customer])
   expect owners.has("Marta Quill") and owners.has("Tomas Reyes")
 }
+
+test "no tag of the cast's covers another, or a lit dab, on a phone or a desk" {
+  set_time_limit(120s)
+  (cafe, dabs) = whole_sign()
+  lives =
+    List.filled_by(cast.size, customer => spotlight.on_life(cafe, life_of(cafe.ledger, customer)))
+  for lights in lives + [spotlight.on_uncollected(cafe)] {
+    for scale in [0.65, 1.2] {
+      boxes = tie(lights, dabs, scale).map(it => it.box(dabs.center(it.tag.id) * scale))
+      expect boxes.size == lights.tags.size or (scale < 1.0 and boxes.size >= 4)
+      for at, box in boxes {
+        expect not boxes[..at].any(other => other.overlaps(box))
+        expect not lights.lit().any(id => box.has(dabs.center(id) * scale))
+      }
+    }
+  }
+}
