@@ -37,6 +37,10 @@ pub fn from_afar(point: Point) -> Point { Point(448.0, 366.0) + point }
 // Nothing of Marta's or Tomas's is on this spot, not even a tag.
 pub const bare_board = from_afar(Point(-110.0, -110.0))
 pub const forehead = from_afar(Point(0.0, -110.0))
+pub const martas_pancake_tag = from_afar(Point(220.0, 100.0))
+
+// What the sign says of her first chapter.
+pub const martas_first = "Marta's usual: one coffee. 283 mornings · 1997–2002."
 
 pub fn color_at(tab: BrowserTab, pixel: Point) -> TestColor {
   settle()

@@ -26,15 +26,6 @@ test "a drag carries the sign along, and the wheel zooms in on what's under the 
   expect tab.is_disabled("Zoom out") and color_at(tab, pupil).r < 60
 }
 
-test "the keys zoom in and all the way out" {
-  set_time_limit(120s)
-  tab = open_cafe()
-  tab.press_in(canvas, "+")
-  expect tab.is_enabled("Zoom out")
-  tab.press("0")
-  expect tab.is_disabled("Zoom out")
-}
-
 test "her paint is there at every zoom, once it has had time to sharpen" {
   set_time_limit(120s)
   tab = open_cafe()

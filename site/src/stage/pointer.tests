@@ -2,7 +2,8 @@
 import random
 import test_tabs { BrowserTab, css, wait }
 import ../helpers {
-  bare_board, canvas, double_click_at, from_afar, glance_at, open_cafe, press_and_lift, sign_says,
+  bare_board, canvas, click_at, color_at, dab_of, double_click_at, forehead, from_afar, glance_at,
+  is_octopus, martas_first, martas_pancake_tag, middle, open_cafe, press_and_lift, sign_says,
 }
 import ../sign/point { Point }
 
@@ -190,4 +191,90 @@ test "a right click neither picks nor zooms, where a left click picks" {
   tab.click(canvas)
   wait(600ms)
   expect tab.is_visible("No. 4,322")
+}
+
+test "a pinch that's interrupted picks nothing, and the next tap still works" {
+  set_time_limit(120s)
+  tab = open_cafe()
+  center = middle(tab)
+  tab.finger_down(canvas, center.x - 20.0, center.y)
+  tab.finger_down(canvas, center.x + 20.0, center.y, finger: 2)
+  tab.finger_move(canvas, center.x + 120.0, center.y, finger: 2)
+  tab.cancel_touch()
+  expect tab.is_enabled("Zoom out") and sign_says(tab).starts_with("The Usual")
+  tab.finger_down(canvas, center.x, center.y)
+  tab.finger_up()
+  wait(500ms)
+  expect tab.count(css(".slip")) == 1
+}
+
+test "a double click on the bare board keeps Marta's trail" {
+  set_time_limit(120s)
+  tab = open_cafe(address: "/?breakfast=21")
+  double_click_at(tab, bare_board)
+  wait(2s)
+  expect tab.is_enabled("Zoom out") and sign_says(tab) == martas_first
+  expect tab.is_visible("No. 21") and tab.address() == "/?breakfast=21"
+}
+
+test "a double click on her paint picks nobody, with the filter off or on" {
+  set_time_limit(120s)
+  tab = open_cafe()
+  double_click_at(tab, forehead)
+  wait(2s)
+  expect tab.is_enabled("Zoom out") and sign_says(tab).starts_with("The Usual")
+  expect tab.address() == "/" and is_octopus(color_at(tab, forehead))
+
+  tab.click("Never collected")
+  double_click_at(tab, from_afar(dab_of("Walter Pym", "2015-04-15").center))
+  wait(2s)
+  expect tab.is_enabled("Zoom out") and tab.address() == "/"
+  expect sign_says(tab) == "Kept warm: in case they come. 238 orders that nobody collected."
+}
+
+test "a single click picks, or lets go, within 0.6 seconds" {
+  set_time_limit(120s)
+  tab = open_cafe(address: "/?breakfast=21")
+  his = dab_of("Walter Pym", "2015-04-15")
+  click_at(tab, from_afar(his.center))
+  expect tab.is_visible("No. {(his.id + 1).with_commas()}")
+  wait(2s)
+  click_at(tab, bare_board)
+  expect tab.count(css(".slip")) == 0 and tab.is_disabled("Zoom out")
+}
+
+test "a click picks what was under it, though the sign and the pointer then move" {
+  set_time_limit(120s)
+  tab = open_cafe(address: "/?breakfast=21")
+  press_and_lift(tab, martas_pancake_tag)
+  tab.point_at(canvas, forehead.x, forehead.y)
+  tab.scroll_by(canvas, 0.0, -200.0)
+  wait(600ms)
+  expect tab.is_visible("No. 62,433")
+}
+
+test "a click still counts if a double click elsewhere follows at once" {
+  set_time_limit(120s)
+  tab = open_cafe()
+  press_and_lift(tab, from_afar(dab_of("Walter Pym", "2015-04-15").center))
+  double_click_at(tab, forehead)
+  wait(2s)
+  expect tab.is_enabled("Zoom out") and tab.is_visible("Wednesday 15 April 2015")
+}
+
+test "a click doesn't undo a choice that's made just after it" {
+  set_time_limit(120s)
+  tab = open_cafe()
+  for (button, words) in [
+    (css(".regulars li:first-child button"), "Marta's usual: one coffee."),
+    (css(".chapters li:nth-child(2) button"), "Marta's usual: two coffees."),
+    (css(".back"), "The Usual"),
+    (css("[role=tab]", text: "Never collected"), "Kept warm"),
+    (css(".stretches li:first-child button"), "Albert's usual"),
+  ] {
+    press_and_lift(tab, forehead)
+    tab.click(button)
+    wait(1s)
+    expect sign_says(tab).starts_with(words)
+  }
 }

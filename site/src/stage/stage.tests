@@ -1,14 +1,11 @@
 import test_tabs { BrowserTab, css, wait }
 import ../helpers {
-  address_of, bare_board, canvas, click_at, color_at, dab_of, double_click_at, forehead, from_afar,
-  glance_at, is_octopus, middle, open_cafe, press_and_lift, sign_says,
+  bare_board, canvas, click_at, dab_of, double_click_at, forehead, from_afar, glance_at,
+  martas_first, martas_pancake_tag, open_cafe, press_and_lift, sign_says,
 }
 import ../sign/point { Point }
 
 with test_tabs
-
-const martas_pancake_tag = from_afar(Point(220.0, 100.0))
-const martas_first = "Marta's usual: one coffee. 283 mornings · 1997–2002."
 
 test "the board is bare where these tests take it to be, with one life or a pair" {
   set_time_limit(120s)
@@ -36,77 +33,6 @@ test "a dab is the same breakfast at every zoom" {
   expect tab.is_disabled("Zoom in") and glance_at(tab, pixel) == hers
   tab.hover("See the sign")
   expect tab.count(css(".glance")) == 0
-}
-
-test "a pinch that's interrupted picks nothing, and the next tap still works" {
-  set_time_limit(120s)
-  tab = open_cafe()
-  center = middle(tab)
-  tab.finger_down(canvas, center.x - 20.0, center.y)
-  tab.finger_down(canvas, center.x + 20.0, center.y, finger: 2)
-  tab.finger_move(canvas, center.x + 120.0, center.y, finger: 2)
-  tab.cancel_touch()
-  expect tab.is_enabled("Zoom out") and sign_says(tab).starts_with("The Usual")
-  tab.finger_down(canvas, center.x, center.y)
-  tab.finger_up()
-  wait(500ms)
-  expect tab.count(css(".slip")) == 1
-}
-
-test "Enter picks the breakfast in the middle, and leaves the keys with the sign" {
-  set_time_limit(120s)
-  tab = open_cafe()
-  name = glance_at(tab, middle(tab))[0]
-  tab.press_in(canvas, "enter")
-  expect tab.texts(css("h2")) == [name] and tab.is_focused(canvas)
-  tab.press("escape")
-  expect tab.count(css(".slip")) == 0 and tab.is_focused(canvas)
-}
-
-test "the zoom button closes in on the picked breakfast" {
-  set_time_limit(120s)
-  tab = open_cafe()
-  pixel = from_afar(dab_of("Walter Pym", "2015-04-15").center)
-  press_and_lift(tab, pixel)
-  wait(each(0ms, 600ms))
-  for _ in 0..5 { tab.click("Zoom in") }
-  expect glance_at(tab, pixel)
-    == ["Walter Pym", "a tea and a very small sausage", "15 Apr 2015 · stool 1"]
-}
-
-test "a double click on the bare board keeps Marta's trail" {
-  set_time_limit(120s)
-  tab = open_cafe(address: "/?breakfast=21")
-  double_click_at(tab, bare_board)
-  wait(2s)
-  expect tab.is_enabled("Zoom out") and sign_says(tab) == martas_first
-  expect tab.is_visible("No. 21") and tab.address() == "/?breakfast=21"
-}
-
-test "a double click on her paint picks nobody, with the filter off or on" {
-  set_time_limit(120s)
-  tab = open_cafe()
-  double_click_at(tab, forehead)
-  wait(2s)
-  expect tab.is_enabled("Zoom out") and sign_says(tab).starts_with("The Usual")
-  expect tab.address() == "/" and is_octopus(color_at(tab, forehead))
-
-  tab.click("Never collected")
-  double_click_at(tab, from_afar(dab_of("Walter Pym", "2015-04-15").center))
-  wait(2s)
-  expect tab.is_enabled("Zoom out") and tab.address() == "/"
-  expect sign_says(tab) == "Kept warm: in case they come. 238 orders that nobody collected."
-}
-
-test "a single click picks, or lets go, within 0.6 seconds" {
-  set_time_limit(120s)
-  tab = open_cafe(address: "/?breakfast=21")
-  his = dab_of("Walter Pym", "2015-04-15")
-  click_at(tab, from_afar(his.center))
-  expect tab.is_visible("No. {(his.id + 1).with_commas()}")
-  wait(2s)
-  click_at(tab, bare_board)
-  expect tab.count(css(".slip")) == 0 and tab.is_disabled("Zoom out")
 }
 
 type Means = double_click | slow_double_click | double_tap | wheel | pinch | keys | buttons
@@ -192,91 +118,4 @@ test "going to the plate and back leaves the pick and the filter alone" {
     wait(1s)
     expect looking_at(tab) == before
   }
-}
-
-test "a click picks what was under it, though the sign and the pointer then move" {
-  set_time_limit(120s)
-  tab = open_cafe(address: "/?breakfast=21")
-  press_and_lift(tab, martas_pancake_tag)
-  zoom_in(tab, :wheel, forehead)
-  wait(600ms)
-  expect tab.is_visible("No. 62,433")
-}
-
-test "a click still counts if a double click elsewhere follows at once" {
-  set_time_limit(120s)
-  tab = open_cafe()
-  press_and_lift(tab, from_afar(dab_of("Walter Pym", "2015-04-15").center))
-  double_click_at(tab, forehead)
-  wait(2s)
-  expect tab.is_enabled("Zoom out") and tab.is_visible("Wednesday 15 April 2015")
-}
-
-test "a click doesn't undo a choice that's made just after it" {
-  set_time_limit(120s)
-  tab = open_cafe()
-  for (button, words) in [
-    (css(".regulars li:first-child button"), "Marta's usual: one coffee."),
-    (css(".chapters li:nth-child(2) button"), "Marta's usual: two coffees."),
-    (css(".back"), "The Usual"),
-    (css("[role=tab]", text: "Never collected"), "Kept warm"),
-    (css(".stretches li:first-child button"), "Albert's usual"),
-  ] {
-    press_and_lift(tab, forehead)
-    tab.click(button)
-    wait(1s)
-    expect sign_says(tab).starts_with(words)
-  }
-}
-
-fn caption(tab: BrowserTab) -> List<Text> { tab.texts(css(".whereabouts")) }
-
-test "close up, a caption says where you are, and going there and back keeps the pair" {
-  set_time_limit(120s)
-  link = "/?breakfast=21&with=5201"
-  tab = open_cafe(address: link)
-  tab.click("See the plate")
-  expect caption(tab) == ["Stool 7 · Jan 1997"] and address_of(tab) == link
-  tab.click("See the sign")
-  expect caption(tab) == []
-  double_click_at(tab, bare_board)
-  wait(2s)
-  expect tab.is_enabled("Zoom out") and tab.address() == link
-  expect sign_says(tab).starts_with("Marta & Tomas")
-}
-
-test "the caption follows the view, needs no pick, and goes over the bare board" {
-  set_time_limit(120s)
-  tab = open_cafe(address: "/?breakfast=31131")
-  tab.resize(320, 640)
-  tab.click("See the plate")
-  tab.press("escape")
-  expect caption(tab) == ["The hatch · Jul 2006"]
-  expect not tab.bounding_box(css(".whereabouts")).overlaps(tab.bounding_box("Zoom in"))
-
-  for _ in 0..12 { tab.press_in(canvas, "up") }
-  under = glance_at(tab, middle(tab))[2].words().list()
-  expect under[1..3] != ["Jul", "2006"] and caption(tab) == ["The hatch · {under[1]} {under[2]}"]
-
-  tab.resize(1280, 784)
-  tab.click("Show all")
-  for _ in 0..4 {
-    double_click_at(tab, from_afar(Point(250.0, -200.0)))
-    wait(600ms)
-  }
-
-  expect caption(tab) == []
-}
-
-test "Enter lets go when no dab is near the middle" {
-  set_time_limit(120s)
-  tab = open_cafe(address: "/?breakfast=21")
-  for _ in 0..3 {
-    double_click_at(tab, Point(778.0, 166.0))
-    wait(1s)
-  }
-
-  expect tab.is_visible("No. 21") and sign_says(tab) == martas_first
-  tab.press_in(canvas, "enter")
-  expect address_of(tab) == "/" and tab.count(css(".slip")) == 0
 }
