@@ -9,7 +9,8 @@ import ./sign/wording
 import ./viewpoint
 import ./world
 
-// This counts every choice of a breakfast or a partner, even one that changes nothing.
+// This counts every choice of a breakfast or a partner, even one that changes nothing, so that
+// anything that waits to choose can tell when it has been overruled.
 pub var choices_made = 0
 
 live customer = choice.picked.map(id => world.breakfast(id).customer)
